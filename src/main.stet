@@ -1,0 +1,56 @@
+// The command. It reads the files and prints the answer, and no other module uses a port.
+import cli
+import io
+import ./refusal { Refusal }
+import ./table_file
+
+// Fits a model of a small economy to a table of payments, and works out what a shock does to it.
+type Command =
+  | check(payments: cli.File)  // check that the table balances
+
+Command is cli.Cli
+
+table Exit    | code: u8 {
+  refused     | 1
+  unreadable  | 2
+  output_lost | 3
+}
+
+type Failure { exit: Exit, message: Text }
+
+// Passes the file's text to `parse`, and blames that file for any refusal.
+fn load<T: Owned>(file: cli.File, parse: fn(Str) -> T fails Refusal) -> T {
+  text = io.read_text(file.path()) catch e {
+    fail Failure { exit: :unreadable, message: "{e.unquoted()}" }
+  }
+
+  parse(text) catch refusal {
+    fail Failure { exit: :refused, message: refusal.in_file("{file}") }
+  }
+}
+
+fn answer(command: Command) -> Text {
+  match command {
+    :check(file) => {
+      payments = load(file, table_file.read)
+      "All {payments.size()} accounts balance.\n"
+    }
+  }
+}
+
+fn run(command: Command) {
+  output = answer(command)
+  io.with_stdout(add => add(output)) catch e {
+    fail Failure { exit: :output_lost, message: "the output is incomplete: {e}" }
+  }
+}
+
+fn main() -> u8 {
+  command = cli.read<Command>("island") catch e { return cli.report(e) }
+  run(command) catch failure {
+    io.print_error("island: {failure.message}")
+    return failure.exit.code
+  }
+
+  0
+}

@@ -1,0 +1,36 @@
+// These tests run the real main on a simulated machine.
+import server/scenarios { CommandResult, run_command, write_file }
+
+fn with_tool(scene: fn()) {
+  scenarios.run(main, autostart: false, files: [("table.csv", ",A,B\nA,,5\nB,5,\n")], scene)
+}
+
+fn refused(message: Str) -> CommandResult {
+  CommandResult { exit_code: 1, stderr: "island: {message}\n" }
+}
+
+test "check accepts a table that balances" with scenarios {
+  with_tool(() => {
+    expect run_command("check table.csv") == CommandResult { stdout: "All 2 accounts balance.\n" }
+  })
+}
+
+test "a table that doesn't balance is refused" with scenarios {
+  with_tool(() => {
+    write_file("table.csv", ",A,B\nA,,6\nB,5,\n")
+    expect run_command("check table.csv") == refused("""
+      table.csv: the table doesn't balance
+        A receives 6 but pays 5, a gap of 1
+        B receives 5 but pays 6, a gap of 1
+      """)
+  })
+}
+
+test "a missing file or a wrong command exits with 2" with scenarios {
+  with_tool(() => {
+    expect run_command("check x")
+      == CommandResult { exit_code: 2, stderr: "island: x: no such file or folder\n" }
+    expect run_command("chick").exit_code == 2
+    expect run_command("--help").stdout.contains("usage")
+  })
+}

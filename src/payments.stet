@@ -1,0 +1,99 @@
+// The table of who pays whom, which economists call a social accounting matrix.
+
+// cells[payee][payer] is a payment, so an account's row is its receipts and its column is what it
+// pays.
+pub type Table { pub readonly names: List<Text>, pub readonly cells: List<List<Int>> }
+  claim is_square(@cells, @names.size)
+  claim every account in 0..@names.size { is_balanced(@cells, account) }
+
+pub data Imbalance { account: Size, receipts: i128, payments: i128 }
+pub data Unbalanced { accounts: List<Imbalance> }
+
+spec fn is_square(cells: [List<Int>], size: Int) -> Bool {
+  cells.size == size and every row in cells { row.size == size }
+}
+
+spec fn row_sum(cells: [List<Int>], account: Int) -> Int {
+  if 0 <= account < cells.size { cells[account].sum() } else { 0 }
+}
+
+spec fn column_sum(cells: [List<Int>], account: Int) -> Int {
+  cells.sum(row => row.get(account) else 0)
+}
+
+spec fn is_balanced(cells: [List<Int>], account: Int) -> Bool {
+  row_sum(cells, account) == column_sum(cells, account)
+}
+
+// Totals are i128s, since a total of Ints may not fit in one.
+fn total_receipts(cells: [List<Int>], account: Size) -> i128 {
+  claim result == row_sum(cells, account)
+
+  var total: i128 = 0
+  for at, amount in cells[account] {
+    invariant total == cells[account][..at].sum()
+
+    total += amount
+  }
+
+  total
+}
+
+fn total_payments(cells: [List<Int>], account: Size) -> i128 {
+  claim result == column_sum(cells, account)
+
+  var total: i128 = 0
+  for at, row in cells {
+    invariant total == column_sum(cells[..at], account)
+
+    total += row[account]
+  }
+
+  total
+}
+
+fn imbalances(cells: [List<Int>]) -> List<Imbalance> {
+  claim result.is_empty() == every account in 0..cells.size { is_balanced(cells, account) }
+  claim every gap in result { is_true_imbalance(cells, gap) }
+
+  var found = List<Imbalance>()
+  for account in 0..cells.size {
+    invariant found.is_empty() == every earlier in 0..account { is_balanced(cells, earlier) }
+    invariant every gap in found { is_true_imbalance(cells, gap) }
+
+    receipts = total_receipts(cells, account)
+    payments = total_payments(cells, account)
+    if receipts != payments { found.push(Imbalance { account, receipts, payments }) }
+  }
+
+  found
+}
+
+spec fn is_true_imbalance(cells: [List<Int>], gap: Imbalance) -> Bool {
+  gap.receipts == row_sum(cells, gap.account)
+    and gap.payments == column_sum(cells, gap.account)
+    and gap.receipts != gap.payments
+}
+
+pub fn Table.new(names: [Text], cells: [List<Int>]) -> Table {
+  require cells.size == names.size, every row in cells { row.size == names.size }
+
+  claim succeeds == every account in 0..names.size { is_balanced(cells, account) }
+  claim if succeeds { result.names == names and result.cells == cells }
+
+  accounts = imbalances(cells)
+  if not accounts.is_empty() { fail Unbalanced { accounts } }
+  Table { names: copy names, cells: copy cells }
+}
+
+pub fn Table.size(self) -> Size { @names.size }
+
+// What the account receives, which is also what it pays.
+pub fn Table.total(self, account: Size) -> i128 { total_receipts(@cells, account) }
+
+pub fn Imbalance.describe(self, names: [Text]) -> Text {
+  receipts = "{@receipts}".with_commas()
+  payments = "{@payments}".with_commas()
+  gap = "{(@receipts - @payments).abs()}".with_commas()
+  "{names[@account]} receives {receipts} but pays {payments}, a gap of {gap}"
+}

@@ -1,12 +1,13 @@
 // The command. It reads the files and prints the answer, and no other module uses a port.
 import cli
 import io
+import ./accounts
 import ./refusal { Refusal }
 import ./table_file
 
 // Fits a model of a small economy to a table of payments, and works out what a shock does to it.
 type Command =
-  | check(payments: cli.File)  // check that the table balances
+  | check(payments: cli.File, accounts: cli.File)  // check the table and its accounts
 
 Command is cli.Cli
 
@@ -31,8 +32,9 @@ fn load<T: Owned>(file: cli.File, parse: fn(Str) -> T fails Refusal) -> T {
 
 fn answer(command: Command) -> Text {
   match command {
-    :check(file) => {
-      payments = load(file, table_file.read)
+    :check(table_name, accounts_name) => {
+      payments = load(table_name, table_file.read)
+      _ = load(accounts_name, text => accounts.read(text, payments.names))
       "All {payments.size()} accounts balance.\n"
     }
   }

@@ -1,8 +1,12 @@
 // These tests run the real main on a simulated machine.
 import server/scenarios { CommandResult, run_command, write_file }
 
+const example_table: [u8] = embed "../example/table.csv"
+const example_accounts: [u8] = embed "../example/accounts.csv"
+
 fn with_tool(scene: fn()) {
-  scenarios.run(main, autostart: false, files: [("table.csv", ",A,B\nA,,5\nB,5,\n")], scene)
+  files: List<(Str, [u8])> = [("table.csv", example_table), ("accounts.csv", example_accounts)]
+  scenarios.run(main, autostart: false, files: files, scene)
 }
 
 fn refused(message: Str) -> CommandResult {
@@ -11,14 +15,15 @@ fn refused(message: Str) -> CommandResult {
 
 test "check accepts a table that balances" with scenarios {
   with_tool(() => {
-    expect run_command("check table.csv") == CommandResult { stdout: "All 2 accounts balance.\n" }
+    expect run_command("check table.csv accounts.csv")
+      == CommandResult { stdout: "All 17 accounts balance.\n" }
   })
 }
 
 test "a table that doesn't balance is refused" with scenarios {
   with_tool(() => {
     write_file("table.csv", ",A,B\nA,,6\nB,5,\n")
-    expect run_command("check table.csv") == refused("""
+    expect run_command("check table.csv accounts.csv") == refused("""
       table.csv: the table doesn't balance
         A receives 6 but pays 5, a gap of 1
         B receives 5 but pays 6, a gap of 1
@@ -26,9 +31,17 @@ test "a table that doesn't balance is refused" with scenarios {
   })
 }
 
+test "a mistake in the accounts is blamed on their file" with scenarios {
+  with_tool(() => {
+    write_file("accounts.csv", "account,kind\nMining,industry\n")
+    expect run_command("check table.csv accounts.csv")
+      == refused("accounts.csv:2: Mining isn't in the table")
+  })
+}
+
 test "a missing file or a wrong command exits with 2" with scenarios {
   with_tool(() => {
-    expect run_command("check x")
+    expect run_command("check x accounts.csv")
       == CommandResult { exit_code: 2, stderr: "island: x: no such file or folder\n" }
     expect run_command("chick").exit_code == 2
     expect run_command("--help").stdout.contains("usage")

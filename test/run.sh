@@ -18,11 +18,11 @@ expect_text() {
   grep -qF -- "$2" "$1" || { echo "expected '$2' in $1, but got: $(cat "$1")"; exit 1; }
 }
 
-printf ',A,B\nA,,5\nB,5,\n' > table.csv
-expect_exit 0 "$PROGRAM" check table.csv
-expect_text out 'All 2 accounts balance'
+cp "$(dirname "$0")"/../example/* .
+expect_exit 0 "$PROGRAM" check table.csv accounts.csv
+expect_text out 'All 17 accounts balance'
 
-expect_exit 2 "$PROGRAM" check missing
+expect_exit 2 "$PROGRAM" check missing accounts.csv
 expect_text err 'no such file or folder'
 
 expect_exit 0 "$PROGRAM" --help

@@ -97,8 +97,8 @@ fn read_account(header: Row, row: Row) -> Account {
   }
 
   if cell(header, row, "workers") is some(text) {
-    if kind != :labour {
-      fail account.refusal("has workers, but isn't a labour account")
+    if kind is not :labour | :household {
+      fail account.refusal("has workers, but isn't a labour or household account")
     }
 
     account.workers = read_workers(text)
@@ -123,14 +123,8 @@ fn read_workers(text: Str) -> Int? {
 fn check_against_earlier(account: Account, earlier: [Account]) {
   for other in earlier {
     if other.name == account.name { fail account.refusal("has two rows") }
-    if other.kind != account.kind { continue }
-    if account.kind.is_single {
+    if other.kind == account.kind and account.kind.is_single {
       fail account.refusal("is a second {account.kind.name} account. Merge it with {other.name}")
-    }
-
-    // Otherwise a total of jobs would add people to money.
-    if (other.workers is none) != (account.workers is none) {
-      fail account.refusal("and {other.name} have to both give their workers, or neither")
     }
   }
 }

@@ -29,9 +29,7 @@ test "each mistake is named" {
   expect refusal_of("account,kind\nA,world\nB,world\n")
     == "a:3: B is a second world account. Merge it with A"
   expect refusal_of("account,kind,workers\nA,world,5\n")
-    == "a:2: A has workers, but isn't a labour account"
+    == "a:2: A has workers, but isn't a labour or household account"
   expect refusal_of("account,kind,workers\nA,labour,0\n")
     == "a:2: A has \"0\" for workers, which takes a whole number from 1 up"
-  expect refusal_of("account,kind,workers\nA,labour,5\nB,labour,\n")
-    == "a:3: B and A have to both give their workers, or neither"
 }

@@ -2,6 +2,7 @@
 import cli
 import io
 import ./accounts
+import ./economy { Economy }
 import ./refusal { Refusal }
 import ./table_file
 
@@ -34,7 +35,7 @@ fn answer(command: Command) -> Text {
   match command {
     :check(table_name, accounts_name) => {
       payments = load(table_name, table_file.read)
-      _ = load(accounts_name, text => accounts.read(text, payments.names))
+      _ = load(accounts_name, text => Economy.new(payments, accounts.read(text, payments.names)))
       "All {payments.size()} accounts balance.\n"
     }
   }

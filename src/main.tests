@@ -1,11 +1,12 @@
 // These tests run the real main on a simulated machine.
 import server/scenarios { CommandResult, run_command, write_file }
-
-const example_table: [u8] = embed "../example/table.csv"
-const example_accounts: [u8] = embed "../example/accounts.csv"
+import ./samples
 
 fn with_tool(scene: fn()) {
-  files: List<(Str, [u8])> = [("table.csv", example_table), ("accounts.csv", example_accounts)]
+  files: List<(Str, [u8])> = [
+    ("table.csv", samples.fiji_table),
+    ("accounts.csv", samples.fiji_accounts),
+  ]
   scenarios.run(main, autostart: false, files: files, scene)
 }
 

@@ -2,13 +2,14 @@
 import cli
 import io
 import ./accounts
+import ./calibration { Calibrated, calibrate }
 import ./economy { Economy }
 import ./refusal { Refusal }
 import ./table_file
 
 // Fits a model of a small economy to a table of payments, and works out what a shock does to it.
 type Command =
-  | check(payments: cli.File, accounts: cli.File)  // check the table and its accounts
+  | check(payments: cli.File, accounts: cli.File)  // fit the model to the table
 
 Command is cli.Cli
 
@@ -31,14 +32,23 @@ fn load<T: Owned>(file: cli.File, parse: fn(Str) -> T fails Refusal) -> T {
   }
 }
 
+fn load_model(table_name: cli.File, accounts_name: cli.File) -> Calibrated {
+  payments = load(table_name, table_file.read)
+  load(accounts_name, text => calibrate(Economy.new(payments, accounts.read(text, payments.names))))
+}
+
 fn answer(command: Command) -> Text {
   match command {
-    :check(table_name, accounts_name) => {
-      payments = load(table_name, table_file.read)
-      _ = load(accounts_name, text => Economy.new(payments, accounts.read(text, payments.names)))
-      "All {payments.size()} accounts balance.\n"
-    }
+    :check(table_name, accounts_name) => summary(load_model(table_name, accounts_name))
   }
+}
+
+fn summary(fitted: Calibrated) -> Text {
+  """
+    All {fitted.model.economy.actors.size} accounts balance, and the model reproduces the table.
+    It has {fitted.model.quantities.all.size} quantities, of which a scenario has to fix {fitted.needed_fixed()}.
+
+    """
 }
 
 fn run(command: Command) {

@@ -16,8 +16,13 @@ fn refused(message: Str) -> CommandResult {
 
 test "check accepts a table that balances" with scenarios {
   with_tool(() => {
-    expect run_command("check table.csv accounts.csv")
-      == CommandResult { stdout: "All 17 accounts balance.\n" }
+    expect run_command("check table.csv accounts.csv") == CommandResult {
+      stdout: """
+        All 17 accounts balance, and the model reproduces the table.
+        It has 93 quantities, of which a scenario has to fix 55.
+
+        """,
+    }
   })
 }
 

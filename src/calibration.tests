@@ -1,0 +1,43 @@
+import ./samples
+
+fn refusal_of(model: Model) -> Text {
+  _ = certify(model) catch refusal { return refusal.message }
+  "accepted"
+}
+
+test "the example is reproduced, and fixes the right number of quantities by default" {
+  fiji = calibrate(samples.fiji())
+  expect fiji.model.quantities.all.count(each => each.is_fixed_by_default) == fiji.needed_fixed()
+}
+
+test "a model that's slightly off in one payment is refused" {
+  var model = Model.new(samples.fiji())
+  edit flow = model.economy.actors[10].flows[0]
+  flow.amount = each(250.000_000_01, F64.nan())
+  expect refusal_of(model)
+    .starts_with("the model doesn't reproduce the table, since it has Land pay Rural ")
+}
+
+test "a model whose base year isn't an equilibrium is refused" {
+  var model = Model.new(samples.fiji())
+  model.economy.actors[7].earned += 1e-6
+  expect refusal_of(model).ends_with("its markets don't clear in the base year")
+}
+
+test "moving any one quantity from its base breaks an equation" {
+  fiji = calibrate(samples.fiji())
+  for at, quantity in fiji.model.quantities.all {
+    var levels = fiji.model.quantities.base_levels()
+    levels[at] += max(quantity.base.abs(), 1.0) * 0.001
+    expect not is_equilibrium(fiji.model, fiji.equations, levels, 1e-9)
+  }
+}
+
+test "an exporter needs the elasticity of foreign demand" {
+  expect calibrate(
+    samples.economy_of(
+      ",A,B,W\nA,,,5\nB,5,,\nW,,5,\n",
+      "account,kind\nA,industry\nB,household\nW,world\n",
+    )
+  ) fails Refusal { line: some(2), .. }
+}

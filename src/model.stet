@@ -1,0 +1,105 @@
+// Who would pay whom, at any levels of the quantities.
+import ./economy { Economy, Flow }
+import ./quantities { Measure, Quantities }
+
+pub data Model { economy: Economy, quantities: Quantities }
+
+// The payments at some levels. They balance only in equilibrium.
+pub data Ledger {
+  cells: List<List<F64>>,    // By payee and then payer, as in the table.
+  sales: List<F64>,          // The part of each account's receipts that's from buyers' baskets.
+  basket_prices: List<F64>,  // This is 1 for an account that buys nothing.
+}
+
+pub fn Model.new(economy: Economy) -> Model {
+  Model { economy, quantities: Quantities.new(economy) }
+}
+
+pub fn Model.find_level(self, levels: [F64], measure: Measure, account: Size?) -> F64? {
+  levels[try @quantities.find(measure, account)]
+}
+
+pub fn Model.level(self, levels: [F64], measure: Measure, account: Size? = none) -> F64 {
+  @find_level(levels, measure, account) else panic("the model has each quantity that it uses")
+}
+
+// The level as a multiple of the base year's.
+pub fn Model.growth(self, levels: [F64], measure: Measure, account: Size) -> F64 {
+  at = @quantities.find(measure, account) else panic("the model has each quantity that it uses")
+  levels[at] / @quantities.all[at].base
+}
+
+// The price of the good, the work or the capital that an account sells, if it sells any.
+pub fn Model.selling_price(self, levels: [F64], seller: Size) -> F64? {
+  @find_level(levels, :price, seller)
+    else @find_level(levels, :wage, seller)
+    else @find_level(levels, :rent, seller)
+}
+
+// What a buyer's imports cost in local money, if it imports.
+pub fn Model.local_import_price(self, levels: [F64], buyer: Size) -> F64? {
+  foreign_price = try @find_level(levels, :import_price, buyer)
+  foreign_price * @level(levels, :exchange_rate)
+}
+
+pub fn Model.turnover(self, levels: [F64], industry: Size) -> F64 {
+  @level(levels, :price, industry) * @level(levels, :output, industry)
+}
+
+// The whole income is left if there's no government, and so no tax rate.
+pub fn Model.after_tax(self, levels: [F64], household: Size) -> F64 {
+  tax_rate = @find_level(levels, :tax_rate, household) else 0.0
+  @level(levels, :income, household) * (1.0 - tax_rate)
+}
+
+pub fn Model.ledger(self, levels: [F64]) -> Ledger {
+  size = @economy.actors.size
+  var ledger = Ledger {
+    cells: List.filled(size, List.filled(size, 0.0)),
+    sales: List.filled(size, 0.0),
+    basket_prices: List.filled(size, 1.0),
+  }
+
+  // No basket looks at the price of something that isn't sold, or that it doesn't import.
+  log_prices = List.filled_by(size, seller => (@selling_price(levels, seller) else 1.0).ln())
+  for payer, actor in @economy.actors {
+    for flow in actor.flows {
+      ledger.cells[flow.payee][payer] = @flow_amount(levels, payer, flow)
+    }
+
+    basket = actor.basket else continue
+    quantity = basket.base.total() * @basket_growth(levels, payer)
+    log_import_price = (@local_import_price(levels, payer) else 1.0).ln()
+    price = basket.buy(quantity, log_prices, log_import_price, (seller, amount) => {
+      ledger.cells[seller][payer] = amount
+      ledger.sales[seller] += amount
+    })
+
+    ledger.basket_prices[payer] = price
+  }
+
+  ledger
+}
+
+fn Model.basket_growth(self, levels: [F64], buyer: Size) -> F64 {
+  if @economy.actors[buyer].account.kind is :industry | :tourism {
+    @growth(levels, :output, buyer) / @level(levels, :productivity, buyer)
+  } else {
+    @growth(levels, :purchases, buyer)
+  }
+}
+
+fn Model.flow_amount(self, levels: [F64], payer: Size, flow: Flow) -> F64 {
+  match flow.rule {
+    :export => @level(levels, :exports, flow.payee) * @level(levels, :price, flow.payee)
+    :from_stocks => flow.amount * @level(levels, :price, flow.payee)
+    :payout => flow.amount * @growth(levels, :income, payer)
+    :gift => flow.amount * (@after_tax(levels, payer) / @economy.actors[payer].after_tax())
+    :sales_tax => @level(levels, :tax_rate, payer) * @turnover(levels, payer)
+    :income_tax => @level(levels, :tax_rate, payer) * @level(levels, :income, payer)
+    :household_saving => @level(levels, :saving_rate, payer) * @after_tax(levels, payer)
+    :government_saving => @level(levels, :saving, payer) * @level(levels, :consumer_prices)
+    :transfer => @level(levels, :transfers, flow.payee) * @level(levels, :consumer_prices)
+    :inflow => @level(levels, :inflow, flow.payee) * @level(levels, :exchange_rate)
+  }
+}

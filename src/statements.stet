@@ -1,0 +1,65 @@
+// The lines of a scenario, before they're matched with a model's quantities.
+import ./refusal { Refusal }
+
+pub type Action =
+  | fix
+  | free
+  | change_by_percent(F64)
+  | change_by_points(F64)
+  | set_to(F64)
+  | set_to_percent(F64)
+
+pub data Statement { line: Int, quantity: Text, action: Action }
+
+const forms = """
+  expected one of these, where Q is a quantity such as demand(Tourism):
+    change Q by -20%
+    change Q by 2 points
+    set Q to 150
+    set Q to 12%
+    fix Q
+    free Q
+  """
+
+pub fn read(text: Str) -> List<Statement> {
+  var statements = List<Statement>()
+  for index, untrimmed in text.trim_prefix("\u{feff}").lines() {
+    words = untrimmed.trim()
+    if words.is_empty() or words.starts_with("#") { continue }
+
+    line = index + 1
+    statement = read_statement(line, words) else fail Refusal { line, message: forms }
+    statements.push(statement)
+  }
+
+  statements
+}
+
+fn read_statement(line: Int, text: Str) -> Statement? {
+  verb = try text.words().first()
+  rest = text[verb.size..].trim()
+
+  // An account's name may have spaces and parentheses in it.
+  end = if rest.find_last(')') is some(at) { at + 1 } else { (try rest.words().first()).size }
+  action = try read_action(verb, rest[end..].words().list())
+  Statement { line, quantity: rest[..end], action }
+}
+
+fn read_action(verb: Str, words: [Str]) -> Action? {
+  match (verb, words) {
+    ("fix", []) => :fix
+    ("free", []) => :free
+    ("change", ["by", amount]) => :change_by_percent(try read_number(try amount.strip_suffix("%")))
+    ("change", ["by", amount, "point" | "points"]) => :change_by_points(try read_number(amount))
+    ("set", ["to", amount]) => match amount.strip_suffix("%") {
+      some(percent) => :set_to_percent(try read_number(percent))
+      none => :set_to(try read_number(amount))
+    }
+    else => none
+  }
+}
+
+fn read_number(text: Str) -> F64? {
+  number = try text.to_float()
+  if number.is_finite() { number } else { none }
+}

@@ -11,6 +11,10 @@ pub type Action =
 
 pub data Statement { line: Int, quantity: Text, action: Action }
 
+pub fn Statement.refusal(self, message: Str) -> Refusal { Refusal { line: @line, message } }
+
+pub fn Statement.is_wildcard(self) -> Bool { @quantity.ends_with("(*)") }
+
 const forms = """
   expected one of these, where Q is a quantity such as demand(Tourism):
     change Q by -20%

@@ -1,0 +1,72 @@
+import ./calibration { calibrate }
+import ./samples
+
+fn target(text: Str, name: Str) -> F64? {
+  found = read(text, calibrate(samples.fiji()))
+  at = found.fitted.model.quantities.all.find_where(each => each.name == name)
+  found.targets[at else panic("it's a quantity")]
+}
+
+fn refusal_of(text: Str) -> Text {
+  _ = read(text, calibrate(samples.fiji())) catch refusal { return refusal.in_file("s") }
+  "accepted"
+}
+
+test "each action gives its target" {
+  expect target("", "demand(Tourism)") == 3000.0
+  expect target("", "price(Tourism)") is none
+  expect target("change demand(Tourism) by -25%", "demand(Tourism)") == 2250.0
+  expect target("change tax_rate(Hotels) by 50 points", "tax_rate(Hotels)") == 190.0 / 1960.0 + 0.5
+  expect target("set tax_rate(Hotels) to -25%", "tax_rate(Hotels)") == -0.25
+  expect target("set inflow(Savings) to -5", "inflow(Savings)") == -5.0
+  expect target("fix real_wage(*)\nfree jobs(*)", "real_wage(Skilled)") == 1.0
+  expect target("fix real_wage(*)\nfree jobs(*)", "jobs(Skilled)") is none
+}
+
+test "a line can make an exception to a wildcard, or move what was fixed" {
+  text = "change inflow(*) by 50%\nfix inflow(Rural)"
+  expect target(text, "inflow(Savings)") == 690.0 and target(text, "inflow(Rural)") == 330.0
+  expect target("fix exchange_rate\nset exchange_rate to 2", "exchange_rate") == 2.0
+}
+
+test "too many or too few are rejected with the count" {
+  expect refusal_of("fix real_wage(*)\nchange output(Farming) by 5%\nfree jobs(Skilled)") == """
+    s: the scenario fixes 57 quantities, but the model needs 55 fixed. That's 2 too many
+      it fixes output(Farming)
+      it fixes real_wage(Unskilled)
+      it fixes real_wage(Skilled)
+      it frees jobs(Skilled)
+    """
+  expect refusal_of("free exchange_rate") == """
+    s: the scenario fixes 54 quantities, but the model needs 55 fixed. That's 1 too few
+      it frees exchange_rate
+    """
+}
+
+test "each mistake is named" {
+  (text, start) = each(
+    ("free exchange_rate\nfix output(Farming)", "s: the scenario fixes no price"),
+    (
+      "fix wage(Skiled)",
+      "s:1: this model has no wage(Skiled). It has wage(Unskilled), wage(Skilled)",
+    ),
+    ("fix wages(*)", "s:1: this model has no wages(*). The quantities command"),
+    ("change tax_rate(Hotels) by 5%", "s:1: tax_rate(Hotels) is a rate"),
+    ("set tax_rate(Hotels) to 5", "s:1: tax_rate(Hotels) is a rate"),
+    ("set exchange_rate to 5%", "s:1: exchange_rate isn't a rate"),
+    ("change exchange_rate by 5 points", "s:1: exchange_rate isn't a rate"),
+    ("change inflow(Land) by 5%", "s:1: inflow(Land) is zero"),
+    ("change demand(Tourism) by 1e308%", "s:1: that's too large"),
+    ("set saving_rate(Rural) to 100%", "s:1: saving_rate(Rural) has to stay below 100%"),
+    ("change demand(Tourism) by -100%", "s:1: demand(Tourism) has to stay above zero"),
+    (
+      "set jobs(Skilled) to 9\nfree jobs(Skilled)",
+      "s:2: line 1 has already dealt with jobs(Skilled)",
+    ),
+    ("set jobs(Skilled) to 9\nchange jobs(*) by 1%", "s:2: line 1 has already dealt with"),
+    ("fix jobs(Skilled)\nchange jobs(*) by 1%", "s:2: line 1 has already dealt with"),
+    ("fix jobs(Skilled)\nfree jobs(Skilled)", "s:2: line 1 has already dealt with"),
+  )
+
+  expect refusal_of(text).starts_with(start)
+}

@@ -1,5 +1,6 @@
 // The conditions of an equilibrium.
 import ./model { Ledger, Model }
+import ./newton { Gap }
 
 pub type Equation =
   | balance(Size)        // An account pays what it receives. So an industry makes no excess profit.
@@ -9,11 +10,6 @@ pub type Equation =
   | real_wage(Size)
   | income(Size)
   | consumer_prices
-
-// How far apart an equation's two sides are, and the size of its terms.
-pub data Gap { difference: F64, size: F64 }
-
-pub fn Gap.relative(self) -> F64 { @difference / @size }
 
 // Any one balance follows from the rest, since each payment is also a receipt (Walras's law).
 pub fn equations_of(model: Model) -> List<Equation> {

@@ -1,0 +1,41 @@
+fn gap(difference: F64) -> Gap { Gap { difference, size: 1.0 } }
+
+test "it solves curved equations to the last digits, in any number of steps" {
+  steps = each(1, 3, 50)
+  end = follow(2, steps, (share, point) => [
+    gap(point[0].exp() - 1.0 - share),
+    gap(point[1] - point[0] * point[0]),
+  ])
+
+  expect end.share == 1.0 and end.steps >= steps
+  expect end.point[0].is_near((2.0).ln(), 1e-15)
+  expect end.point[1].is_near((2.0).ln().powi(2), 1e-15)
+}
+
+test "a step that's too long is halved" {
+  end = follow(1, 1, (share, point) => [gap((point[0] - 20.0 * share).atan())])
+  expect end.steps > 1 and end.point[0].is_near(20.0, 1e-13)
+}
+
+test "it stops where the solution ceases to exist" {
+  // (x + 1)^2 = 1 - 2.5 share has no solution past 0.4.
+  _ = follow(1, 7, (share, point) => [gap((point[0] + 1.0).powi(2) - 1.0 + 2.5 * share)]) catch e {
+    expect e is :stuck(last) and last.share.is_near(0.4, 0.001)
+    return
+  }
+
+  expect false
+}
+
+test "a gap that isn't a number is never taken for a solution" {
+  expect follow(1, 2, (share, point) => [
+    gap(if share > 0.6 { F64.nan() } else { point[0] }),
+  ]) fails :stuck(_)
+}
+
+test "it names a coordinate that the equations leave open" {
+  expect follow(2, 1, (share, point) => [
+    gap(point[0] - share),
+    gap(2.0 * (point[0] - share)),
+  ]) fails :undetermined(1)
+}

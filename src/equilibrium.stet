@@ -1,0 +1,107 @@
+// Finds the prices and quantities that clear every market after an experiment's shock.
+import ./calibration { is_equilibrium }
+import ./equations { gaps }
+import ./experiment { Experiment }
+import ./newton { Progress, Steps }
+import ./quantities { Quantity }
+
+// No answer has a wider gap than this in any equation, as a share of that equation's terms.
+const tolerance = 1e-9
+
+pub data Solution { levels: List<F64>, steps: Int }
+
+pub type NoAnswer = undetermined(name: Text) | stuck(share: F64, farthest: Quantity, level: F64)
+
+pub fn solve(experiment: Experiment, steps: Steps) -> Solution {
+  claim if succeeds {
+    is_equilibrium(experiment.fitted.model, experiment.fitted.equations, result.levels, tolerance)
+  }
+
+  claim if succeeds {
+    every at, target in experiment.targets {
+      if target is some(level) { identical(result.levels[at], level) }
+    }
+  }
+
+  fitted = experiment.fitted
+  end = follow(experiment, steps)
+  levels = with_targets(levels_at(experiment, end.share, end.point), experiment.targets)
+  if not is_equilibrium(fitted.model, fitted.equations, levels, tolerance) {
+    panic("the solver stopped where the markets don't clear")
+  }
+
+  Solution { levels, steps: end.steps }
+}
+
+fn follow(experiment: Experiment, steps: Steps) -> Progress {
+  fitted = experiment.fitted
+  unknowns = unknowns_of(experiment)
+  newton.follow(unknowns.size, steps, (share, point) => {
+    gaps(fitted.model, fitted.equations, levels_at(experiment, share, point))
+  }) catch failure {
+    match failure {
+      :undetermined(coordinate) => fail NoAnswer.undetermined(unknowns[coordinate].name)
+      :stuck(last) => {
+        at = last.point.find_max_by(move => move.abs()) else panic("every model has unknowns")
+        fail NoAnswer.stuck(last.share, unknowns[at], level_after(unknowns[at], last.point[at]))
+      }
+    }
+  }
+}
+
+// The solver's point has a move for each of these.
+fn unknowns_of(experiment: Experiment) -> List<Quantity> {
+  var unknowns = List<Quantity>()
+  for at, quantity in experiment.fitted.model.quantities.all {
+    if experiment.targets[at] is none { unknowns.push(quantity) }
+  }
+
+  unknowns
+}
+
+fn levels_at(experiment: Experiment, share: F64, point: [F64]) -> List<F64> {
+  var levels = List<F64>(), unknown = 0
+  for at, quantity in experiment.fitted.model.quantities.all {
+    if experiment.targets[at] is some(target) {
+      levels.push(level_after(quantity, share * move_to(quantity, target)))
+    } else {
+      levels.push(level_after(quantity, point[unknown]))
+      unknown += 1
+    }
+  }
+
+  levels
+}
+
+// A move is a distance from the base, which doesn't depend on the unit of money.
+fn level_after(quantity: Quantity, move: F64) -> F64 {
+  match quantity.key.measure.form {
+    :positive => quantity.base * move.exp()
+    :signed | :rate => quantity.base + move * quantity.scale
+  }
+}
+
+fn move_to(quantity: Quantity, level: F64) -> F64 {
+  match quantity.key.measure.form {
+    :positive => (level / quantity.base).ln()
+    :signed | :rate => (level - quantity.base) / quantity.scale
+  }
+}
+
+// Going to a move and back rounds a target, so this puts back the exact one.
+fn with_targets(levels: [F64], targets: [F64?]) -> List<F64> {
+  List.filled_by(targets.size, at => targets[at] else levels[at])
+}
+
+pub fn NoAnswer.describe(self) -> Text {
+  match self {
+    :undetermined(name) => """
+      the scenario fixes the right number of quantities, but they don't determine {name}
+        Some of those that it fixes may depend on each other, or an elasticity may leave no room to adjust.
+      """
+    :stuck(share, farthest, level) => """
+      no equilibrium was found beyond {(share * 100.0).floor()}% of the shock
+        By then {farthest.name} had moved the most, from {farthest.base.to_fixed(3).with_commas()} to {level.to_fixed(3).with_commas()}.
+      """
+  }
+}

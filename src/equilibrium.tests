@@ -1,0 +1,93 @@
+import ./calibration { calibrate }
+import ./economy { Economy }
+import ./samples
+import ./scenario
+
+// The level of each quantity after the scenario, by its name.
+fn outcome(economy: Economy, text: Str, steps: Steps = 4) -> Map<Text, F64> {
+  experiment = scenario.read(text, calibrate(economy))
+  solution = solve(experiment, steps)
+  var levels = Map<Text, F64>()
+  for at, quantity in experiment.fitted.model.quantities.all {
+    levels[quantity.name] = solution.levels[at]
+  }
+
+  levels
+}
+
+fn has_level(levels: Map<Text, F64>, name: Str, expected: F64) -> Bool {
+  levels.get(name) is some(level) and level.is_near(expected, 1e-11 * max(expected.abs(), 1.0))
+}
+
+test "with no shock, nothing moves" {
+  levels = outcome(samples.fiji(), "")
+  for quantity in calibrate(samples.fiji()).model.quantities.all {
+    expect has_level(levels, quantity.name, quantity.base)
+  }
+}
+
+// With every elasticity at 1, each share of spending stays the same, so this can be done by hand.
+test "a closed economy of two industries agrees with the textbook" {
+  levels = outcome(
+    samples.economy_of(
+      ",A,B,L,K,H\nA,,,,,40\nB,,,,,60\nL,30,15,,,\nK,10,45,,,\nH,,,45,55,\n",
+      "account,kind,between_factors,between_goods\nA,industry,1,\nB,industry,1,\nL,labour,,\nK,capital,,\nH,household,,1\n",
+    ),
+    "change jobs(L) by 100%\nfix rent(K)\nfree consumer_prices",
+  )
+
+  expect has_level(levels, "wage(L)", 0.5)
+  expect has_level(levels, "output(A)", 40.0 * (2.0).pow(0.75))
+  expect has_level(levels, "output(B)", 60.0 * (2.0).pow(0.25))
+  expect has_level(levels, "purchases(H)", 100.0 * (2.0).pow(0.45))
+}
+
+// The islanders only work in tourism, and spend it all on imports.
+fn resort(demand_elasticity: F64) -> Economy {
+  samples.economy_of(
+    ",T,H,W\nT,,,100\nH,100,,\nW,,100,\n",
+    "account,kind,export_demand\nT,tourism,{demand_elasticity}\nH,household,\nW,world,\n",
+  )
+}
+
+test "when fewer want to come, wages fall until as many come as before" {
+  levels = outcome(resort(2.0), "change demand(T) by -20%")
+  expect has_level(levels, "exports(T)", 100.0)
+  expect has_level(levels, "wage(H)", (0.8).sqrt())
+  expect has_level(levels, "purchases(H)", 100.0 * (0.8).sqrt())
+}
+
+test "if wages can't fall, jobs do" {
+  levels = outcome(resort(2.0), "change demand(T) by -20%\nfix wage(H)\nfree jobs(H)")
+  expect has_level(levels, "jobs(H)", 80.0) and has_level(levels, "purchases(H)", 80.0)
+}
+
+test "the right count of the wrong quantities is rejected, even with no shock" {
+  expect outcome(resort(0.0), "") fails :undetermined(_)
+  expect outcome(
+    samples.fiji(),
+    "fix output(Tourism)\nfix exports(Tourism)\nfree jobs(*)",
+  ) fails :undetermined(_)
+}
+
+test "a shock that no prices can absorb says how far it got" {
+  // The islanders earn 100, so halfway to sending 200 abroad, they have nothing to live on.
+  // Dearer imports make their purchases fall further than their income does.
+  _ = outcome(
+    resort(2.0),
+    "set inflow(H) to -200\nchange import_price(H) by 10%",
+  ) catch NoAnswer(failure) {
+    expect failure is :stuck(share, farthest, _)
+      and share.is_near(0.5, 0.001)
+      and farthest.name == "purchases(H)"
+    return
+  }
+
+  expect false
+}
+
+test "tourism can all but vanish, or boom" {
+  percent = each(-99.99, 400.0)
+  levels = outcome(samples.fiji(), "change demand(Tourism) by {percent}%", 1)
+  expect has_level(levels, "demand(Tourism)", 3000.0 * (1.0 + percent / 100.0))
+}

@@ -1,0 +1,30 @@
+import ./calibration { calibrate }
+import ./equilibrium
+import ./samples
+import ./scenario
+
+fn measure(text: Str, look: fn(Volumes)) {
+  experiment = scenario.read(text, calibrate(samples.fiji()))
+  solution = equilibrium.solve(experiment, 2)
+  look(Volumes.new(experiment.fitted.model, solution.levels))
+}
+
+test "the base year's volumes are sums from the table, even if money has lost half its value" {
+  measure(each("", "set exchange_rate to 2"), volumes => {
+    // GDP from incomes: wages, rents and the industries' taxes.
+    expect volumes.gdp().is_near(2330.0 + 2850.0 + 3260.0 + 280.0 + 1080.0, 1e-8)
+    expect volumes.spending(:savings).is_near(2220.0, 1e-8)
+    expect volumes.total_imports().is_near(5770.0, 1e-8)
+    expect volumes.trade_balance(16).is_near(4860.0 - 5770.0, 1e-8)
+    expect volumes.jobs_at(0).is_near(235e3 * 520.0 / 2330.0 + 105e3 * 50.0 / 2850.0, 1e-6)
+    expect volumes.purchasing_power(11).is_near(1960.0, 1e-8)
+  })
+}
+
+test "after a shock, jobs add up and purchasing power follows what's bought" {
+  measure("change demand(Tourism) by -20%\nchange import_price(*) by 10%", volumes => {
+    expect volumes.sum_over_accounts(at => volumes.jobs_at(at)).is_near(340e3, 1e-6)
+    growth = volumes.level(:purchases, 11) / 1720.0
+    expect growth < 0.99 and volumes.purchasing_power(11).is_near(1960.0 * growth, 1e-8)
+  })
+}

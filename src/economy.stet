@@ -83,6 +83,10 @@ pub fn Economy.find_kind(self, kind: Kind) -> Size? {
   @actors.find_where(actor => actor.account.kind == kind)
 }
 
+pub fn Economy.counts_workers(self) -> Bool {
+  @actors.any(actor => actor.sells_work() and actor.account.workers is not none)
+}
+
 fn read_actor(payments: Table, listed: [Account], at: Size) -> Actor {
   account = listed[at]
   if payments.cells[at].all(cell => cell == 0) and payments.cells.all(row => row[at] == 0) {

@@ -4,19 +4,31 @@ import io
 import ./accounts
 import ./calibration { Calibrated, calibrate }
 import ./economy { Economy }
+import ./equilibrium
+import ./newton { Steps }
 import ./refusal { Refusal }
+import ./report
+import ./results
+import ./scenario
 import ./table_file
 
 // Fits a model of a small economy to a table of payments, and works out what a shock does to it.
 type Command =
   | check(payments: cli.File, accounts: cli.File)  // fit the model to the table
+  | run(payments: cli.File, accounts: cli.File, scenario: cli.File, RunOptions)  // apply a shock
+
+data RunOptions {
+  steps: Steps = 10,  // apply the shock in at least this many steps
+}
 
 Command is cli.Cli
+RunOptions is cli.Cli
 
 table Exit    | code: u8 {
   refused     | 1
   unreadable  | 2
   output_lost | 3
+  no_answer   | 4
 }
 
 type Failure { exit: Exit, message: Text }
@@ -40,6 +52,9 @@ fn load_model(table_name: cli.File, accounts_name: cli.File) -> Calibrated {
 fn answer(command: Command) -> Text {
   match command {
     :check(table_name, accounts_name) => summary(load_model(table_name, accounts_name))
+    :run(table_name, accounts_name, scenario_name, options) => {
+      run_scenario(load_model(table_name, accounts_name), scenario_name, options)
+    }
   }
 }
 
@@ -51,7 +66,26 @@ fn summary(fitted: Calibrated) -> Text {
     """
 }
 
-fn run(command: Command) {
+fn run_scenario(fitted: Calibrated, file: cli.File, options: RunOptions) -> Text {
+  experiment = load(file, text => scenario.read(text, fitted))
+  solution = equilibrium.solve(experiment, options.steps) catch reason {
+    exit: Exit = match reason {
+      :undetermined(_) => :refused
+      :stuck(_, _, _) => :no_answer
+    }
+
+    fail Failure { exit, message: "{file}: {reason.describe()}" }
+  }
+
+  """
+    The model reproduces the table. Every market clears after the shock, which took {solution.steps.with_noun("step", "steps")}.
+    Amounts are at the table's prices, except income after tax and the trade balance.
+
+    {report.as_text(results.sections(experiment, solution.levels))}
+    """
+}
+
+fn print_answer(command: Command) {
   output = answer(command)
   io.with_stdout(add => add(output)) catch e {
     fail Failure { exit: :output_lost, message: "the output is incomplete: {e}" }
@@ -60,7 +94,7 @@ fn run(command: Command) {
 
 fn main() -> u8 {
   command = cli.read<Command>("island") catch e { return cli.report(e) }
-  run(command) catch failure {
+  print_answer(command) catch failure {
     io.print_error("island: {failure.message}")
     return failure.exit.code
   }

@@ -2,10 +2,14 @@
 import server/scenarios { CommandResult, run_command, write_file }
 import ./samples
 
+const tourism: [u8] = embed "../example/tourism.txt"
+const tourism_report: [u8] = embed "../example/tourism.out"
+
 fn with_tool(scene: fn()) {
   files: List<(Str, [u8])> = [
     ("table.csv", samples.fiji_table),
     ("accounts.csv", samples.fiji_accounts),
+    ("tourism.txt", tourism),
   ]
   scenarios.run(main, autostart: false, files: files, scene)
 }
@@ -51,5 +55,38 @@ test "a missing file or a wrong command exits with 2" with scenarios {
       == CommandResult { exit_code: 2, stderr: "island: x: no such file or folder\n" }
     expect run_command("chick").exit_code == 2
     expect run_command("--help").stdout.contains("usage")
+  })
+}
+
+fn run_text(text: Str) -> CommandResult {
+  write_file("s", text)
+  run_command("run table.csv accounts.csv s")
+}
+
+test "a scenario with the wrong count is rejected with the count" with scenarios {
+  with_tool(() => {
+    expect run_text("change exports(Tourism) by -20%") == refused("""
+      s: the scenario fixes 56 quantities, but the model needs 55 fixed. That's 1 too many
+        it fixes exports(Tourism)
+      """)
+  })
+}
+
+test "no results are printed unless there's an answer" with scenarios {
+  with_tool(() => {
+    open = run_text("fix output(Tourism)\nfix exports(Tourism)\nfree jobs(*)")
+    expect open.exit_code == 1 and open.stdout == "" and open.stderr.contains("don't determine")
+
+    stuck = run_text("change purchases(Government) by 500%")
+    expect stuck.exit_code == 4 and stuck.stdout == ""
+    expect stuck.stderr.contains("purchases(Savings) had moved the most, from 2,220.000 to 0.")
+    expect run_command("run table.csv accounts.csv tourism.txt --steps 0").exit_code == 2
+  })
+}
+
+test "the example's report" with scenarios {
+  with_tool(() => {
+    result = run_command("run table.csv accounts.csv tourism.txt")
+    expect result == CommandResult { stdout: tourism_report.utf8_lossy() }
   })
 }

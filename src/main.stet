@@ -15,14 +15,18 @@ import ./table_file
 // Fits a model of a small economy to a table of payments, and works out what a shock does to it.
 type Command =
   | check(payments: cli.File, accounts: cli.File)  // fit the model to the table
+  | quantities(payments: cli.File, accounts: cli.File)  // list what a scenario can name
   | run(payments: cli.File, accounts: cli.File, scenario: cli.File, RunOptions)  // apply a shock
 
 data RunOptions {
-  steps: Steps = 10,  // apply the shock in at least this many steps
+  steps: Steps = 10,     // apply the shock in at least this many steps
+  show: Show = :report,  // a report, its figures as CSV, or the new table of payments
 }
 
+type Show = report | csv | payments
+
 Command is cli.Cli
-RunOptions is cli.Cli
+RunOptions is cli.Cli { show as "--show" }
 
 table Exit    | code: u8 {
   refused     | 1
@@ -52,6 +56,9 @@ fn load_model(table_name: cli.File, accounts_name: cli.File) -> Calibrated {
 fn answer(command: Command) -> Text {
   match command {
     :check(table_name, accounts_name) => summary(load_model(table_name, accounts_name))
+    :quantities(table_name, accounts_name) => {
+      results.quantity_list(load_model(table_name, accounts_name).model)
+    }
     :run(table_name, accounts_name, scenario_name, options) => {
       run_scenario(load_model(table_name, accounts_name), scenario_name, options)
     }
@@ -77,12 +84,15 @@ fn run_scenario(fitted: Calibrated, file: cli.File, options: RunOptions) -> Text
     fail Failure { exit, message: "{file}: {reason.describe()}" }
   }
 
-  """
-    The model reproduces the table. Every market clears after the shock, which took {solution.steps.with_noun("step", "steps")}.
-    Amounts are at the table's prices, except income after tax and the trade balance.
-
-    {report.as_text(results.sections(experiment, solution.levels))}
-    """
+  match options.show {
+    :report => results.introduction(solution.steps)
+      + report.as_text(results.sections(experiment, solution.levels))
+    :csv => report.as_csv(results.sections(experiment, solution.levels))
+    :payments => {
+      model = fitted.model
+      report.payments_as_csv(model.economy.payments.names, model.ledger(solution.levels).cells)
+    }
+  }
 }
 
 fn print_answer(command: Command) {

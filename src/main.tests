@@ -1,4 +1,5 @@
 // These tests run the real main on a simulated machine.
+import csv
 import server/scenarios { CommandResult, run_command, write_file }
 import ./samples
 
@@ -88,5 +89,52 @@ test "the example's report" with scenarios {
   with_tool(() => {
     result = run_command("run table.csv accounts.csv tourism.txt")
     expect result == CommandResult { stdout: tourism_report.utf8_lossy() }
+  })
+}
+
+fn printed_payments(scenario_text: Str) -> List<List<F64>> {
+  write_file("s", scenario_text)
+  printed = run_command("run table.csv accounts.csv s --show payments").stdout
+  csv.rows(printed, ',')[1..].map(row => row[1..].map(cell => {
+    if cell.is_empty() { 0.0 } else { cell.to_float() else panic("a payment is a number") }
+  }))
+}
+
+test "with no shock the table is printed back, and after one it still balances" with scenarios {
+  with_tool(() => {
+    original = samples.fiji().payments.cells
+    expect printed_payments("").map(row => row.map(amount => amount.round().to_int_clamped()))
+      == original
+
+    after = printed_payments("change demand(Tourism) by -20%")
+    expect after[6][16] < 2500.0
+    for at, row in after { expect row.sum().is_near(after.sum(each => each[at]), 1e-9) }
+  })
+}
+
+test "the figures can be had as CSV" with scenarios {
+  with_tool(() => {
+    result = run_command("run table.csv accounts.csv tourism.txt --show csv --steps 1")
+    expect result.stdout.contains("\nOutput,Farming,output,1630,1718.")
+  })
+}
+
+test "the quantities are listed as a scenario names them" with scenarios {
+  with_tool(() => {
+    write_file("table.csv", ",A,B\nA,,5\nB,5,\n")
+    write_file("accounts.csv", "account,kind,workers\nA,industry,\nB,household,1200\n")
+    expect run_command("quantities table.csv accounts.csv").stdout == """
+      quantity         level  by default
+      price(A)         1.000  free
+      output(A)          5.0  free
+      productivity(A)  1.000  fixed
+      income(B)          5.0  free
+      wage(B)          1.000  free
+      real_wage(B)     1.000  free
+      jobs(B)          1,200  fixed
+      purchases(B)       5.0  free
+      consumer_prices  1.000  fixed
+
+      """
   })
 }

@@ -1,4 +1,5 @@
 // Lays out figures from before and after a shock.
+import csv
 import unicode { Align }
 
 pub type Unit = money | people | index | rate
@@ -70,3 +71,45 @@ fn with_sign(number: Str) -> Text {
 }
 
 fn is_zero(number: Str) -> Bool { number.bytes.all(byte => byte is '-' | '0' | '.') }
+
+// Has a line for each figure, unrounded. A rate is a fraction.
+pub fn as_csv(sections: [Section]) -> Text {
+  var out = csv.Writer.for_people(',', line_ending: :lf)
+  out.write_row(["section", "item", "measure", "before", "after", "percent change"])
+  for section in sections {
+    for row in section.rows {
+      for at, figure in row.figures {
+        change = figure.percent_change().map(percent => "{percent}") else ""
+        out.write_row([
+          section.title,
+          row.name,
+          section.measures[at],
+          "{figure.before}",
+          "{figure.after}",
+          change,
+        ])
+      }
+    }
+  }
+
+  out.take_text()
+}
+
+// A table of payments, laid out like the one that was read.
+pub fn payments_as_csv(names: [Text], cells: [List<F64>]) -> Text {
+  var out = csv.Writer.for_people(',', line_ending: :lf)
+  out.write_cell("")
+  for name in names { out.write_cell(name) }
+  out.end_row()
+
+  for payee, row in cells {
+    out.write_cell(names[payee])
+    for amount in row {
+      out.write_cell(if amount == 0.0 { "" } else { "{amount}" })
+    }
+
+    out.end_row()
+  }
+
+  out.take_text()
+}

@@ -39,3 +39,17 @@ test "each section is a table" {
 
     """
 }
+
+test "CSV has every figure, and no name can run as a formula" {
+  expect csv.rows(as_csv(two_sections()), ',') == [
+    ["section", "item", "measure", "before", "after", "percent change"],
+    ["Work", "Café, bar", "jobs", "2000", "1500", "-25"],
+    ["Work", "Café, bar", "wage", "1", "1.5", "50"],
+    ["Tax", "'=A1", "rate", "0", "0.25", ""],
+  ]
+}
+
+test "payments are laid out like the table" {
+  expect csv.rows(payments_as_csv(["A", "B"], [[0.0, 2.5], [-1.0, 0.0]]), ',')
+    == [["", "A", "B"], ["A", "", "2.5"], ["B", "-1", ""]]
+}

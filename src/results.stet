@@ -1,4 +1,5 @@
 // Chooses the figures that a report shows.
+import unicode
 import ./economy { Actor }
 import ./experiment { Experiment }
 import ./model { Model }
@@ -7,6 +8,15 @@ import ./report { Figure, Row, Section, Unit }
 import ./volumes { Volumes }
 
 type Comparison { model: read Model, before: Volumes, after: Volumes }
+
+pub fn introduction(steps: Int) -> Text {
+  """
+    The model reproduces the table. Every market clears after the shock, which took {steps.with_noun("step", "steps")}.
+    Amounts are at the table's prices, except income after tax and the trade balance.
+
+
+    """
+}
 
 // A section with nothing in it is left out.
 pub fn sections(experiment: Experiment, levels: [F64]) -> List<Section> {
@@ -28,7 +38,17 @@ pub fn sections(experiment: Experiment, levels: [F64]) -> List<Section> {
   all.filter(section => not section.rows.is_empty())
 }
 
-pub fn unit_of(model: Model, measure: Measure) -> Unit {
+pub fn quantity_list(model: Model) -> Text {
+  var rows: List<List<Text>> = [["quantity", "level", "by default"]]
+  for quantity in model.quantities.all {
+    level = unit_of(model, quantity.key.measure).format(quantity.base)
+    rows.push([quantity.name, level, if quantity.is_fixed_by_default { "fixed" } else { "free" }])
+  }
+
+  unicode.format_table(rows, [:left, :right, :left])
+}
+
+fn unit_of(model: Model, measure: Measure) -> Unit {
   match measure {
     :price | :productivity | :import_price | :wage | :real_wage | :rent => :index
     :exchange_rate | :consumer_prices => :index

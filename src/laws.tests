@@ -1,0 +1,134 @@
+// Laws that any answer has to obey, tried on made-up economies.
+import random
+import ./calibration { calibrate }
+import ./economy { Economy }
+import ./equilibrium
+import ./model { Model }
+import ./samples
+import ./scenario
+
+const names: List<Text> = ["A", "B", "T", "L", "K", "H", "J", "G", "S", "W"]
+
+const kinds: List<Text> = [
+  "industry", "industry", "tourism", "labour", "capital", "household", "household", "government",
+  "savings", "world",
+]
+
+// Money goes round each of these circles, so the table balances. Every economy has the first few.
+const needed_circles: List<Text> = ["ALH", "BKJ", "WALH", "WBLJ", "WTALH", "WTBKJ", "SALH", "GBLJ"]
+
+const other_circles: List<Text> = [
+  "AB", "AA", "AH", "AG", "AW", "BW", "TW", "AKH", "BLH", "AKW", "BKS", "AKG", "GLH", "GH", "HJ",
+  "WH", "WS", "WG", "WLH", "GSALH",
+]
+
+// The same seed gives the same economy, in a unit of money that's `scale` times smaller.
+fn economy_of(seed: u32, scale: Int = 1) -> Economy {
+  var rng = random.new(seed), cells = List.filled(names.size, List.filled(names.size, 0))
+  for circle in needed_circles {
+    send_round(edit cells, circle, (100 + rng.below(400)) * scale)
+  }
+
+  for circle in other_circles {
+    if rng.below(2) == 0 { send_round(edit cells, circle, (1 + rng.below(200)) * scale) }
+  }
+
+  var table_text = ",{names.join(",")}\n"
+  var accounts_text = "account,kind,between_factors,between_goods,local_or_imported,export_demand\n"
+  for at, name in names {
+    table_text.add("{name},{cells[at].map(cell => "{cell}").join(",")}\n")
+    choices = [F64(1 + rng.below(6)) / 2.0, F64(rng.below(5)) / 2.0, F64(rng.below(9)) / 2.0]
+    accounts_text.add(
+      "{name},{kinds[at]},{choices.map(each => "{each}").join(",")},{2 + rng.below(8)}\n"
+    )
+  }
+
+  samples.economy_of(table_text, accounts_text)
+}
+
+// Each account in the circle pays the next.
+fn send_round(edit cells: List<List<Int>>, circle: Str, amount: Int) {
+  stops = circle.char_list().map(letter => names.find("{letter}") else panic("it's an account"))
+  for at, payer in stops { cells[stops[(at + 1) % stops.size]][payer] += amount }
+}
+
+const shock = """
+  change demand(T) by -20%
+  change productivity(A) by -5%
+  change tax_rate(B) by 3 points
+  change import_price(*) by 4%
+
+  """
+
+type Outcome { model: Model, levels: List<F64> }
+
+fn outcome(economy: Economy, text: Str, steps: Int = 2) -> Outcome {
+  experiment = scenario.read(text, calibrate(economy))
+  Outcome { model: experiment.fitted.model, levels: equilibrium.solve(experiment, steps).levels }
+}
+
+fn Outcome.cells(self) -> List<List<F64>> { @model.ledger(@levels).cells }
+
+fn Outcome.level(self, name: Str) -> F64 {
+  @levels[@model.quantities.all.find_where(each => each.name == name) else panic("it's a quantity")]
+}
+
+fn expect_payments(found: Outcome, reference: Outcome, factor: F64) {
+  cells = found.cells()
+  for payee, row in reference.cells() {
+    for payer, amount in row { expect (cells[payee][payer] / factor).is_near(amount, 1e-8) }
+  }
+}
+
+test "every account balances, and every market clears" (seed: u32) {
+  after = outcome(economy_of(seed), shock)
+  cells = after.cells()
+  for at, row in cells { expect row.sum().is_near(cells.sum(each => each[at]), 1e-8) }
+  for at, name in ["A", "B", "T"] {
+    expect (cells[at].sum() / after.level("price({name})")).is_near(
+      after.level("output({name})"),
+      1e-8,
+    )
+  }
+
+  // The world's payments to labour aren't wages paid here.
+  expect (cells[3][..9].sum() / after.level("wage(L)")).is_near(after.level("jobs(L)"), 1e-8)
+  expect (cells[4].sum() / after.level("rent(K)")).is_near(after.level("stock(K)"), 1e-8)
+}
+
+test "the number of steps makes no difference" (seed: u32) {
+  expect_payments(outcome(economy_of(seed), shock, 1), outcome(economy_of(seed), shock, 9), 1.0)
+}
+
+test "the table's unit of money makes no difference" (seed: u32) {
+  expect_payments(
+    outcome(economy_of(seed, 1_000_000_000_000), shock),
+    outcome(economy_of(seed), shock),
+    1e12,
+  )
+}
+
+test "a devaluation raises every price alike, and changes nothing real" (seed: u32) {
+  before = outcome(economy_of(seed), shock)
+  after = outcome(economy_of(seed), "{shock}set exchange_rate to 3")
+  expect_payments(after, before, 3.0)
+  for at, quantity in after.model.quantities.all {
+    factor = if quantity.key.measure.is_nominal { 3.0 } else { 1.0 }
+    expect after.levels[at].is_near(before.levels[at] * factor, 1e-8)
+  }
+}
+
+test "with twice as much of everything, every payment doubles" (seed: u32) {
+  doubled = ["jobs", "stock", "demand", "inflow", "transfers"].map(
+    measure => "change {measure}(*) by 100%\n"
+  )
+  after = outcome(economy_of(seed), "{doubled.join("")}change purchases(G) by 100%")
+  expect_payments(after, outcome(economy_of(seed), ""), 2.0)
+}
+
+test "fixing a result and freeing its cause gives the same answer" (seed: u32) {
+  first = outcome(economy_of(seed), "change demand(T) by -20%")
+  second =
+    outcome(economy_of(seed), "set exports(T) to {first.level("exports(T)")}\nfree demand(T)")
+  expect_payments(second, first, 1.0)
+}

@@ -1,0 +1,48 @@
+#!/usr/bin/env python3
+"""Runs the built program on a large economy, whose industries differ a millionfold in size.
+
+Every industry buys from every other. To try another number of industries, pass it.
+"""
+import csv, math, os, pathlib, random, subprocess, sys
+
+count = int(sys.argv[1]) if len(sys.argv) > 1 else 120
+rng = random.Random(1)
+industries = [f"Industry {n}" for n in range(count)]
+factors = [f"Labour {n}" for n in range(6)] + ["Capital", "Land"]
+households = [f"Household {n}" for n in range(10)]
+kinds = {name: name.split()[0].lower() for name in industries + factors + households}
+kinds.update(Land="capital", Government="government", Savings="savings", World="world")
+cells = {payee: dict.fromkeys(kinds, 0) for payee in kinds}
+
+
+def send_round(amount, *circle):
+    for payer, payee in zip(circle, circle[1:] + circle[:1]):
+        cells[payee][payer] += int(amount)
+
+
+size = {name: 10 ** rng.uniform(5, 11) for name in industries}
+for at, name in enumerate(industries):
+    for other in industries[:at]:
+        send_round(min(size[name], size[other]) * rng.uniform(1, 20) / count, name, other)
+    for household in households:
+        send_round(size[name] * rng.uniform(0.5, 1.5), name, rng.choice(factors), household)
+    for buyers in [["World"], ["Savings"], ["Government"], ["Government", "Savings"]]:
+        send_round(size[name] * rng.uniform(1, 3), name, rng.choice(factors), rng.choice(households), *buyers)
+    send_round(size[name], name, "World")
+    send_round(size[name], name, "Government")
+
+with open("table.csv", "w") as file:
+    csv.writer(file).writerows([["", *kinds]] + [[name, *row.values()] for name, row in cells.items()])
+with open("accounts.csv", "w") as file:
+    file.write("account,kind,between_factors,between_goods,local_or_imported,export_demand\n")
+    for name, kind in kinds.items():
+        file.write(f"{name},{kind},{rng.uniform(0.2, 1.5)},{rng.random()},{rng.uniform(0, 4)},{rng.uniform(2, 8)}\n")
+pathlib.Path("scenario.txt").write_text("change demand(*) by -20%\nchange productivity(Industry 0) by -30%\n")
+
+command = [os.environ["PROGRAM"], "run", "table.csv", "accounts.csv", "scenario.txt", "--show", "payments"]
+_, *rows = csv.reader(subprocess.check_output(command, text=True).splitlines())
+after = [[float(cell or 0) for cell in row[1:]] for row in rows]
+assert len(after) == len(kinds)
+assert sum(after[-1]) < 0.99 * sum(cells["World"].values()), "imports should have fallen"
+for at, row in enumerate(after):
+    assert math.isclose(sum(row), sum(each[at] for each in after), rel_tol=1e-9), rows[at][0]

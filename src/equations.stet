@@ -36,8 +36,10 @@ pub fn gaps(model: Model, equations: [Equation], levels: [F64]) -> List<Gap> {
     :factor_market(at) => between(ledger.sales[at], value_on_offer(model, levels, at))
     :export_demand(at, elasticity) => {
       foreign_price = model.level(levels, :price, at) / model.level(levels, :exchange_rate)
-      wanted = model.level(levels, :demand, at) * foreign_price.pow(-elasticity)
-      between(model.level(levels, :exports, at), wanted)
+      log_ratio = model.level(levels, :exports, at).ln() - model.level(levels, :demand, at).ln()
+
+      // In logarithms this is a straight line, so even a huge elasticity is easy to solve.
+      Gap { difference: log_ratio + elasticity * foreign_price.ln(), size: 1.0 + elasticity }
     }
     :real_wage(at) => between(
       model.level(levels, :real_wage, at),

@@ -83,7 +83,7 @@ fn level_after(quantity: Quantity, move: F64) -> F64 {
 
 fn move_to(quantity: Quantity, level: F64) -> F64 {
   match quantity.key.measure.form {
-    :positive => (level / quantity.base).ln()
+    :positive => level.ln() - quantity.base.ln()
     :signed | :rate => (level - quantity.base) / quantity.scale
   }
 }

@@ -91,3 +91,13 @@ test "tourism can all but vanish, or boom" {
   levels = outcome(samples.fiji(), "change demand(Tourism) by {percent}%", 1)
   expect has_level(levels, "demand(Tourism)", 3000.0 * (1.0 + percent / 100.0))
 }
+
+test "with a huge elasticity of demand, an exporter takes the world's price" {
+  levels = outcome(resort(each(1e6, 1e12)), "change jobs(H) by 50%")
+  expect has_level(levels, "exports(T)", 150.0)
+  expect levels.get("price(T)") is some(price) and price.is_near(1.0, 1e-6)
+}
+
+test "a target near zero isn't mistaken for a bad choice of what to fix" {
+  expect outcome(samples.fiji(), "set demand(Transport) to 1e-322") fails :stuck(_, _, _)
+}

@@ -25,7 +25,7 @@ pub fn solve(experiment: Experiment, steps: Steps) -> Solution {
 
   fitted = experiment.fitted
   end = follow(experiment, steps)
-  levels = with_targets(levels_at(experiment, end.share, end.point), experiment.targets)
+  levels = levels_at(experiment, 1.0, end.point)
   if not is_equilibrium(fitted.model, fitted.equations, levels, tolerance) {
     panic("the solver stopped where the markets don't clear")
   }
@@ -63,7 +63,10 @@ fn levels_at(experiment: Experiment, share: F64, point: [F64]) -> List<F64> {
   var levels = List<F64>(), unknown = 0
   for at, quantity in experiment.fitted.model.quantities.all {
     if experiment.targets[at] is some(target) {
-      levels.push(level_after(quantity, share * move_to(quantity, target)))
+      // Going to a move and back would round the target.
+      levels.push(
+        if share == 1.0 { target } else { level_after(quantity, share * move_to(quantity, target)) }
+      )
     } else {
       levels.push(level_after(quantity, point[unknown]))
       unknown += 1
@@ -86,11 +89,6 @@ fn move_to(quantity: Quantity, level: F64) -> F64 {
     :positive => level.ln() - quantity.base.ln()
     :signed | :rate => (level - quantity.base) / quantity.scale
   }
-}
-
-// Going to a move and back rounds a target, so this puts back the exact one.
-fn with_targets(levels: [F64], targets: [F64?]) -> List<F64> {
-  List.filled_by(targets.size, at => targets[at] else levels[at])
 }
 
 pub fn NoAnswer.describe(self) -> Text {

@@ -5,7 +5,7 @@ Construction,industry,0.8,0.2,1,,
 Hotels,industry,0.6,0.2,1.5,,
 Transport,industry,0.7,0.2,0.5,3,
 Services,industry,0.9,0.2,1.5,3,
-Tourism,tourism,,0.3,0.5,2,
+Tourism,industry,,0.3,0.5,2,
 Unskilled,labour,,,,,235000
 Skilled,labour,,,,,105000
 Capital,capital,,,,,

@@ -5,7 +5,6 @@ import ./sheet { Row }
 // The table can have at most one account of a kind that `is_single`.
 pub table Kind | is_single: Bool {
   industry     | false
-  tourism      | false
   labour       | false
   capital      | false
   household    | false

@@ -22,24 +22,24 @@ pub table Rule      | is_lever: Bool {
 type Role = hire | local_good | imported | ruled(Rule) | unknown
 
 table role_of(payer: Kind, payee: Kind) -> Role {
-  :labour or :capital   | :industry or :tourism                 => :unknown
-  :labour or :capital   | _                                     => :ruled(:payout)
-  :world                | :industry or :tourism                 => :ruled(:export)
-  :world                | :world                                => :unknown
-  :world                | _                                     => :ruled(:inflow)
-  _                     | :labour or :capital                   => :hire
-  _                     | :industry or :tourism                 => :local_good
-  _                     | :world                                => :imported
-  :industry or :tourism | :household                            => :hire
-  :industry or :tourism | :government                           => :ruled(:sales_tax)
-  :industry or :tourism | :savings                              => :unknown
-  :household            | :household                            => :ruled(:gift)
-  :household            | :government                           => :ruled(:income_tax)
-  :household            | :savings                              => :ruled(:household_saving)
-  :government           | :household                            => :ruled(:transfer)
-  :government           | :savings                              => :ruled(:government_saving)
-  :government           | :government                           => :unknown
-  :savings              | :household or :government or :savings => :unknown
+  :labour or :capital | :industry                             => :unknown
+  :labour or :capital | _                                     => :ruled(:payout)
+  :world              | :industry                             => :ruled(:export)
+  :world              | :world                                => :unknown
+  :world              | _                                     => :ruled(:inflow)
+  _                   | :labour or :capital                   => :hire
+  _                   | :industry                             => :local_good
+  _                   | :world                                => :imported
+  :industry           | :household                            => :hire
+  :industry           | :government                           => :ruled(:sales_tax)
+  :industry           | :savings                              => :unknown
+  :household          | :household                            => :ruled(:gift)
+  :household          | :government                           => :ruled(:income_tax)
+  :household          | :savings                              => :ruled(:household_saving)
+  :government         | :household                            => :ruled(:transfer)
+  :government         | :savings                              => :ruled(:government_saving)
+  :government         | :government                           => :unknown
+  :savings            | :household or :government or :savings => :unknown
 }
 
 pub data Flow { payee: Size, rule: Rule, amount: F64 }
@@ -132,7 +132,7 @@ fn checked_role(payer: Account, payee: Account, amount: Int) -> Role {
 
 fn check_actor(actor: Actor) {
   account = actor.account
-  if account.kind is :industry | :tourism | :household | :savings and actor.basket is none {
+  if account.kind is :industry | :household | :savings and actor.basket is none {
     fail account.refusal("buys nothing, which no {account.kind.name} account can do")
   }
 

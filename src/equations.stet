@@ -16,7 +16,7 @@ pub fn equations_of(model: Model) -> List<Equation> {
   var equations: List<Equation> = [:consumer_prices]
   for at, actor in model.economy.actors {
     equations.push(:balance(at))
-    if actor.account.kind is :industry | :tourism { equations.push(:goods_market(at)) }
+    if actor.account.kind == :industry { equations.push(:goods_market(at)) }
     if actor.account.kind == :household { equations.push(:income(at)) }
     if actor.earned > 0.0 { equations.push(:factor_market(at)) }
     if actor.sells_work() { equations.push(:real_wage(at)) }

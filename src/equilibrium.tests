@@ -46,7 +46,7 @@ test "a closed economy of two industries agrees with the textbook" {
 fn resort(demand_elasticity: F64) -> Economy {
   samples.economy_of(
     ",T,H,W\nT,,,100\nH,100,,\nW,,100,\n",
-    "account,kind,export_demand\nT,tourism,{demand_elasticity}\nH,household,\nW,world,\n",
+    "account,kind,export_demand\nT,industry,{demand_elasticity}\nH,household,\nW,world,\n",
   )
 }
 

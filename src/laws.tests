@@ -10,7 +10,7 @@ import ./scenario
 const names: List<Text> = ["A", "B", "T", "L", "K", "H", "J", "G", "S", "W"]
 
 const kinds: List<Text> = [
-  "industry", "industry", "tourism", "labour", "capital", "household", "household", "government",
+  "industry", "industry", "industry", "labour", "capital", "household", "household", "government",
   "savings", "world",
 ]
 

@@ -82,7 +82,7 @@ pub fn Model.ledger(self, levels: [F64]) -> Ledger {
 }
 
 fn Model.basket_growth(self, levels: [F64], buyer: Size) -> F64 {
-  if @economy.actors[buyer].account.kind is :industry | :tourism {
+  if @economy.actors[buyer].account.kind == :industry {
     @growth(levels, :output, buyer) / @level(levels, :productivity, buyer)
   } else {
     @growth(levels, :purchases, buyer)

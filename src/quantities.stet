@@ -49,7 +49,7 @@ pub fn Quantities.new(economy: Economy) -> Quantities {
   var found = Quantities {}
   for at, actor in economy.actors {
     match actor.account.kind {
-      :industry | :tourism => found.add_seller(economy, at)
+      :industry => found.add_seller(economy, at)
       :labour | :capital => found.add(economy, at, :income, actor.total, :free)
       :household => found.add(economy, at, :income, actor.total, :free)
       :government | :savings | :world => {}

@@ -31,7 +31,7 @@ def of_kind(*kinds):
     return [name for name in accounts if accounts[name]["kind"] in kinds]
 
 
-industries, factors = of_kind("industry", "tourism"), of_kind("labour", "capital")
+industries, factors = of_kind("industry"), of_kind("labour", "capital")
 households = of_kind("household")
 
 

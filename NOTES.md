@@ -15,3 +15,27 @@
 4. I'm never shown an answer in which a market doesn't clear or an account doesn't balance.
 5. What I fixed stays where I put it, and the whole shock is applied.
 6. The answer doesn't depend on the unit of money, or on how many steps the shock took.
+
+## Other rules
+- A CSV file may use commas, semicolons, tabs or bars. Rows may come in any order. Names are trimmed,
+  and their case matters.
+- A payment has to fit in 64 bits. An account with no payments at all is refused.
+- A payment that the model has no rule for is refused, such as one from an industry to savings.
+- A purchase can't be negative, except that negative investment in a good is a fixed sale from stocks.
+- Industries, households and savings have to buy something. Industries, labour and capital need
+  receipts above zero, and a household needs some income after tax.
+- A good that a buyer didn't buy in the table is never bought, but a tax, saving, transfer or inflow
+  of zero can be changed.
+- `workers` is given for every account that sells work, or for none. Everyone in one labour account
+  is taken to earn the same.
+- With no world account, consumer prices are fixed in place of the exchange rate. With no savings
+  account, the government's purchases adjust to its budget, or else its largest transfer does.
+- A scenario with the right count is still refused if it fixes no price, or if what it fixes leaves
+  some quantity undetermined.
+- Prices and amounts stay above zero, and a scenario can't set a rate to 100% or more. A shock that
+  would take a price or an amount to zero has no equilibrium.
+- Two lines about one quantity are refused, unless the second is an exception to a `*`, or moves what
+  the first fixed. Every change is from the table's level.
+- The report's real totals add up goods at the table's prices. So a buyer whose `purchases` are fixed
+  shows a slight rise when it substitutes.
+- A change from a level of zero or less is shown as a difference, and not as a percentage.

@@ -1,4 +1,117 @@
 # An island economy in balance
 
-`island` fits a general equilibrium model to a table of who pays whom, and works out what a shock
-does to prices, wages, output, jobs and trade. SPEC.md has the brief.
+What happens to wages and farm output if tourism falls by a fifth? `island` fits a general
+equilibrium model to a table of who pays whom, applies a shock in steps, and solves for the prices
+and wages that clear every market. It reports the changes in output, jobs, trade and each household
+group's purchasing power.
+
+    stet build -o tmp/island
+    cd example
+    ../tmp/island check table.csv accounts.csv
+    ../tmp/island quantities table.csv accounts.csv
+    ../tmp/island run table.csv accounts.csv tourism.txt
+    ../tmp/island run table.csv accounts.csv tourism-sticky-wages.txt --show csv
+
+The example is shaped like Fiji, but its numbers are made up. This is part of its
+[report](example/tourism.out):
+
+    Output            before    after   change   price
+      Farming        1,630.0  1,718.8   +5.45%  -3.64%
+      Hotels         1,960.0  1,743.6  -11.04%  -3.79%
+
+    Jobs          before    after  change    wage  real wage
+      Unskilled  235,000  235,000   0.00%  -5.20%     -2.33%
+
+`--show csv` prints the report's figures unrounded, and `--show payments` the table after the shock.
+`--steps N` applies the shock in N steps and not 10. A step that fails is halved.
+
+The exit code is 1 if a file is refused, 2 for a wrong command or a file that can't be read, 3 if
+output was lost, and 4 if no equilibrium was found. In that case it says how far it got.
+
+## The table
+This is a CSV file whose first row and first column name the same accounts. Each cell is a whole
+number that its column pays to its row, and a blank is zero. Leave out totals.
+
+## The accounts
+This is a CSV file with a row for each account, whose `kind` is one of these.
+
+| Kind | What it does |
+|-|-|
+| `industry` | Makes one good, and sells it at cost plus tax. What it pays the government is a tax on its sales, or a subsidy if negative. Tourism is an industry that sells only to the world. |
+| `labour`, `capital` | Is hired at one price by all who pay it, and pays its income out in fixed shares. To tie land or capital to one industry, give it an account of its own. |
+| `household` | Pays a share of its income in tax. It saves a share of the rest, gives shares to other households, and spends what's left. If an industry pays it directly, it also has its own wage and jobs. |
+| `government` | Buys a fixed amount, pays transfers that keep up with consumer prices, and saves what's left. |
+| `savings` | Spends all that's saved on investment. |
+| `world` | Buys exports and sells imports. Its other payments, such as remittances, aid and lending, are fixed in foreign money. |
+
+There has to be a household. The last three kinds are optional, and have one account each at most.
+Write borrowing as negative saving. Whatever a buyer pays the world is taken for imports, so write a
+gift or interest that's sent abroad as a negative payment from the world.
+
+The other columns are elasticities, from 0 (no substitution) up, and are needed only where an
+account has that choice. Factors and goods are used in fixed proportion to each other.
+
+| Column | Meaning |
+|-|-|
+| `between_factors` | How readily it substitutes among the labour and capital that it hires |
+| `between_goods` | How readily it substitutes among local goods |
+| `local_or_imported` | How readily it substitutes between local goods and imports |
+| `export_demand` | The percentage by which its exports fall when its price abroad rises by 1% |
+| `workers` | Optional: the people in a labour account. Without it, jobs are measured by the wages paid for them in the table |
+
+If `export_demand` and `local_or_imported` are both low, so that cheaper local goods would worsen
+the trade balance, the equilibrium is unstable, and prices move the opposite way to the usual one.
+
+## The scenario
+Each quantity is either fixed or solved for, and the model needs an exact number fixed. The
+`quantities` command lists them, and a scenario says what differs from that list.
+
+    # A line that starts with # is a comment.
+    change demand(Tourism) by -20%
+    change tax_rate(Hotels) by 2 points
+    set inflow(Government) to 400
+    set saving_rate(Rural) to 10%
+
+    # Hold every real wage, and let jobs move instead.
+    fix real_wage(*)
+    free jobs(*)
+
+`change` and `set` also fix a quantity, so to move one that's free, free another.
+
+| Quantity | Meaning |
+|-|-|
+| `price`, `output`, `exports` | An industry's price, and how much it makes and sells abroad |
+| `demand` | What the world would buy from an industry at the table's price |
+| `productivity` | What an industry makes from the same inputs |
+| `import_price` | The foreign price of a buyer's imports |
+| `wage`, `real_wage`, `jobs` | For labour. The real wage is the wage over consumer prices |
+| `rent`, `stock` | The price and amount of capital |
+| `income` | All that a household, labour or capital receives |
+| `purchases` | How much a household, the government or savings buys |
+| `tax_rate`, `saving_rate` | Tax as a share of sales or income, and saving as a share of income after tax |
+| `saving`, `transfers` | What the government saves, and pays a household, at the table's prices |
+| `inflow` | What the world pays an account that isn't an industry, in foreign money |
+| `exchange_rate`, `consumer_prices` | Local money for one unit of foreign, and the households' average cost of living |
+
+A household's purchasing power is its income after tax, divided by its own cost of living.
+
+## How far to trust it
+**Proved:**
+- A table is accepted as balanced if, and only if, each account's receipts exactly equal its
+  payments. Reading the numbers from the file is only tested.
+- The solver is only given a scenario that leaves one unknown for each independent equation. Any
+  other is rejected with the number that it fixes and the number needed. Reading the scenario,
+  listing the equations and wording the message are only tested.
+- In an answer, each fixed quantity is exactly at its target.
+
+**Checked on every run,** with a proof that the check can't be skipped:
+- Before any shock, the model gives back every payment in the table, to one part in a trillion.
+- In an answer, every account balances and every market clears, to one part in a billion.
+
+**Only tested:** that the equations and those two checks are the right ones, that an answer is found,
+and the report's figures. The tests compare it with economies solved by hand and with a separate
+model of the example. On generated economies, they check that neither the unit of money nor the
+number of steps changes the answer.
+
+On four cores, 120 industries that all trade with each other take under a second, and 700 take
+about 20 seconds. Finding that there's no equilibrium can take some 20 times as long.

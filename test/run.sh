@@ -22,6 +22,16 @@ cp "$(dirname "$0")"/../example/* .
 expect_exit 0 "$PROGRAM" check table.csv accounts.csv
 expect_text out 'All 17 accounts balance'
 
+expect_exit 0 "$PROGRAM" run table.csv accounts.csv tourism.txt
+diff tourism.out out
+
+expect_exit 0 "$PROGRAM" run table.csv accounts.csv tourism-sticky-wages.txt
+expect_text out 'jobs(Unskilled), freed'
+
+echo 'free jobs(*)' > too-few.txt
+expect_exit 1 "$PROGRAM" run table.csv accounts.csv too-few.txt
+expect_text err 'fixes 53 quantities, but the model needs 55'
+
 expect_exit 2 "$PROGRAM" check missing accounts.csv
 expect_text err 'no such file or folder'
 

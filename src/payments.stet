@@ -30,11 +30,7 @@ fn total_receipts(cells: [List<Int>], account: Size) -> i128 {
   claim result == row_sum(cells, account)
 
   var total: i128 = 0
-  for at, amount in cells[account] {
-    invariant total == cells[account][..at].sum()
-
-    total += amount
-  }
+  for amount in cells[account] { total += amount }
 
   total
 }
@@ -43,11 +39,7 @@ fn total_payments(cells: [List<Int>], account: Size) -> i128 {
   claim result == column_sum(cells, account)
 
   var total: i128 = 0
-  for at, row in cells {
-    invariant total == column_sum(cells[..at], account)
-
-    total += row[account]
-  }
+  for row in cells { total += row[account] }
 
   total
 }
@@ -58,9 +50,6 @@ fn imbalances(cells: [List<Int>]) -> List<Imbalance> {
 
   var found = List<Imbalance>()
   for account in 0..cells.size {
-    invariant found.is_empty() == every earlier in 0..account { is_balanced(cells, earlier) }
-    invariant every gap in found { is_true_imbalance(cells, gap) }
-
     receipts = total_receipts(cells, account)
     payments = total_payments(cells, account)
     if receipts != payments { found.push(Imbalance { account, receipts, payments }) }

@@ -28,3 +28,22 @@ test "after a shock, jobs add up and purchasing power follows what's bought" {
     expect growth < 0.99 and volumes.purchasing_power(11).is_near(1960.0 * growth, 1e-8)
   })
 }
+
+// H works for A and B, buys from A and saves 2. S buys 3 from B, and sells 1 of A's from stocks.
+test "a sale from stocks is a fixed amount, which is sold at the price of the day" {
+  economy = samples.economy_of(
+    ",A,B,H,S\nA,,,8,-1\nB,,,,3\nH,7,3,,\nS,,,2,\n",
+    "account,kind\nA,industry\nB,industry\nH,household\nS,savings\n",
+  )
+  text = "change productivity(A) by 100%\nfix wage(H)\nfree consumer_prices"
+  experiment = scenario.read(text, calibrate(economy))
+  solution = equilibrium.solve(experiment, 2)
+  volumes = Volumes.new(experiment.fitted.model, solution.levels)
+
+  // A's price halves. So H's 8 buys 16, and the stocks add only 0.5 to what S can spend.
+  expect volumes.ledger.cells[0][3].is_near(-0.5, 1e-12)
+  expect volumes.level(:output, 0).is_near(16.0 - 1.0, 1e-12)
+  expect volumes.level(:output, 1).is_near(2.5, 1e-12)
+  expect volumes.spending(:savings).is_near(2.5 - 1.0, 1e-12)
+  expect volumes.gdp().is_near(15.0 + 2.5, 1e-12)
+}

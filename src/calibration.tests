@@ -1,3 +1,4 @@
+import ./made_up
 import ./samples
 
 fn refusal_of(model: Model) -> Text {
@@ -40,4 +41,17 @@ test "an exporter needs the elasticity of foreign demand" {
       "account,kind\nA,industry\nB,household\nW,world\n",
     )
   ) fails Refusal { line: some(2), .. }
+}
+
+test "an economy of any shape is reproduced, in any unit of money" (seed: u32) {
+  made = made_up.sketch(seed)
+  for scale in [1, 999_999_999_999] {
+    model = calibrate(made.economy(scale)).model
+    cells = model.ledger(model.quantities.base_levels()).cells
+    for payee, row in made.cells {
+      for payer, cell in row {
+        expect cells[payee][payer].is_near(F64(cell * scale), F64(cell * scale).abs() * 1e-12)
+      }
+    }
+  }
 }

@@ -1,4 +1,5 @@
 import ./calibration { calibrate }
+import ./made_up
 import ./samples
 
 fn target(text: Str, name: Str) -> F64? {
@@ -7,8 +8,10 @@ fn target(text: Str, name: Str) -> F64? {
   found.targets[at else panic("it's a quantity")]
 }
 
-fn refusal_of(text: Str) -> Text {
-  _ = read(text, calibrate(samples.fiji())) catch refusal { return refusal.in_file("s") }
+fn refusal_of(text: Str) -> Text { refusal_by(calibrate(samples.fiji()), text) }
+
+fn refusal_by(fitted: Calibrated, text: Str) -> Text {
+  _ = read(text, fitted) catch refusal { return refusal.in_file("s") }
   "accepted"
 }
 
@@ -69,4 +72,30 @@ test "each mistake is named" {
   )
 
   expect refusal_of(text).starts_with(start)
+}
+
+test "in any economy the default is the right count, and any other is rejected with its own" (
+  seed: u32,
+  switched: List<u8>,
+) {
+  fitted = calibrate(made_up.sketch(seed).economy())
+  all = fitted.model.quantities.all
+  expect read("", fitted) succeeds
+
+  needed = all.count(each => each.is_fixed_by_default)
+  var text = "", fixed = needed
+  for at in Set.of(switched.map(number => Int(number) % all.size)) {
+    text.add("{if all[at].is_fixed_by_default { "free" } else { "fix" }} {all[at].name}\n")
+    fixed += if all[at].is_fixed_by_default { -1 } else { 1 }
+  }
+
+  message = refusal_by(fitted, text)
+  if fixed == needed {
+    expect message == "accepted" or message.starts_with("s: the scenario fixes no price")
+  } else {
+    gap = if fixed > needed { "{fixed - needed} too many" } else { "{needed - fixed} too few" }
+    expect message.starts_with(
+      "s: the scenario fixes {fixed} quantities, but the model needs {needed} fixed. That's {gap}\n"
+    )
+  }
 }

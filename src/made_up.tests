@@ -1,0 +1,154 @@
+// Made-up economies of many shapes, for the tests of several modules.
+import random { Rng }
+import ./accounts { Choice, Kind }
+import ./economy { Economy }
+import ./samples
+
+pub data Member { name: Text, kind: Kind, elasticities: Map<Choice, F64>, workers: Int? }
+
+// What a user's two files say. cells[payee][payer] is a payment.
+pub data Sketch { members: List<Member>, cells: List<List<Int>> }
+
+// Money goes round in circles, so the table balances. In a circle, I and J are industries, F is
+// labour or capital, H and K are households, and G, S and W are the government, savings and the
+// world. Each pays the next. A small letter gets its money by a negative payment the other way.
+const government_circles: List<Text> = ["GIFH", "GFH", "GH", "GSIFH", "gIFHS"]
+
+const other_circles: List<Text> = [
+  "IJ", "IH", "IG", "IW", "HK", "HW", "GH", "GW", "SW", "GIFH", "SIFH", "WIFH", "GFH", "SFH", "WFH",
+  "IFW", "IFG", "IFS", "GSIFH",
+]
+
+// A subsidy, a sale from stocks, three kinds of borrowing, a tax credit and a gift sent abroad.
+const negative_circles: List<Text> = ["iFHG", "sJFHI", "gIFHS", "hIFKS", "wIFHS", "hIFKG", "wIFH"]
+
+// The same seed gives the same economy.
+pub fn sketch(seed: u32) -> Sketch {
+  var rng = random.new(seed)
+  members = members_of(edit rng)
+  var made = Sketch { members, cells: List.filled(members.size, List.filled(members.size, 0)) }
+  for industry in made.of_kind([:industry]) {
+    for factor in made.of_kind([:labour, :capital]) {
+      for household in made.of_kind([:household]) {
+        made.send_round("IFH", [industry, factor, household], rng.between(20, 400))
+      }
+    }
+  }
+
+  for circle in ["SIFH", "WIFH"] { made.add_circle(edit rng, circle) }
+  has_savings = not made.of_kind([:savings]).is_empty()
+  made.add_circle(
+    edit rng,
+    pick(edit rng, government_circles.filter(circle => has_savings or not circle.has('S'))),
+  )
+
+  for _ in 0..rng.below(12) { made.add_circle(edit rng, pick(edit rng, other_circles)) }
+  for _ in 0..rng.below(4) { made.add_circle(edit rng, pick(edit rng, negative_circles)) }
+  made
+}
+
+fn pick<T: Copy>(edit rng: Rng, items: [T]) -> T { rng.choice(items) else panic("there are some") }
+
+fn members_of(edit rng: Rng) -> List<Member> {
+  var kinds: List<Kind> = [:household]
+  for _ in 0..rng.between(1, 3) { kinds.push(:industry) }
+  for _ in 0..rng.between(1, 3) {
+    kinds.push(if rng.chance(0.6) { :labour } else { :capital })
+  }
+
+  for kind in [Kind.household, :government, :savings, :world] {
+    if rng.chance(0.7) { kinds.push(kind) }
+  }
+
+  rng.shuffle(edit kinds)
+  counts_workers = rng.chance(0.5)
+  var members = List<Member>()
+  for at, kind in kinds {
+    var elasticities = Map<Choice, F64>()
+    for choice in Choice.all {
+      elasticities[choice] = pick(edit rng, [0.0, 0.3, 1.0, 2.0, 4.0])
+    }
+
+    elasticities[:export_demand] = pick(edit rng, [0.5, 1.5, 3.0, 8.0])
+
+    has_workers = counts_workers and kind is :labour | :household
+    workers = if has_workers { some(rng.between(1, 9000)) } else { none }
+    members.push(Member { name: "{kind.name} {at}", kind, elasticities, workers })
+  }
+
+  members
+}
+
+pub fn Sketch.of_kind(self, kinds: [Kind]) -> List<Int> {
+  List.filled_by(@members.size, at => at).filter(at => kinds.has(@members[at].kind))
+}
+
+// Does nothing if the economy lacks one of the circle's kinds.
+fn Sketch.add_circle(edit self, edit rng: Rng, circle: Str) {
+  var stops = List<Int>()
+  for letter in circle.lower_ascii().chars {
+    kinds: List<Kind> = match letter {
+      'i' | 'j' => [:industry]
+      'f' => [:labour, :capital]
+      'h' | 'k' => [:household]
+      'g' => [:government]
+      's' => [:savings]
+      else => [:world]
+    }
+
+    stops.push(rng.choice(@of_kind(kinds)) else return)
+  }
+
+  @send_round(circle, stops, rng.between(1, 300))
+}
+
+fn Sketch.send_round(edit self, circle: Str, stops: [Int], amount: Int) {
+  for at, payer in stops {
+    next = (at + 1) % stops.size
+    if circle[next] is 'a'..='z' {
+      @cells[payer][stops[next]] -= amount
+    } else {
+      @cells[stops[next]][payer] += amount
+    }
+  }
+}
+
+// Reads it from text, as the program does, in a unit of money that's `scale` times smaller.
+pub fn Sketch.economy(self, scale: Int = 1) -> Economy {
+  var table_text = ",{@members.map(member => member.name).join(",")}\n"
+  var accounts_text = "account,kind,workers,{Choice.all.map(choice => choice.name).join(",")}\n"
+  for at, member in @members {
+    table_text.add("{member.name},{@cells[at].map(cell => "{cell * scale}").join(",")}\n")
+    workers = member.workers.map(count => "{count}") else ""
+    elasticities = member.elasticities.map((_, number) => "{number}").join(",")
+    accounts_text.add("{member.name},{member.kind.name},{workers},{elasticities}\n")
+  }
+
+  samples.economy_of(table_text, accounts_text)
+}
+
+test "the first seeds leave out every choice of accounts, and have every kind of negative payment" {
+  var shapes = Set<List<Bool>>(), negative = Set<(Kind, Kind)>()
+  for seed in 0..100 {
+    made = sketch(u32(seed))
+    shapes.add([Kind.government, :savings, :world].map(kind => made.of_kind([kind]).is_empty()))
+    for payee, row in made.cells {
+      for payer, cell in row {
+        if cell < 0 {
+          negative.add((made.members[payer].kind, made.members[payee].kind))
+        }
+      }
+    }
+  }
+
+  expect shapes.size == 8
+  expect negative == Set.of([
+    (Kind.industry, Kind.government),
+    (Kind.savings, Kind.industry),
+    (Kind.government, Kind.savings),
+    (Kind.household, Kind.savings),
+    (Kind.household, Kind.government),
+    (Kind.world, Kind.savings),
+    (Kind.world, Kind.household),
+  ])
+}

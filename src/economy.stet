@@ -48,6 +48,7 @@ pub data Flow { payee: Size, rule: Rule, amount: F64 }
 pub data Actor {
   account: Account,
   total: F64,   // Its receipts, and so its payments too.
+  gross: F64,   // The larger of those two with their signs ignored, which is never zero.
   earned: F64,  // The part of its receipts that's for hiring it.
   basket: Basket?,
   flows: List<Flow>,
@@ -89,7 +90,11 @@ pub fn Economy.counts_workers(self) -> Bool {
 
 fn read_actor(payments: Table, listed: [Account], at: Size) -> Actor {
   account = listed[at]
-  if payments.cells[at].all(cell => cell == 0) and payments.cells.all(row => row[at] == 0) {
+  gross = max(
+    payments.cells[at].sum(cell => F64(cell).abs()),
+    payments.cells.sum(row => F64(row[at]).abs()),
+  )
+  if gross == 0.0 {
     fail account.refusal("pays and receives nothing. Take it out of both files")
   }
 
@@ -111,7 +116,7 @@ fn read_actor(payments: Table, listed: [Account], at: Size) -> Actor {
   }
 
   basket = if purchases.total() > 0.0 { some(Basket.new(account, purchases)) } else { none }
-  Actor { account, total: F64(payments.total(at)), earned, basket, flows }
+  Actor { account, total: F64(payments.total(at)), gross, earned, basket, flows }
 }
 
 fn checked_role(payer: Account, payee: Account, amount: Int) -> Role {

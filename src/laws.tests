@@ -108,6 +108,24 @@ test "the table's unit of money makes no difference" (seed: u32) {
   )
 }
 
+test "nor does the unit matter to a government that receives nothing, and borrows all it spends" {
+  unit = each(1, 1_000_000_000_000)
+  economy = samples.economy_of(
+    """
+      ,A,H,G,S
+      A,,{70 * unit},{10 * unit},{20 * unit}
+      H,{100 * unit},,,
+      G,,,,
+      S,,{30 * unit},{-10 * unit},
+      """,
+    "account,kind\nA,industry\nH,household\nG,government\nS,savings\n",
+  )
+
+  after = outcome(economy, "change purchases(G) by 10%")
+  expect (after.level("saving(G)") / F64(unit)).is_near(-11.0, 1e-12)
+  expect (after.level("purchases(S)") / F64(unit)).is_near(19.0, 1e-12)
+}
+
 test "a devaluation raises every price alike, and changes nothing real" (seed: u32) {
   before = outcome(economy_of(seed), shock)
   after = outcome(economy_of(seed), "{shock}set exchange_rate to 3")

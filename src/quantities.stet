@@ -86,9 +86,7 @@ fn Quantities.add(
   var quantity = Quantity { key, name: measure.name, base, is_fixed_by_default: default == :fixed }
   if account is some(at) {
     quantity.name += "({economy.actors[at].account.name})"
-    if measure.form == :signed {
-      quantity.scale = max(economy.payments.cells[at].sum(cell => F64(cell).abs()), 1.0)
-    }
+    if measure.form == :signed { quantity.scale = economy.actors[at].gross }
   }
 
   @positions[key] = @all.size

@@ -1,7 +1,8 @@
-// Made-up economies of many shapes, for the tests of several modules.
+// Made-up economies of many shapes, and scenarios for them, for the tests of several modules.
 import random { Rng }
 import ./accounts { Choice, Kind }
 import ./economy { Economy }
+import ./quantities { Measure, Quantities }
 import ./samples
 
 pub data Member { name: Text, kind: Kind, elasticities: Map<Choice, F64>, workers: Int? }
@@ -125,6 +126,65 @@ pub fn Sketch.economy(self, scale: Int = 1) -> Economy {
   }
 
   samples.economy_of(table_text, accounts_text)
+}
+
+// A scenario, and the level at which it should leave each quantity that's fixed, by its name.
+pub data Shock { text: Text, targets: Map<Text, F64> }
+
+pub const mild: List<Int> = [-20, -10, -3, 2, 10, 25]
+pub const severe: List<Int> = [-99, -90, -70, -50, -30, -5, 10, 60, 100, 300, 900]
+
+// A scenario may free the first of a pair and fix the second, with this chance.
+const swaps: List<(Measure, Measure, F64)> = [
+  (:demand, :exports, 0.6),
+  (:jobs, :wage, 0.15),
+  (:jobs, :real_wage, 0.15),
+  (:stock, :rent, 0.1),
+  (:exchange_rate, :consumer_prices, 0.2),
+  (:purchases, :saving, 0.2),
+  (:inflow, :purchases, 0.1),
+  (:tax_rate, :purchases, 0.1),
+]
+
+// Changes what's fixed, and moves a few of those by one of `percents`. It names no amount of money,
+// so it means the same in any unit.
+pub fn shock(seed: u32, economy: Economy, percents: [Int]) -> Shock {
+  var rng = random.new(u64(seed) + (1 << 32)), made = Shock { text: "", targets: Map() }
+  listed = Quantities.new(economy)
+  for quantity in listed.all {
+    if quantity.is_fixed_by_default { made.targets[quantity.name] = quantity.base }
+  }
+
+  for quantity in listed.all {
+    for (freed, fixed, chance) in swaps {
+      if quantity.key.measure != freed or not made.targets.has(quantity.name) { continue }
+      other = listed.all[listed.find(fixed, quantity.key.account) else continue]
+      if made.targets.has(other.name) or not rng.chance(chance) { continue }
+      if not quantity.is_fixed_by_default or other.is_fixed_by_default { continue }
+
+      made.text.add("free {quantity.name}\nfix {other.name}\n")
+      _ = made.targets.swap_remove(quantity.name)
+      made.targets[other.name] = other.base
+    }
+  }
+
+  for quantity in listed.all {
+    chance = if quantity.key.measure == :exports { 0.7 } else { 2.5 / F64(made.targets.size) }
+    if not made.targets.has(quantity.name) or not rng.chance(min(chance, 1.0)) { continue }
+
+    percent = F64(pick(edit rng, percents))
+    if quantity.key.measure.form == :rate {
+      // A rate's distance from 100% changes by a fraction of the percentage.
+      points = (1.0 - quantity.base) * percent.clamp(-90.0, 90.0) / 3.0
+      made.text.add("change {quantity.name} by {points} points\n")
+      made.targets[quantity.name] = quantity.base + points / 100.0
+    } else if quantity.base != 0.0 {
+      made.text.add("change {quantity.name} by {percent}%\n")
+      made.targets[quantity.name] = quantity.base * (1.0 + percent / 100.0)
+    }
+  }
+
+  made
 }
 
 test "the first seeds leave out every choice of accounts, and have every kind of negative payment" {

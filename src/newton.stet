@@ -3,6 +3,10 @@
 // `gaps_at(share, point)` gives the equations' gaps with that share of the shock applied. With no
 // shock, the solution is a point of zeros. A difference of 1 in any coordinate should be a large
 // one.
+//
+// The equations may have other solutions. To stay on the one that it started from, however long the
+// steps, it only takes slopes at points that it has reached, and only takes a step that those
+// slopes can correct. Slopes that were taken at a guess could lead to any solution that's near it.
 import ./linear { Factors }
 
 // How far apart an equation's two sides are, and the size of its terms.
@@ -17,8 +21,12 @@ pub data Progress { share: F64, point: List<F64>, steps: Int }
 
 pub type Failure = undetermined(coordinate: Size) | stuck(Progress)
 
-// A step that fails is halved, down to this many parts.
-const parts_of_a_step = 4096
+// A step that fails is halved, down to this share of the whole shock, however many steps there are.
+const shortest_step = 1e-7
+const parts_of_a_step = 1 << 24  // A part has to be shorter than the shortest step.
+
+// A guess that's this far off is given up.
+const longest_move = 0.5
 
 // With this nudge, a slope's error from rounding is about 1e-10, which is well under `slope_noise`.
 const nudge = 1e-6
@@ -32,76 +40,89 @@ const rounding = 1e-13
 
 pub fn follow(size: Size, steps: Steps, gaps_at: pure fn(F64, [F64]) -> List<Gap>) -> Progress {
   var now = Progress { share: 0.0, point: List.filled(size, 0.0), steps: 0 }
-  var trend = List.filled(size, 0.0)
-  var slopes = slopes_at(now.point, point => gaps_at(0.0, point)) catch singular {
+  var trend = List.filled(size, 0.0), stride = parts_of_a_step
+
+  // Slopes cost far more than a step, so they're kept for as long as they work.
+  var are_slopes_fresh = true
+  var slopes = slopes_at(now.point, point => gaps_at(0.0, point), slope_noise) catch singular {
     fail Failure.undetermined(singular.column)
   }
 
   for step in 0..steps {
-    var done = 0, stride = parts_of_a_step
+    var done = 0
     while done < parts_of_a_step {
       next = min(done + stride, parts_of_a_step)
       share = (F64(step) + F64(next) / F64(parts_of_a_step)) / F64(steps)
       distance = share - now.share
       guess = List.filled_by(size, at => now.point[at] + trend[at] * distance)
-      goal = if share == 1.0 { 0.0 } else { near_enough }
+      found = correct(guess, near_enough, slopes, point => gaps_at(share, point))
 
-      if correct(guess, goal, slopes, point => gaps_at(share, point)) is some(found) {
+      if found.gap <= near_enough {
         trend = List.filled_by(size, at => (found.point[at] - now.point[at]) / distance)
         now = Progress { share, point: found.point, steps: now.steps + 1 }
-        if found.slopes is some(newer) { slopes = newer }
+        are_slopes_fresh = false
         done = next
         stride = min(stride * 2, parts_of_a_step)
+      } else if not are_slopes_fresh {
+        slopes = slopes_at(now.point, point => gaps_at(now.share, point)) catch _ {
+          fail Failure.stuck(now)
+        }
+
+        are_slopes_fresh = true
       } else {
+        if distance / 2.0 < shortest_step { fail Failure.stuck(now) }
         stride = (next - done) / 2
-        if stride == 0 { fail Failure.stuck(now) }
       }
     }
   }
 
-  now
+  Progress { ..now, point: polish(now.point, slopes, point => gaps_at(1.0, point)) }
 }
 
-// `slopes` is none if the earlier ones were good enough.
-type Corrected { point: List<F64>, slopes: Factors? }
+// Takes a solution that's near enough on to its last digits.
+fn polish(point: [F64], slopes: Factors, gaps_at: pure fn([F64]) -> List<Gap>) -> List<F64> {
+  found = correct(point, 0.0, slopes, gaps_at)
+  if found.gap <= rounding { return found.point }
 
-// Newton's method, which keeps the same slopes for as long as they work, since they cost far more
-// than a move. Every move has to halve the largest gap. That ends the loop, and gives up on a guess
-// that's so far off that it might be drawn to some other solution.
+  newer = slopes_at(found.point, gaps_at) catch _ { return found.point }
+  correct(found.point, 0.0, newer, gaps_at).point
+}
+
+// A point, and its largest gap.
+type Corrected { point: List<F64>, gap: F64 }
+
+// Newton's method with fixed slopes, which returns the best point that it saw. Each move has to be
+// under half the one before. That ends the loop, and only happens where the slopes still hold.
 fn correct(
-  take guess: List<F64>,
+  guess: [F64],
   goal: F64,
-  earlier_slopes: Factors,
+  slopes: Factors,
   gaps_at: pure fn([F64]) -> List<Gap>,
-) -> Corrected? {
-  var best = Corrected { point: guess, slopes: none }, are_slopes_fresh = false
-  var gaps = gaps_at(best.point)
-  if not largest(gaps).is_finite() { return none }
+) -> Corrected {
+  var point = copy guess, gaps = gaps_at(guess), limit = longest_move
+  var best = Corrected { point, gap: largest(gaps) }
+  while best.gap > goal and largest(gaps).is_finite() {
+    move = slopes.solve(gaps.map(gap => -gap.relative()))
+    length = length_of(move, guess)
+    if not (length < limit) { break }
 
-  while largest(gaps) > goal {
-    wanted = gaps.map(gap => -gap.relative())
-    move = if best.slopes is some(newer) {
-      newer.solve(wanted)
-    } else {
-      earlier_slopes.solve(wanted)
-    }
-
-    moved = List.filled_by(move.size, at => best.point[at] + move[at])
-    moved_gaps = gaps_at(moved)
-
-    if largest(moved_gaps) <= largest(gaps) / 2.0 {
-      best.point = moved
-      gaps = moved_gaps
-      are_slopes_fresh = false
-    } else if largest(gaps) <= rounding or are_slopes_fresh {
-      break
-    } else {
-      best.slopes = slopes_at(best.point, gaps_at) catch _ { break }
-      are_slopes_fresh = true
-    }
+    limit = length / 2.0
+    for at, change in move { point[at] += change }
+    gaps = gaps_at(point)
+    if largest(gaps) < best.gap { best = Corrected { point, gap: largest(gaps) } }
   }
 
-  if largest(gaps) <= near_enough { best } else { none }
+  best
+}
+
+// A coordinate that has grown large is measured against its own size.
+fn length_of(move: [F64], start: [F64]) -> F64 {
+  var longest = 0.0
+  for at, change in move {
+    longest = max(longest, change.abs() / max(start[at].abs(), 1.0))
+  }
+
+  longest
 }
 
 // A gap that isn't a number counts as infinite.
@@ -115,8 +136,9 @@ fn largest(gaps: [Gap]) -> F64 {
   found
 }
 
-// The factored Jacobian of the relative gaps, by central differences.
-fn slopes_at(point: [F64], gaps_at: pure fn([F64]) -> List<Gap>) -> Factors {
+// The factored Jacobian of the relative gaps, by central differences. A slope no larger than
+// `noise` counts as zero.
+fn slopes_at(point: [F64], gaps_at: pure fn([F64]) -> List<Gap>, noise: F64 = 0.0) -> Factors {
   var columns = List.filled(point.size, List<F64>())
   columns.parallel_chunks(1, (at, edit column) => {
     var nudged = copy point
@@ -131,5 +153,5 @@ fn slopes_at(point: [F64], gaps_at: pure fn([F64]) -> List<Gap>) -> Factors {
 
   gaps = gaps_at(point)
   rows = List.filled_by(gaps.size, row => columns.map(column => column[row] / gaps[row].size))
-  linear.factor(rows, point.size, slope_noise)
+  linear.factor(rows, point.size, noise)
 }

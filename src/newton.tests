@@ -17,6 +17,13 @@ test "a step that's too long is halved" {
   expect end.steps > 1 and end.point[0].is_near(20.0, 1e-13)
 }
 
+test "it stays on the solution that it started from, though others come nearer to its guess" {
+  // Any whole number of turns could be added to this solution.
+  steps = each(1, 2, 3, 7)
+  end = follow(1, steps, (share, point) => [gap((point[0] - 5.0 * share * share).sin())])
+  expect end.point[0].is_near(5.0, 1e-13)
+}
+
 test "it stops where the solution ceases to exist" {
   // (x + 1)^2 = 1 - 2.5 share has no solution past 0.4.
   _ = follow(1, 7, (share, point) => [gap((point[0] + 1.0).powi(2) - 1.0 + 2.5 * share)]) catch e {

@@ -1,0 +1,199 @@
+// Large shocks, and unusual choices of what's fixed. There may then be no equilibrium, or several.
+// The answer is the one that the economy reaches as the shock grows, if it reaches any.
+import ./calibration { calibrate }
+import ./economy { Economy }
+import ./equilibrium { NoAnswer }
+import ./made_up
+import ./samples
+import ./scenario
+
+// An answer holds every payment, in the first unit of money.
+type Ending = answer(List<F64>) | undetermined | stuck(share: F64)
+
+fn ending(economy: Economy, text: Str, steps: Int, scale: F64 = 1.0) -> Ending {
+  experiment = scenario.read(text, calibrate(economy))
+  solution = equilibrium.solve(experiment, steps) catch NoAnswer(reason) {
+    return if reason is :stuck(share, _, _) { :stuck(share) } else { :undetermined }
+  }
+
+  cells = experiment.fitted.model.ledger(solution.levels).cells
+  :answer(cells.flat_map(row => row.map(amount => amount / scale)))
+}
+
+fn is_same(first: Ending, second: Ending) -> Bool {
+  match (first, second) {
+    (:answer(these), :answer(those)) => {
+      total = these.sum(amount => amount.abs())
+      every at, amount in these { amount.is_near(those[at], total * 1e-9) }
+    }
+    (:undetermined, :undetermined) | (:stuck(_), :stuck(_)) => true
+    else => false
+  }
+}
+
+// Returns the ending, once it has seen that it's the same in any number of steps.
+fn only_ending(economy: Economy, text: Str) -> Ending {
+  gradual = ending(economy, text, 40)
+  for steps in [1, 2, 3, 10] { expect is_same(ending(economy, text, steps), gradual) }
+  gradual
+}
+
+test "neither the steps nor the unit of money matter, whatever the economy and the shock" (
+  seed: u32,
+) {
+  made = made_up.sketch(seed)
+  text = made_up.shock(seed, made.economy(), made_up.severe).text
+  found = only_ending(made.economy(), text)
+  expect is_same(ending(made.economy(999_999_999_999), text, 10, 999_999_999_999.0), found)
+}
+
+test "most of those shocks have an answer, and some have none" {
+  endings = List.filled_by(60, seed => {
+    economy = made_up.sketch(u32(seed)).economy()
+    ending(economy, made_up.shock(u32(seed), economy, made_up.severe).text, 1)
+  })
+
+  expect endings.count(found => found is :answer(_)) >= 30
+  expect endings.any(found => found is :stuck(_))
+}
+
+test "the example takes a collapse or a boom in visitors the same way in any number of steps" {
+  percent = each(-95, -50, 60)
+  wages = each("", "fix wage(Unskilled)\nfree jobs(Unskilled)")
+  text = "change exports(Tourism) by {percent}%\nfree demand(Tourism)\n{wages}"
+  expect only_ending(samples.fiji(), text) is :answer(_)
+}
+
+const header = "account,kind,between_factors,between_goods,local_or_imported,export_demand"
+
+// In the rest of these, the ending once depended on the number of steps.
+test "one long step doesn't land on a second equilibrium" {
+  economy = samples.economy_of(
+    """
+      ,A,B,H,G,S,W
+      A,,,67,431,,410
+      B,,460,331,,370,189
+      H,579,701,544,,,
+      G,197,,234,,,
+      S,,,370,,,
+      W,132,189,278,,,
+      """,
+    """
+      {header}
+      A,industry,,,2,8
+      B,industry,,,4,2
+      H,household,,0.2,4,
+      G,government,,,,
+      S,savings,,,,
+      W,world,,,,
+      """,
+  )
+
+  expect only_ending(economy, """
+    free demand(*)
+    fix exports(*)
+    change exchange_rate by 900%
+    change exports(B) by -70%
+    change tax_rate(H) by 15 points
+    """)
+    is :answer(_)
+}
+
+test "nor do ten short ones, where two equilibria come close" {
+  economy = samples.economy_of(
+    """
+      ,A,B,H,J,S,W
+      A,,,281,395,196,
+      B,,,319,282,,292
+      H,281,455,,,,
+      J,591,282,,,,
+      S,,,,196,,187
+      W,,156,136,,187,
+      """,
+    """
+      {header}
+      A,industry,0.5,,,
+      B,industry,0.3,,1,2
+      H,household,,0.2,0,
+      J,household,,1,,
+      S,savings,,,1,
+      W,world,,,,
+      """,
+  )
+
+  expect only_ending(economy, """
+    free jobs(J)
+    fix wage(J)
+    free demand(B)
+    change exports(B) by -5%
+    change productivity(A) by -30%
+    change saving_rate(J) by 6 points
+    """)
+    is :answer(_)
+}
+
+test "a long step doesn't leap over the point where the equilibrium ends" {
+  economy = samples.economy_of(
+    """
+      ,A,B,C,K,H,J,W
+      A,,119,,,316,120,114
+      B,119,,,,133,265,29
+      C,,,,,165,225,151
+      K,436,398,541,,,,
+      H,,,,765,,,
+      J,,,,610,,124,
+      W,114,29,,,151,,
+      """,
+    """
+      {header}
+      A,industry,,,0,1.5
+      B,industry,,,4,1.5
+      C,industry,,,,3
+      K,capital,,,,
+      H,household,,2,1,
+      J,household,,2,,
+      W,world,,,,
+      """,
+  )
+
+  expect only_ending(economy, """
+    free demand(*)
+    fix exports(*)
+    change exports(A) by -20%
+    change exports(C) by -50%
+    change productivity(B) by -50%
+    """)
+      is :stuck(share)
+    and 0.05 <= share < 0.06
+}
+
+test "a shock that needs a very short first step gets one, even if one step was asked for" {
+  economy = samples.economy_of(
+    """
+      ,A,B,K,H,S,W
+      A,,65,,282,,
+      B,65,,,275,126,500
+      K,235,613,,,,
+      H,47,,848,466,,229
+      S,,,,126,,
+      W,,288,,441,,
+      """,
+    """
+      {header}
+      A,industry,0.3,,,
+      B,industry,,,2,8
+      K,capital,,,,
+      H,household,,0.2,0.5,
+      S,savings,,,,
+      W,world,,,,
+      """,
+  )
+
+  expect only_ending(economy, """
+    free demand(B)
+    change exchange_rate by -30%
+    change exports(B) by 10%
+    change stock(K) by 900%
+    """)
+    is :answer(_)
+}

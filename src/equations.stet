@@ -31,7 +31,7 @@ pub fn equations_of(model: Model) -> List<Equation> {
 pub fn gaps(model: Model, equations: [Equation], levels: [F64]) -> List<Gap> {
   ledger = model.ledger(levels)
   equations.map(equation => match equation {
-    :balance(at) => balance_gap(ledger, at)
+    :balance(at) => balance_gap(ledger, at, least_size(model, levels, at))
     :goods_market(at) => receipts_gap(ledger, at, model.turnover(levels, at))
     :factor_market(at) => between(ledger.sales[at], value_on_offer(model, levels, at))
     :export_demand(at, elasticity) => {
@@ -63,9 +63,17 @@ fn receipts_gap(ledger: Ledger, account: Size, expected: F64) -> Gap {
   }
 }
 
-fn balance_gap(ledger: Ledger, account: Size) -> Gap {
+fn balance_gap(ledger: Ledger, account: Size, least: F64) -> Gap {
   gap = receipts_gap(ledger, account, ledger.cells.sum(row => row[account]))
-  Gap { ..gap, size: max(gap.size, ledger.cells.sum(row => row[account].abs())) }
+  Gap { ..gap, size: max(max(gap.size, ledger.cells.sum(row => row[account].abs())), least) }
+}
+
+// A scenario can take every payment of a government that buys nothing to zero. What's left is then
+// only rounding, which can't be measured against itself.
+fn least_size(model: Model, levels: [F64], account: Size) -> F64 {
+  actor = model.economy.actors[account]
+  if actor.account.kind != :government or actor.basket is not none { return 0.0 }
+  actor.gross * model.level(levels, :consumer_prices) * 1e-4
 }
 
 fn value_on_offer(model: Model, levels: [F64], factor: Size) -> F64 {

@@ -197,3 +197,23 @@ test "a shock that needs a very short first step gets one, even if one step was 
     """)
     is :answer(_)
 }
+
+// All of this government's payments shrink to nothing, so what's left of them is only rounding.
+test "a government's only tax can be abolished, or turned into a subsidy" {
+  economy = samples.economy_of(
+    ",A,H,G,S\nA,,70,,30\nH,90,,,\nG,10,,,\nS,,20,10,\n",
+    "account,kind\nA,industry\nH,household\nG,government\nS,savings\n",
+  )
+
+  // A sells 100 whatever its tax, and pays H the rest, of which H saves two ninths.
+  tax = each(0.0, 1e-9, -10.0)
+  (wages, saved) = (100.0 - tax, (100.0 - tax) * 2.0 / 9.0)
+  by_hand: List<List<F64>> = [
+    [0.0, wages - saved, 0.0, saved + tax],
+    [wages, 0.0, 0.0, 0.0],
+    [tax, 0.0, 0.0, 0.0],
+    [0.0, saved, tax, 0.0],
+  ]
+  found = only_ending(economy, "set tax_rate(A) to {tax}%")
+  expect is_same(found, :answer(by_hand.flat_map(row => row)))
+}

@@ -121,8 +121,8 @@ pub fn Sketch.economy(self, scale: Int = 1) -> Economy {
   for at, member in @members {
     table_text.add("{member.name},{@cells[at].map(cell => "{cell * scale}").join(",")}\n")
     workers = member.workers.map(count => "{count}") else ""
-    elasticities = member.elasticities.map((_, number) => "{number}").join(",")
-    accounts_text.add("{member.name},{member.kind.name},{workers},{elasticities}\n")
+    elasticities = Choice.all.map(choice => member.elasticities.get(choice).map(x => "{x}") else "")
+    accounts_text.add("{member.name},{member.kind.name},{workers},{elasticities.join(",")}\n")
   }
 
   samples.economy_of(table_text, accounts_text)

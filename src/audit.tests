@@ -1,0 +1,121 @@
+// Checks the program's answers against the plain model.
+import ./calibration { calibrate }
+import ./economy { Economy }
+import ./equilibrium { NoAnswer }
+import ./made_up { Member, Shock, Sketch }
+import ./model { Model }
+import ./plain_model { Plain }
+import ./samples
+import ./scenario
+
+// This is README.md's "one part in a billion".
+fn expect_near(found: F64, wanted: F64, size: F64) { expect found.is_near(wanted, size * 1e-9) }
+
+fn expect_equal(found: F64, wanted: F64) { expect_near(found, wanted, wanted.abs()) }
+
+fn plain_at(made: Sketch, model: Model, levels: [F64]) -> Plain {
+  named = List.filled_by(levels.size, at => (model.quantities.all[at].name, levels[at]))
+  Plain { sketch: made, levels: Map.of_pairs(named) }
+}
+
+fn expect_payments(plain: Plain, cells: [List<F64>]) {
+  for payee, row in cells {
+    for payer, amount in row { expect_equal(amount, plain.payment(payer, payee)) }
+  }
+}
+
+fn expect_balances(plain: Plain) {
+  for at in plain.everyone() {
+    receipts = plain.everyone().map(other => plain.payment(other, at))
+    payments = plain.everyone().map(other => plain.payment(at, other))
+    size = max(receipts.sum(amount => amount.abs()), payments.sum(amount => amount.abs()))
+    expect_near(receipts.sum(), payments.sum(), size)
+    if plain.kind(at) is :labour | :capital | :household {
+      expect_near(receipts.sum(), plain.level("income", at), size)
+    }
+  }
+}
+
+fn expect_markets_clear(plain: Plain) {
+  bought = plain.everyone().map(buyer => plain.bought(buyer))
+  for at in plain.everyone() {
+    wanted = bought.sum(each => each.get(at) else 0.0)
+    if plain.kind(at) == :industry {
+      exports = if plain.base_from(:world, at) > 0.0 { plain.level("exports", at) } else { 0.0 }
+      from_stocks = max(-plain.base_from(:savings, at), 0.0)
+      expect_equal(wanted + exports, plain.level("output", at) + from_stocks)
+    } else if plain.kind(at) == :capital {
+      expect_equal(wanted, plain.level("stock", at))
+    } else if plain.base_earnings(at) > 0.0 {
+      expect_equal(wanted, plain.level("jobs", at) * plain.unit_of_hire(at))
+      real_wage = plain.level("wage", at) / plain.whole("consumer_prices")
+      expect_equal(plain.level("real_wage", at), real_wage)
+    }
+  }
+}
+
+fn expect_prices(plain: Plain) {
+  baskets = plain.sketch.of_kind([:household]).map(at => plain.basket(at))
+  average = baskets.sum(each => each.base * each.price) / baskets.sum(each => each.base)
+  expect_equal(plain.whole("consumer_prices"), average)
+
+  for at in plain.sketch.of_kind([:industry]) {
+    if plain.base_from(:world, at) == 0.0 { continue }
+    abroad = plain.level("price", at) / plain.whole("exchange_rate")
+    wanted = plain.level("demand", at) / abroad.pow(plain.elasticity(at, :export_demand))
+    expect_equal(plain.level("exports", at), wanted)
+  }
+}
+
+// Returns false if the program has no answer to check.
+fn audit(made: Sketch, shock: Shock) -> Bool {
+  experiment = scenario.read(shock.text, calibrate(made.economy()))
+  solution = equilibrium.solve(experiment, 2) catch NoAnswer(_) { return false }
+  model = experiment.fitted.model
+
+  before = plain_at(made, model, model.quantities.base_levels())
+  expect_payments(before, made.cells.map(row => row.map(cell => F64(cell))))
+
+  after = plain_at(made, model, solution.levels)
+  expect_payments(after, model.ledger(solution.levels).cells)
+  for plain in [before, after] {
+    expect_balances(plain)
+    expect_markets_clear(plain)
+    expect_prices(plain)
+  }
+
+  for name, target in shock.targets { expect after.whole(name) == target }
+  true
+}
+
+test "an answer is an equilibrium of the plain model, with the whole shock applied" (seed: u32) {
+  made = made_up.sketch(seed)
+  for percents in [made_up.mild, made_up.severe] {
+    _ = audit(made, made_up.shock(seed, made.economy(), percents))
+  }
+}
+
+test "most mild shocks have an answer to check" {
+  answered = List.filled_by(100, seed => u32(seed)).count(seed => {
+    made = made_up.sketch(seed)
+    audit(made, made_up.shock(seed, made.economy(), made_up.mild))
+  })
+
+  expect answered >= 80
+}
+
+fn sketch_of(economy: Economy) -> Sketch {
+  members = economy.actors.map(actor => Member {
+    name: actor.account.name,
+    kind: actor.account.kind,
+    elasticities: actor.account.elasticities,
+    workers: actor.account.workers,
+  })
+
+  Sketch { members, cells: economy.payments.cells }
+}
+
+test "the example's answers are too" {
+  fiji = samples.fiji()
+  expect audit(sketch_of(fiji), made_up.shock(u32(each(0..8)), fiji, made_up.mild))
+}

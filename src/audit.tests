@@ -1,10 +1,13 @@
-// Checks the program's answers against the plain model.
+// Checks the program's answers, and the figures in its report, against the plain model.
 import ./calibration { calibrate }
 import ./economy { Economy }
 import ./equilibrium { NoAnswer }
 import ./made_up { Member, Shock, Sketch }
 import ./model { Model }
 import ./plain_model { Plain }
+import ./plain_report
+import ./report { Figure, Section }
+import ./results
 import ./samples
 import ./scenario
 
@@ -67,6 +70,47 @@ fn expect_prices(plain: Plain) {
   }
 }
 
+fn figures_of(sections: [Section]) -> List<(Text, Figure)> {
+  var figures = List<(Text, Figure)>()
+  for section in sections {
+    for row in section.rows {
+      for at, figure in row.figures {
+        figures.push(("{section.title}/{row.name}/{section.measures[at]}", figure))
+      }
+    }
+  }
+
+  figures
+}
+
+fn expect_figures(sections: [Section], before: Plain, after: Plain) {
+  found = figures_of(sections.filter(section => section.title != "Scenario"))
+  (earlier, later) = (plain_report.entries(before), plain_report.entries(after))
+  expect found.map(((name, _)) => name) == earlier.map(entry => entry.name)
+
+  for at, (name, figure) in found {
+    expect figure.unit == earlier[at].unit
+    for (level, entries) in [(figure.before, earlier), (figure.after, later)] {
+      // These are differences, which may be far smaller than their terms.
+      is_net = ["GDP", "Investment", "Trade balance"].any(word => name.contains(word))
+      size = if is_net { entries.sum(entry => entry.level.abs()) } else { entries[at].level.abs() }
+      expect_near(level, entries[at].level, size)
+    }
+  }
+}
+
+fn expect_scenario_section(sections: [Section], text: Str, before: Plain, after: Plain) {
+  var wanted = List<(Text, F64, F64)>()
+  for name, base in before.levels {
+    lines = [("change {name} by", "moved"), ("fix {name}\n", "fixed"), ("free {name}\n", "freed")]
+    line = lines.first_where(((words, _)) => text.contains(words)) else continue
+    wanted.push(("Scenario/{name}, {line.1}/level", base, after.whole(name)))
+  }
+
+  found = figures_of(sections.filter(section => section.title == "Scenario"))
+  expect found.map(((name, figure)) => (name, figure.before, figure.after)) == wanted
+}
+
 // Returns false if the program has no answer to check.
 fn audit(made: Sketch, shock: Shock) -> Bool {
   experiment = scenario.read(shock.text, calibrate(made.economy()))
@@ -85,10 +129,16 @@ fn audit(made: Sketch, shock: Shock) -> Bool {
   }
 
   for name, target in shock.targets { expect after.whole(name) == target }
+
+  sections = results.sections(experiment, solution.levels)
+  expect_figures(sections, before, after)
+  expect_scenario_section(sections, shock.text, before, after)
   true
 }
 
-test "an answer is an equilibrium of the plain model, with the whole shock applied" (seed: u32) {
+test "an answer has the whole shock, and the plain model agrees with it and its report" (
+  seed: u32,
+) {
   made = made_up.sketch(seed)
   for percents in [made_up.mild, made_up.severe] {
     _ = audit(made, made_up.shock(seed, made.economy(), percents))
@@ -115,7 +165,7 @@ fn sketch_of(economy: Economy) -> Sketch {
   Sketch { members, cells: economy.payments.cells }
 }
 
-test "the example's answers are too" {
+test "the plain model agrees with the example's answers too" {
   fiji = samples.fiji()
   expect audit(sketch_of(fiji), made_up.shock(u32(each(0..8)), fiji, made_up.mild))
 }

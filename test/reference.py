@@ -1,5 +1,5 @@
 #!/usr/bin/env python3
-"""Checks the built program's new table against a plain model of the example economy.
+"""Checks the built program's new table and main figures against a plain model of the example.
 
 The model is written from README.md with the textbook's formulas. It finds the equilibrium as a
 market would, by raising the price of whatever is scarce, and not by Newton's method.
@@ -113,3 +113,30 @@ assert found.keys() == paid.keys()
 for cell, expected in paid.items():
     # The formulas here can't take an elasticity of exactly 1, so they're only this close.
     assert math.isclose(found[cell], expected, rel_tol=1e-6), (cell, found[cell], expected)
+
+
+def figures(prices, paid):
+    """The figures that SPEC.md asks for, by their section, row and measure."""
+    income = {name: sum(paid[payer, name] for payer in accounts) for name in accounts}
+    rows = {}
+    for name in industries:
+        rows["Output", name, "output"] = income[name] / prices[name]
+        rows["Output", name, "price"] = prices[name]
+        if base["World", name]:
+            rows["Exports", name, "exports"] = paid["World", name] / prices[name]
+    for name in of_kind("labour"):
+        rows["Jobs", name, "jobs"] = int(accounts[name]["workers"]) * income[name] / prices[name] / total[name]
+        rows["Jobs", name, "wage"] = prices[name]
+    for name in households:
+        after_tax = income[name] - paid[name, "Government"]
+        rows["Purchasing power", name, "purchasing power"] = after_tax / basket(name, prices)[1]
+    imports = sum(paid[name, "World"] for name in accounts if name not in factors)
+    rows["Whole economy", "Trade balance", "level"] = sum(paid["World", name] for name in industries) - imports
+    return rows
+
+
+printed = subprocess.check_output([os.environ["PROGRAM"], "run", *files, "--show", "csv"], text=True)
+found = {(row["section"], row["item"], row["measure"]): row for row in csv.DictReader(printed.splitlines())}
+for column, state in [("before", (dict.fromkeys(prices, 1.0), base)), ("after", (prices, paid))]:
+    for key, expected in figures(*state).items():
+        assert math.isclose(float(found[key][column]), expected, rel_tol=1e-6), (found[key], expected)

@@ -1,6 +1,6 @@
 // A model that has reproduced its table. The solver takes no other kind.
 import ./economy { Economy }
-import ./equations { Equation, equations_of, gaps }
+import ./equations { Equation, equations_of, gaps, is_complete }
 import ./model { Model }
 import ./refusal { Refusal }
 
@@ -9,6 +9,7 @@ const tolerance = 1e-12
 
 pub type Calibrated { pub readonly model: Model, pub readonly equations: List<Equation> }
   claim first_miss(@model) is none
+  claim is_complete(@equations, @model)
   claim is_equilibrium(@model, @equations, @model.quantities.base_levels(), tolerance)
 
 pub fn calibrate(economy: Economy) -> Calibrated { certify(Model.new(economy)) }

@@ -1,4 +1,5 @@
 // The conditions of an equilibrium.
+import ./clearing { balances, is_fully_hired, paid_by, sells_its_output, size_floor, size_of }
 import ./model { Ledger, Model }
 import ./newton { Gap }
 
@@ -11,8 +12,19 @@ pub type Equation =
   | income(Size)
   | consumer_prices
 
+// No account and no market is left out.
+pub spec fn is_complete(equations: [Equation], model: Model) -> Bool {
+  every at, actor in model.economy.actors {
+    equations.has(:balance(at))
+      and (if actor.account.kind == :industry { equations.has(:goods_market(at)) })
+      and (if actor.earned > 0.0 { equations.has(:factor_market(at)) })
+  }
+}
+
 // Any one balance follows from the rest, since each payment is also a receipt (Walras's law).
 pub fn equations_of(model: Model) -> List<Equation> {
+  claim if succeeds { is_complete(result, model) }
+
   var equations: List<Equation> = [:consumer_prices]
   for at, actor in model.economy.actors {
     equations.push(:balance(at))
@@ -28,12 +40,37 @@ pub fn equations_of(model: Model) -> List<Equation> {
   equations
 }
 
+// The part of an answer's promise that rests on this equation.
+pub spec fn is_kept(equation: Equation, model: Model, levels: [F64], ledger: Ledger) -> Bool {
+  match equation {
+    :balance(at) => balances(model, levels, ledger, at)
+    :goods_market(at) => sells_its_output(model, levels, ledger, at)
+    :factor_market(at) => if model.economy.actors[at].earned > 0.0 {
+      is_fully_hired(model, levels, ledger, at)
+    }
+    :export_demand(_, _) | :real_wage(_) | :income(_) | :consumer_prices => true
+  }
+}
+
+spec fn is_small(gap: Gap) -> Bool { (gap.difference / gap.size).abs() <= 1e-9 }
+
 pub fn gaps(model: Model, equations: [Equation], levels: [F64]) -> List<Gap> {
+  claim result.size == equations.size
+  claim every at, equation in equations {
+    if is_small(result[at]) { is_kept(equation, model, levels, model.ledger(levels)) }
+  }
+
   ledger = model.ledger(levels)
-  equations.map(equation => match equation {
-    :balance(at) => balance_gap(ledger, at, least_size(model, levels, at))
-    :goods_market(at) => receipts_gap(ledger, at, model.turnover(levels, at))
-    :factor_market(at) => between(ledger.sales[at], value_on_offer(model, levels, at))
+  equations.map(equation => gap_in(equation, model, levels, ledger))
+}
+
+fn gap_in(equation: Equation, model: Model, levels: [F64], ledger: Ledger) -> Gap {
+  claim if is_small(result) { is_kept(equation, model, levels, ledger) }
+
+  match equation {
+    :balance(at) => balance_gap(model, levels, ledger, at)
+    :goods_market(at) => goods_gap(model, levels, ledger, at)
+    :factor_market(at) => factor_gap(model, levels, ledger, at)
     :export_demand(at, elasticity) => {
       foreign_price = model.level(levels, :price, at) / model.level(levels, :exchange_rate)
       log_ratio = model.level(levels, :exports, at).ln() - model.level(levels, :demand, at).ln()
@@ -47,7 +84,7 @@ pub fn gaps(model: Model, equations: [Equation], levels: [F64]) -> List<Gap> {
     )
     :income(at) => receipts_gap(ledger, at, model.level(levels, :income, at))
     :consumer_prices => between(model.level(levels, :consumer_prices), price_index(model, ledger))
-  })
+  }
 }
 
 fn between(left: F64, right: F64) -> Gap {
@@ -63,14 +100,40 @@ fn receipts_gap(ledger: Ledger, account: Size, expected: F64) -> Gap {
   }
 }
 
-fn balance_gap(ledger: Ledger, account: Size, least: F64) -> Gap {
+fn goods_gap(model: Model, levels: [F64], ledger: Ledger, industry: Size) -> Gap {
+  claim if is_small(result) { sells_its_output(model, levels, ledger, industry) }
+
+  receipts_gap(ledger, industry, model.turnover(levels, industry))
+}
+
+fn factor_gap(model: Model, levels: [F64], ledger: Ledger, factor: Size) -> Gap {
+  claim if is_small(result) and model.economy.actors[factor].earned > 0.0 {
+    is_fully_hired(model, levels, ledger, factor)
+  }
+
+  between(ledger.sales[factor], value_on_offer(model, levels, factor))
+}
+
+fn balance_gap(model: Model, levels: [F64], ledger: Ledger, account: Size) -> Gap {
+  claim if is_small(result) { balances(model, levels, ledger, account) }
+
+  gap = account_gap(ledger, account)
+  Gap { ..gap, size: max(gap.size, least_size(model, levels, account)) }
+}
+
+fn account_gap(ledger: Ledger, account: Size) -> Gap {
+  claim identical(result.difference, ledger.cells[account].sum() - paid_by(ledger, account))
+  claim identical(result.size, size_of(ledger, account))
+
   gap = receipts_gap(ledger, account, ledger.cells.sum(row => row[account]))
-  Gap { ..gap, size: max(max(gap.size, ledger.cells.sum(row => row[account].abs())), least) }
+  Gap { ..gap, size: max(gap.size, ledger.cells.sum(row => row[account].abs())) }
 }
 
 // A scenario can take every payment of a government that buys nothing to zero. What's left is then
 // only rounding, which can't be measured against itself.
 fn least_size(model: Model, levels: [F64], account: Size) -> F64 {
+  claim identical(result, size_floor(model, levels, account))
+
   actor = model.economy.actors[account]
   if actor.account.kind != :government or actor.basket is not none { return 0.0 }
   actor.gross * model.level(levels, :consumer_prices) * 1e-4

@@ -1,5 +1,6 @@
 // Finds the prices and quantities that clear every market after an experiment's shock.
 import ./calibration { is_equilibrium }
+import ./clearing { balances, is_fully_hired, sells_its_output }
 import ./equations { gaps }
 import ./experiment { Experiment }
 import ./newton { Progress, Steps }
@@ -14,7 +15,20 @@ pub type NoAnswer = undetermined(name: Text) | stuck(share: F64, farthest: Quant
 
 pub fn solve(experiment: Experiment, steps: Steps) -> Solution {
   claim if succeeds {
-    is_equilibrium(experiment.fitted.model, experiment.fitted.equations, result.levels, tolerance)
+    is_equilibrium(experiment.fitted.model, experiment.fitted.equations, result.levels, 1e-9)
+  }
+
+  spec model = experiment.fitted.model
+  claim if succeeds {
+    every at, actor in model.economy.actors {
+      balances(model, result.levels, model.ledger(result.levels), at)
+        and (if actor.account.kind == :industry {
+          sells_its_output(model, result.levels, model.ledger(result.levels), at)
+        })
+        and (if actor.earned > 0.0 {
+          is_fully_hired(model, result.levels, model.ledger(result.levels), at)
+        })
+    }
   }
 
   claim if succeeds {
@@ -60,6 +74,13 @@ fn unknowns_of(experiment: Experiment) -> List<Quantity> {
 }
 
 fn levels_at(experiment: Experiment, share: F64, point: [F64]) -> List<F64> {
+  claim result.size == experiment.targets.size
+  claim if share == 1.0 {
+    every at, target in experiment.targets {
+      if target is some(level) { identical(result[at], level) }
+    }
+  }
+
   var levels = List<F64>(), unknown = 0
   for at, quantity in experiment.fitted.model.quantities.all {
     if experiment.targets[at] is some(target) {

@@ -53,6 +53,9 @@ pub fn Model.after_tax(self, levels: [F64], household: Size) -> F64 {
 }
 
 pub fn Model.ledger(self, levels: [F64]) -> Ledger {
+  claim result.cells.size == @economy.actors.size and result.sales.size == @economy.actors.size
+  claim every row in result.cells { row.size == @economy.actors.size }
+
   size = @economy.actors.size
   var ledger = Ledger {
     cells: List.filled(size, List.filled(size, 0.0)),

@@ -1,0 +1,56 @@
+// What README.md promises of an answer, for claims. It's written apart from the equations and the
+// solver's tolerance on purpose, so that a slip in those can't change the promise too.
+import ./model { Ledger, Model }
+
+spec fn is_within_a_billionth(left: F64, right: F64, size: F64) -> Bool {
+  ((left - right) / size).abs() <= 1e-9
+}
+
+spec fn gross(amounts: [F64]) -> F64 { amounts.sum(amount => amount.abs()) }
+
+// An account pays what it receives.
+pub spec fn balances(model: Model, levels: [F64], ledger: Ledger, account: Size) -> Bool {
+  is_within_a_billionth(
+    ledger.cells[account].sum(),
+    paid_by(ledger, account),
+    max(size_of(ledger, account), size_floor(model, levels, account)),
+  )
+}
+
+pub spec fn paid_by(ledger: Ledger, account: Size) -> F64 { ledger.cells.sum(row => row[account]) }
+
+// The larger of an account's receipts and its payments, with their signs ignored.
+pub spec fn size_of(ledger: Ledger, account: Size) -> F64 {
+  gross_paid = ledger.cells.sum(row => row[account].abs())
+  max(max(gross(ledger.cells[account]), paid_by(ledger, account).abs()), gross_paid)
+}
+
+// Only a government that buys nothing is ever measured against more than its own payments.
+pub spec fn size_floor(model: Model, levels: [F64], account: Size) -> F64 {
+  actor = model.economy.actors[account]
+  if actor.account.kind == :government and actor.basket is none {
+    actor.gross * model.level(levels, :consumer_prices) * 1e-4
+  } else {
+    0.0
+  }
+}
+
+// Buyers pay an industry for just what it makes.
+pub spec fn sells_its_output(model: Model, levels: [F64], ledger: Ledger, industry: Size) -> Bool {
+  receipts = ledger.cells[industry]
+  made = model.level(levels, :price, industry) * model.level(levels, :output, industry)
+  is_within_a_billionth(receipts.sum(), made, max(gross(receipts), made.abs()))
+}
+
+// Employers pay for just the work or the capital that's on offer.
+pub spec fn is_fully_hired(model: Model, levels: [F64], ledger: Ledger, seller: Size) -> Bool {
+  actor = model.economy.actors[seller]
+  hired = ledger.sales[seller]
+  offered = if actor.account.kind == :capital {
+    model.level(levels, :rent, seller) * model.level(levels, :stock, seller)
+  } else {
+    actor.earned * model.level(levels, :wage, seller) * model.growth(levels, :jobs, seller)
+  }
+
+  is_within_a_billionth(hired, offered, max(hired.abs(), offered.abs()))
+}

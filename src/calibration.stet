@@ -8,11 +8,27 @@ import ./refusal { Refusal }
 const tolerance = 1e-12
 
 pub type Calibrated { pub readonly model: Model, pub readonly equations: List<Equation> }
-  claim first_miss(@model) is none
+  claim reproduces_table(@model)
   claim is_complete(@equations, @model)
-  claim is_equilibrium(@model, @equations, @model.quantities.base_levels(), tolerance)
+  claim is_equilibrium(@model, @equations, @model.quantities.base_levels(), 1e-12)
 
-pub fn calibrate(economy: Economy) -> Calibrated { certify(Model.new(economy)) }
+// The claims write out README.md's one part in a trillion, so that `tolerance` can't loosen them.
+spec fn reproduces_table(model: Model) -> Bool {
+  cells = model.ledger(model.quantities.base_levels()).cells
+  every payee, row in model.economy.payments.cells {
+    every payer, original in row {
+      payee < cells.size
+        and payer < cells[payee].size
+        and cells[payee][payer].is_near(F64(original), F64(original).abs() * 1e-12)
+    }
+  }
+}
+
+pub fn calibrate(economy: Economy) -> Calibrated {
+  claim if succeeds { identical(result.model.economy, economy) }
+
+  certify(Model.new(economy))
+}
 
 fn certify(model: Model) -> Calibrated {
   equations = equations_of(model)
@@ -36,6 +52,8 @@ type Miss { payee: Size, payer: Size, amount: F64 }
 
 // Finds a payment on which the model, with no shock, differs from the table.
 fn first_miss(model: Model) -> Miss? {
+  claim (result is none) == reproduces_table(model)
+
   ledger = model.ledger(model.quantities.base_levels())
   for payee, row in model.economy.payments.cells {
     for payer, original in row {

@@ -60,6 +60,8 @@ pub data Economy { payments: Table, actors: List<Actor> }
 pub fn Economy.new(payments: Table, listed: [Account]) -> Economy {
   require listed.size == payments.size()
 
+  claim if succeeds { identical(result.payments, payments) }
+
   actors = List.filled_by(listed.size, at => read_actor(payments, listed, at))
   if not listed.any(account => account.kind == :household) {
     fail Refusal { message: "at least one account has to be a household" }

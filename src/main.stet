@@ -37,6 +37,19 @@ table Exit    | code: u8 {
 
 type Failure { exit: Exit, message: Text }
 
+// Only an answer that the solver has checked is ever laid out.
+claim before results.sections(experiment, levels) {
+  any equilibrium.solve(solved, _) returned solution {
+    identical(solved, experiment) and identical(solution.levels, levels)
+  }
+}
+
+claim before report.payments_as_csv(_, cells) {
+  any equilibrium.solve(solved, _) returned solution {
+    identical(cells, solved.fitted.model.ledger(solution.levels).cells)
+  }
+}
+
 // Passes the file's text to `parse`, and blames that file for any refusal.
 fn load<T: Owned>(file: cli.File, parse: fn(Str) -> T fails Refusal) -> T {
   text = io.read_text(file.path()) catch e {
@@ -89,7 +102,7 @@ fn run_scenario(fitted: Calibrated, file: cli.File, options: RunOptions) -> Text
       + report.as_text(results.sections(experiment, solution.levels))
     :csv => report.as_csv(results.sections(experiment, solution.levels))
     :payments => {
-      model = fitted.model
+      model = experiment.fitted.model
       report.payments_as_csv(model.economy.payments.names, model.ledger(solution.levels).cells)
     }
   }

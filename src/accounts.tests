@@ -17,6 +17,15 @@ test "an elasticity is a finite number that isn't negative" {
     == "a:2: A has \"{text}\" for export_demand, which takes a number from 0 up"
 }
 
+test "only some kinds may have several accounts, and only some may have workers" {
+  kind = each(Kind.all)
+  two = refusal_of("account,kind\nA,{kind.name}\nB,{kind.name}\n")
+  expect (two == "accepted") == (kind is :industry | :labour | :capital | :household)
+
+  counted = refusal_of("account,kind,workers\nA,{kind.name},1\nB,industry,\n")
+  expect (counted == "accepted") == (kind is :labour | :household)
+}
+
 test "each mistake is named" {
   expect refusal_of("account,kind,jobs\n").starts_with("a:1: \"jobs\" isn't a column")
   expect refusal_of("account,kind,kind\n") == "a:1: there are two kind columns"

@@ -58,6 +58,38 @@ test "a table that the model can't explain is refused" {
     == "C needs workers, since B has them"
 }
 
+fn is_allowed(payer: Kind, payee: Kind, amount: Int) -> Bool {
+  one = Account { name: "A", kind: payer, line: 2, elasticities: Map(), workers: none }
+  _ = checked_role(one, Account { ..one, kind: payee }, amount) catch _ { return false }
+  true
+}
+
+test "each kind of account may make just the payments that the model has a rule for" {
+  // The payees are in the same order as the payers.
+  for (payer, signs) in [
+    (Kind.industry, "plus plus plus plus any  none plus"),
+    (Kind.labour, "none any  any  any  any  any  any"),
+    (Kind.capital, "none any  any  any  any  any  any"),
+    (Kind.household, "plus plus plus any  any  any  plus"),
+    (Kind.government, "plus plus plus any  none any  plus"),
+    (Kind.savings, "any  plus plus none none none plus"),
+    (Kind.world, "plus any  any  any  any  any  none"),
+  ] {
+    for at, sign in signs.words().list() {
+      allowed = [0, 1, -1].map(amount => is_allowed(payer, Kind.all[at], amount))
+      expect allowed == [true, sign != "none", sign == "any"]
+    }
+  }
+}
+
+test "an industry and savings have to buy something, but a government needn't" {
+  expect refusal_of(["industry", "government", "household"], "A,,,5\nB,5,,\nC,,5,\n")
+    == "A buys nothing, which no industry account can do"
+  expect refusal_of(["industry", "household", "savings"], "A,,5,-1\nB,4,,\nC,,-1,\n")
+    == "C buys nothing, which no savings account can do"
+  expect refusal_of(["industry", "household", "government"], "A,,5,\nB,4,,1\nC,1,,\n") == "accepted"
+}
+
 test "a household has to have something left after tax" {
   expect samples.economy_of(
     ",A,B,C,D\nA,,1,3,1\nB,5,,,\nC,,5,,\nD,,-1,2,\n",

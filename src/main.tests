@@ -92,6 +92,13 @@ test "the example's report" with scenarios {
   })
 }
 
+test "the example's report is the same in more steps, apart from their number" with scenarios {
+  with_tool(() => {
+    expect run_command("run table.csv accounts.csv tourism.txt --steps 25").stdout
+      == tourism_report.utf8_lossy().replace("took 10 steps", "took 25 steps")
+  })
+}
+
 fn printed_payments(scenario_text: Str) -> List<List<F64>> {
   write_file("s", scenario_text)
   printed = run_command("run table.csv accounts.csv s --show payments").stdout

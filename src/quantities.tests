@@ -36,3 +36,14 @@ test "with no world or savings, consumer prices are the anchor, and purchases or
   expect free_names(samples.economy_of(",A,B,G\nA,,10,\nB,8,,2\nG,2,,\n", kinds)).join(" ")
     == "{common} transfers(B)"
 }
+
+test "the transfer that gives is the largest" {
+  free = free_names(
+    samples.economy_of(
+      ",A,B,C,D,G\nA,,9,10,9,\nB,8,,,,1\nC,8,,,,2\nD,8,,,,1\nG,4,,,,\n",
+      "account,kind,between_factors\nA,industry,1\nB,household,\nC,household,\nD,household,\nG,government,\n",
+    )
+  )
+
+  expect free.filter(name => name.starts_with("transfers")) == ["transfers(C)"]
+}

@@ -68,6 +68,8 @@ test "each mistake is named" {
     ),
     ("set jobs(Skilled) to 9\nchange jobs(*) by 1%", "s:2: line 1 has already dealt with"),
     ("fix jobs(Skilled)\nchange jobs(*) by 1%", "s:2: line 1 has already dealt with"),
+    ("change jobs(*) by 1%\nchange jobs(*) by 2%", "s:2: line 1 has already dealt with"),
+    ("set jobs(Skilled) to 9\nfix jobs(Skilled)", "s:2: line 1 has already dealt with"),
     ("fix jobs(Skilled)\nfree jobs(Skilled)", "s:2: line 1 has already dealt with"),
   )
 

@@ -35,5 +35,10 @@ expect_text err 'fixes 53 quantities, but the model needs 55'
 expect_exit 2 "$PROGRAM" check missing accounts.csv
 expect_text err 'no such file or folder'
 
+if [ -w /dev/full ]; then
+  expect_exit 3 sh -c '"$PROGRAM" run table.csv accounts.csv tourism.txt > /dev/full'
+  expect_text err 'the output is incomplete'
+fi
+
 expect_exit 0 "$PROGRAM" --help
 expect_text out usage

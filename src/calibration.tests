@@ -34,6 +34,17 @@ test "moving any one quantity from its base breaks an equation" {
   }
 }
 
+test "so does moving any price or amount by one part in ten million" {
+  factor = 1.0 + each(1e-7, -1e-7)
+  fiji = calibrate(samples.fiji())
+  for at, quantity in fiji.model.quantities.all {
+    if quantity.key.measure.form != :positive { continue }
+    var levels = fiji.model.quantities.base_levels()
+    levels[at] *= factor
+    expect not is_equilibrium(fiji.model, fiji.equations, levels, 1e-9)
+  }
+}
+
 test "an exporter needs the elasticity of foreign demand" {
   expect calibrate(
     samples.economy_of(

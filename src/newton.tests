@@ -24,6 +24,20 @@ test "it stays on the solution that it started from, though others come nearer t
   expect end.point[0].is_near(5.0, 1e-13)
 }
 
+test "it finds the last digits even if its slopes have gone stale" {
+  end = follow(1, 1, (share, point) => [gap((point[0] - share * 1e-12) * (1.0 + 9.0 * share))])
+  expect end.point[0].is_near(1e-12, 1e-15)
+}
+
+test "it follows a coordinate that grows a billionfold, as an amount that moves by differences may" {
+  end = follow(1, each(1, 10), (share, point) => {
+    wanted = (21.0 * share).exp()
+    [Gap { difference: 1.0 + point[0] - wanted, size: wanted }]
+  })
+
+  expect (end.point[0] / (21.0).exp()).is_near(1.0, 1e-8)
+}
+
 test "it stops where the solution ceases to exist" {
   // (x + 1)^2 = 1 - 2.5 share has no solution past 0.4.
   _ = follow(1, 7, (share, point) => [gap((point[0] + 1.0).powi(2) - 1.0 + 2.5 * share)]) catch e {

@@ -10,18 +10,21 @@ pub data Member { name: Text, kind: Kind, elasticities: Map<Choice, F64>, worker
 // What a user's two files say. cells[payee][payer] is a payment.
 pub data Sketch { members: List<Member>, cells: List<List<Int>> }
 
-// Money goes round in circles, so the table balances. In a circle, I and J are industries, F is
-// labour or capital, H and K are households, and G, S and W are the government, savings and the
+// Money goes round in circles, so the table balances. In a circle, I and J are industries, E and F
+// are labour or capital, H and K are households, and G, S and W are the government, savings and the
 // world. Each pays the next. A small letter gets its money by a negative payment the other way.
 const government_circles: List<Text> = ["GIFH", "GFH", "GH", "GSIFH", "gIFHS"]
 
 const other_circles: List<Text> = [
   "IJ", "IH", "IG", "IW", "HK", "HW", "GH", "GW", "SW", "GIFH", "SIFH", "WIFH", "GFH", "SFH", "WFH",
-  "IFW", "IFG", "IFS", "GSIFH",
+  "IFW", "IFG", "IFS", "GSIFH", "IFEH",
 ]
 
-// A subsidy, a sale from stocks, three kinds of borrowing, a tax credit and a gift sent abroad.
-const negative_circles: List<Text> = ["iFHG", "sJFHI", "gIFHS", "hIFKS", "wIFHS", "hIFKG", "wIFH"]
+// A subsidy, a sale from stocks, three kinds of borrowing, a tax credit, a gift sent abroad and
+// earnings from abroad.
+const negative_circles: List<Text> = [
+  "iFHG", "sJFHI", "gIFHS", "hIFKS", "wIFHS", "hIFKG", "wIFH", "fHW",
+]
 
 // The same seed gives the same economy.
 pub fn sketch(seed: u32) -> Sketch {
@@ -90,7 +93,7 @@ fn Sketch.add_circle(edit self, edit rng: Rng, circle: Str) {
   for letter in circle.lower_ascii().chars {
     kinds: List<Kind> = match letter {
       'i' | 'j' => [:industry]
-      'f' => [:labour, :capital]
+      'e' | 'f' => [:labour, :capital]
       'h' | 'k' => [:household]
       'g' => [:government]
       's' => [:savings]
@@ -187,7 +190,7 @@ pub fn shock(seed: u32, economy: Economy, percents: [Int]) -> Shock {
   made
 }
 
-test "the first seeds leave out every choice of accounts, and have every kind of negative payment" {
+test "the first seeds leave out every choice of accounts, and have many kinds of negative payment" {
   var shapes = Set<List<Bool>>(), negative = Set<(Kind, Kind)>()
   for seed in 0..100 {
     made = sketch(u32(seed))
@@ -210,5 +213,7 @@ test "the first seeds leave out every choice of accounts, and have every kind of
     (Kind.household, Kind.government),
     (Kind.world, Kind.savings),
     (Kind.world, Kind.household),
+    (Kind.labour, Kind.world),
+    (Kind.capital, Kind.world),
   ])
 }

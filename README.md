@@ -102,16 +102,30 @@ A household's purchasing power is its income after tax, divided by its own cost 
 - The solver is only given a scenario that leaves one unknown for each independent equation. Any
   other is rejected with the number that it fixes and the number needed. Reading the scenario,
   listing the equations and wording the message are only tested.
-- In an answer, each fixed quantity is exactly at its target.
+- In an answer, each fixed quantity is exactly at the target that the solver was given.
 
-**Checked on every run,** with a proof that the check can't be skipped:
+**Checked on every run,** with a proof that the check is made, to these figures, and can't be skipped:
 - Before any shock, the model gives back every payment in the table, to one part in a trillion.
-- In an answer, every account balances and every market clears, to one part in a billion.
+- In an answer, every account pays what it receives, every industry is paid for what it makes, and
+  all the labour and capital on offer is hired. Each holds to one part in a billion of the payments
+  involved. NOTES.md has one exception, for a government that has all but vanished.
+- The report and the new table are made from the answer that was checked.
 
-**Only tested:** that the equations and those two checks are the right ones, that an answer is found,
-and the report's figures. The tests compare it with economies solved by hand and with a separate
-model of the example. On generated economies, they check that neither the unit of money nor the
-number of steps changes the answer.
+Those proofs take the model's payments as given. They don't say that the payments follow the rules
+above, or that any answer is found.
+
+**Only tested:**
+- The payments' rules, the equations for exports, incomes and consumer prices, and the report's
+  figures. They're compared with economies solved by hand, and with a separately solved model of the
+  example. A plain model checks every payment, market and figure on generated economies and
+  scenarios. Those economies have up to 11 accounts, may lack a government, savings or the world,
+  and may have negative payments.
+- That a scenario's lines become the right targets.
+- That neither the unit of money nor the number of steps changes the answer, or whether there is
+  one. This is tried on the same economies, with shocks from -99% to +900%, and with exports, wages
+  and other quantities fixed in place of the usual ones. There can then be several equilibria. The
+  solver is built to stay on the one that it starts from, but it doesn't look for others or warn of
+  them.
 
 On four cores, 120 industries that all trade with each other take under a second, and 700 take
-about 20 seconds. Finding that there's no equilibrium can take some 20 times as long.
+20 to 35 seconds. Finding that there's no equilibrium can take some 30 times as long.

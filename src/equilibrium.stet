@@ -14,6 +14,7 @@ pub data Solution { levels: List<F64>, steps: Int }
 pub type NoAnswer = undetermined(name: Text) | stuck(share: F64, farthest: Quantity, level: F64)
 
 pub fn solve(experiment: Experiment, steps: Steps) -> Solution {
+  // This writes out README.md's figure, so that `tolerance` can't loosen it.
   claim if succeeds {
     is_equilibrium(experiment.fitted.model, experiment.fitted.equations, result.levels, 1e-9)
   }

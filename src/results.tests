@@ -1,4 +1,5 @@
 import ./calibration { calibrate }
+import ./economy { Economy }
 import ./equilibrium
 import ./samples
 import ./scenario
@@ -43,4 +44,22 @@ test "what it fixes or frees is listed, and what it leaves as it was isn't" {
     "demand(Tourism), freed",
   ]
   expect scenario_rows("").is_empty()
+}
+
+fn whole_economy_row(economy: Economy, text: Str, name: Str) -> Figure {
+  experiment = scenario.read(text, calibrate(economy))
+  all = sections(experiment, equilibrium.solve(experiment, 1).levels)
+  row = all[1].rows.first_where(each => each.name == name) else panic("it's a row")
+  row.figures[0]
+}
+
+test "where trade was in balance, a deficit is shown as a difference" {
+  economy = samples.economy_of(
+    ",A,H,W\nA,,40,110\nH,150,,\nW,,110,\n",
+    "account,kind,local_or_imported,export_demand\nA,industry,,2\nH,household,2,\nW,world,,\n",
+  )
+
+  balance = whole_economy_row(economy, "set inflow(H) to 10", "Trade balance")
+  expect balance.before == 0.0 and balance.percent_change() is none
+  expect balance.after.is_near(-10.0, 1e-9)
 }

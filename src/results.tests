@@ -1,6 +1,7 @@
 import ./calibration { calibrate }
 import ./economy { Economy }
 import ./equilibrium
+import ./made_up
 import ./samples
 import ./scenario
 
@@ -62,4 +63,53 @@ test "where trade was in balance, a deficit is shown as a difference" {
   balance = whole_economy_row(economy, "set inflow(H) to 10", "Trade balance")
   expect balance.before == 0.0 and balance.percent_change() is none
   expect balance.after.is_near(-10.0, 1e-9)
+}
+
+// A table holds whole numbers, so an amount from it is either zero or at least one unit of money.
+fn expect_percentages_only_above_zero(economy: Economy, unit: Int = 1) {
+  experiment = scenario.read("", calibrate(economy))
+  for section in sections(experiment, experiment.fitted.model.quantities.base_levels()) {
+    for figure in section.rows.flat_map(row => row.figures) {
+      if figure.unit != :money { continue }
+      expect (figure.percent_change() is not none) == (figure.before > 0.5 * F64(unit))
+      expect figure.before == 0.0 or figure.before.abs() > 0.5 * F64(unit)
+    }
+  }
+}
+
+test "only an amount that's above zero in the table gets a percentage, in any unit of money" {
+  for seed in 0..200 {
+    for unit in [1, 999_999_999_999_999] {
+      expect_percentages_only_above_zero(made_up.sketch(u32(seed)).economy(unit), unit)
+    }
+  }
+}
+
+test "investment that's all met from stocks is zero" (first: u16, second: u16, third: u16) {
+  (a, b, c) = (Int(first) + 1, Int(second) + 1, Int(third) + 1)
+  all = a + b + c
+  expect_percentages_only_above_zero(
+    samples.economy_of(
+      """
+        ,A,B,C,D,H,S
+        A,,,,,,{a}
+        B,,,,,,{b}
+        C,,,,,,{c}
+        D,,,,,{2 * all},{-all}
+        H,{a},{b},{c},{all},,
+        S,,,,,,
+        """,
+      "account,kind,between_goods\nA,industry,\nB,industry,\nC,industry,\nD,industry,\nH,household,\nS,savings,1\n",
+    )
+  )
+}
+
+test "so is the GDP of an island that lives on remittances" (first: u16, second: u16, third: u16) {
+  (a, b, c) = (Int(first) + 1, Int(second) + 1, Int(third) + 1)
+  expect_percentages_only_above_zero(
+    samples.economy_of(
+      ",A,B,H,W\nA,,,{a},\nB,,,{b},\nH,,,,{a + b + c}\nW,{a},{b},{c},\n",
+      "account,kind,between_goods,local_or_imported\nA,industry,,\nB,industry,,\nH,household,1,2\nW,world,,\n",
+    )
+  )
 }

@@ -43,3 +43,5 @@
 - The report's real totals add up goods at the table's prices. So a buyer whose `purchases` are fixed
   shows a slight rise when it substitutes.
 - A change from a level of zero or less is shown as a difference, and not as a percentage.
+- The trade balance, investment and GDP are each a difference of two totals. One that is under a
+  trillionth of those totals is shown as zero.

@@ -107,7 +107,7 @@ fn Comparison.whole_economy(self) -> Section {
   }
 
   if @model.economy.find_kind(:savings) is not none {
-    rows.push(@row("Investment", :money, year => year.spending(:savings)))
+    rows.push(@row("Investment", :money, year => year.investment()))
   }
 
   if @model.economy.find_kind(:world) is some(world) {

@@ -38,7 +38,13 @@ pub fn Volumes.imports(self, buyer: Size) -> F64 {
 
 pub fn Volumes.total_imports(self) -> F64 { @sum_over_accounts(at => @imports(at)) }
 
-// All that the accounts of one kind buy. For savings, that's less any sales from stocks.
+// Payments are only known to one part in a trillion, so a smaller difference is none at all. Left
+// as it was, it would be taken for a level, and a change from it shown as a huge percentage.
+fn net(gains: F64, losses: F64) -> F64 {
+  if gains.is_near(losses, (gains + losses) * 1e-12) { 0.0 } else { gains - losses }
+}
+
+// All that the accounts of one kind buy.
 pub fn Volumes.spending(self, kind: Kind) -> F64 {
   @sum_over_accounts(buyer => {
     actor = @model.economy.actors[buyer]
@@ -47,16 +53,20 @@ pub fn Volumes.spending(self, kind: Kind) -> F64 {
     basket.base.factors.sum(each => @bought(buyer, each.seller))
       + basket.base.local_goods.sum(each => @bought(buyer, each.seller))
       + @imports(buyer)
-      + actor.paid(:from_stocks)
   })
 }
 
+fn Volumes.sold_from_stocks(self) -> F64 {
+  @model.economy.actors.sum(actor => -actor.paid(:from_stocks))
+}
+
+pub fn Volumes.investment(self) -> F64 { net(@spending(:savings), @sold_from_stocks()) }
+
 pub fn Volumes.gdp(self) -> F64 {
-  @spending(:household)
-    + @spending(:government)
-    + @spending(:savings)
-    + @total(:exports)
-    - @total_imports()
+  net(
+    @spending(:household) + @spending(:government) + @spending(:savings) + @total(:exports),
+    @sold_from_stocks() + @total_imports(),
+  )
 }
 
 // Exports less imports, in foreign money at the prices of the day.
@@ -65,7 +75,7 @@ pub fn Volumes.trade_balance(self, world: Size) -> F64 {
     if flow.rule == :export { @ledger.cells[flow.payee][world] } else { 0.0 }
   })
 
-  (exports - @ledger.sales[world]) / @level(:exchange_rate)
+  net(exports, @ledger.sales[world]) / @level(:exchange_rate)
 }
 
 // Each kind of labour is shared among its employers in proportion to what they pay it.

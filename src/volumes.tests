@@ -13,7 +13,7 @@ test "the base year's volumes are sums from the table, even if money has lost ha
   measure(each("", "set exchange_rate to 2"), volumes => {
     // GDP from incomes: wages, rents and the industries' taxes.
     expect volumes.gdp().is_near(2330.0 + 2850.0 + 3260.0 + 280.0 + 1080.0, 1e-8)
-    expect volumes.spending(:savings).is_near(2220.0, 1e-8)
+    expect volumes.investment().is_near(2220.0, 1e-8)
     expect volumes.total_imports().is_near(5770.0, 1e-8)
     expect volumes.trade_balance(16).is_near(4860.0 - 5770.0, 1e-8)
     expect volumes.jobs_at(0).is_near(235e3 * 520.0 / 2330.0 + 105e3 * 50.0 / 2850.0, 1e-6)
@@ -44,6 +44,6 @@ test "a sale from stocks is a fixed amount, which is sold at the price of the da
   expect volumes.ledger.cells[0][3].is_near(-0.5, 1e-12)
   expect volumes.level(:output, 0).is_near(16.0 - 1.0, 1e-12)
   expect volumes.level(:output, 1).is_near(2.5, 1e-12)
-  expect volumes.spending(:savings).is_near(2.5 - 1.0, 1e-12)
+  expect volumes.investment().is_near(2.5 - 1.0, 1e-12)
   expect volumes.gdp().is_near(15.0 + 2.5, 1e-12)
 }

@@ -101,3 +101,8 @@ test "in any economy the default is the right count, and any other is rejected w
     )
   }
 }
+
+test "a line that names two quantities isn't taken for a wildcard" {
+  expect refusal_of("change demand(Tourism), import_price(*) by -20%")
+    .starts_with("s:1: this model has no demand(Tourism), import_price(*).")
+}

@@ -106,3 +106,42 @@ test "a line that names two quantities isn't taken for a wildcard" {
   expect refusal_of("change demand(Tourism), import_price(*) by -20%")
     .starts_with("s:1: this model has no demand(Tourism), import_price(*).")
 }
+
+const pieces: List<Text> = [
+  "jobs", "(Tourism)", "(Torism)", "(*)", "(", ")", "*", " ", ",", "#", "",
+]
+
+test "a line moves just the quantities that it names, or is refused" {
+  fitted = calibrate(samples.fiji())
+  all = fitted.model.quantities.all
+  first = each(pieces)
+  for words in pieces.flat_map(second => pieces.map(third => "demand{first}{second}{third}")) {
+    named = all.filter(quantity => {
+      words.trim() == quantity.name or words.trim() == "{quantity.key.measure.name}(*)"
+    })
+
+    found = read("change {words} by 1%", fitted) catch _ {
+      expect named.is_empty()
+      continue
+    }
+
+    for at, quantity in all {
+      is_moved = found.targets[at] is some(level) and level != quantity.base
+      expect is_moved == named.any(other => other.name == quantity.name)
+    }
+  }
+}
+
+test "a wildcard covers every account, whatever the accounts are called" {
+  name = each("*", "**", "(*)", "A(*)", "A (*", "*) (*")
+  economy = samples.economy_of(
+    ",{name},B,H\n{name},,,4\nB,,,5\nH,4,5,\n",
+    "account,kind,between_goods\n{name},industry,\nB,industry,\nH,household,1\n",
+  ) catch refusal {
+    expect name == "*" and refusal.message.contains("every account")
+    return
+  }
+
+  found = read("set productivity(*) to 2", calibrate(economy))
+  expect found.targets.count(level => level == 2.0) == 2
+}

@@ -13,7 +13,7 @@ pub data Statement { line: Int, quantity: Text, action: Action }
 
 pub fn Statement.refusal(self, message: Str) -> Refusal { Refusal { line: @line, message } }
 
-pub fn Statement.is_wildcard(self) -> Bool { @quantity.ends_with("(*)") }
+pub fn Statement.is_wildcard(self) -> Bool { @quantity.cut('(') is (_, some("*)")) }
 
 const forms = """
   expected one of these, where Q is a quantity such as demand(Tourism):

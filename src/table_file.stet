@@ -26,6 +26,10 @@ fn read_names(header: Row) -> List<Text> {
       fail header.refusal("the name of column {at + 2} has a line break or a control character")
     }
 
+    if name == "*" {
+      fail header.refusal("column {at + 2} is called *, which in a scenario means every account")
+    }
+
     if names[..at].has(name) { fail header.refusal("{name} has two columns") }
   }
 

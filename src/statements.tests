@@ -31,3 +31,10 @@ test "anything else is refused with the forms" {
 test "no text makes it panic" (verb: Bool, text: Text) {
   _ = read(if verb { "change {text}" } else { text }) catch _ { return }
 }
+
+test "a comment doesn't swallow the shock in a file whose lines end with CR alone" {
+  expect read("# A fifth fewer\rchange demand(Tourism) by -20%\r") fails Refusal {
+    line: some(1),
+    ..,
+  }
+}

@@ -38,3 +38,18 @@ test "a comment doesn't swallow the shock in a file whose lines end with CR alon
     ..,
   }
 }
+
+test "whatever an editor shows as a line break, no line is lost without a refusal" (
+  are_comments: List<Bool>,
+) {
+  ending =
+    each("\n", "\r\n", "\r\r\n", "\n\r", "\r", "\u{b}", "\u{c}", "\u{85}", "\u{2028}", "\u{2029}")
+  lines: List<Str> = are_comments.map(is_comment => if is_comment { "# why" } else { "fix a(b)" })
+  found = read(lines.join(ending)) catch _ {
+    expect not ending.has('\n')
+    return
+  }
+
+  expect found.size == are_comments.count(is_comment => not is_comment)
+  expect found.all(statement => statement.quantity == "a(b)")
+}

@@ -19,6 +19,7 @@
 ## Other rules
 - A CSV file may use commas, semicolons, tabs or bars. Rows may come in any order. Names are trimmed,
   and their case matters. No account may be called `*`.
+- Lines end with LF or CR LF. A scenario with another kind of line break is refused.
 - A payment has to fit in 64 bits. An account with no payments at all is refused.
 - A payment that the model has no rule for is refused, such as one from an industry to savings.
 - A purchase can't be negative, except that negative investment in a good is a fixed sale from stocks.

@@ -28,15 +28,25 @@ const forms = """
 pub fn read(text: Str) -> List<Statement> {
   var statements = List<Statement>()
   for index, untrimmed in text.trim_prefix("\u{feff}").lines() {
-    words = untrimmed.trim()
-    if words.is_empty() or words.starts_with("#") { continue }
+    (line, words) = (index + 1, untrimmed.trim())
+    if words.chars.any(c => is_line_break(c)) {
+      fail Refusal {
+        line,
+        message: "this line has an unusual line break. End lines with LF or CR LF",
+      }
+    }
 
-    line = index + 1
+    if words.is_empty() or words.starts_with("#") { continue }
     statement = read_statement(line, words) else fail Refusal { line, message: forms }
     statements.push(statement)
   }
 
   statements
+}
+
+// An editor may start a new line at any of these, so what follows one mustn't pass for a comment.
+fn is_line_break(c: Char) -> Bool {
+  c is '\r' | '\u{b}' | '\u{c}' | '\u{85}' | '\u{2028}' | '\u{2029}'
 }
 
 fn read_statement(line: Int, text: Str) -> Statement? {

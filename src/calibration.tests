@@ -66,3 +66,13 @@ test "an economy of any shape is reproduced, in any unit of money" (seed: u32) {
     }
   }
 }
+
+// H earns 1,000,000 and pays all but 10 in tax. It saves 7 of those.
+test "a household that keeps very little after tax is reproduced" {
+  expect calibrate(
+    samples.economy_of(
+      ",A,H,G,S\nA,,3,999990,7\nH,1000000,,,\nG,,999990,,\nS,,7,,\n",
+      "account,kind\nA,industry\nH,household\nG,government\nS,savings\n",
+    )
+  ) succeeds
+}

@@ -76,3 +76,9 @@ test "a household that keeps very little after tax is reproduced" {
     )
   ) succeeds
 }
+
+test "an economy is reproduced, however far apart the sizes of its payments are" (seed: u32) {
+  for digits in [3, 6, 9, 12] {
+    expect calibrate(made_up.lopsided(seed, (10).pow(digits)).economy()) succeeds
+  }
+}

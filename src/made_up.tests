@@ -51,6 +51,13 @@ pub fn sketch(seed: u32) -> Sketch {
   made
 }
 
+// The same economy, but one more circle carries up to 300 times `factor`.
+pub fn lopsided(seed: u32, factor: Int) -> Sketch {
+  var made = sketch(seed), rng = random.new(u64(seed) + (2 << 32))
+  made.add_circle(edit rng, pick(edit rng, other_circles), factor)
+  made
+}
+
 fn pick<T: Copy>(edit rng: Rng, items: [T]) -> T { rng.choice(items) else panic("there are some") }
 
 fn members_of(edit rng: Rng) -> List<Member> {
@@ -88,7 +95,7 @@ pub fn Sketch.of_kind(self, kinds: [Kind]) -> List<Int> {
 }
 
 // Does nothing if the economy lacks one of the circle's kinds.
-fn Sketch.add_circle(edit self, edit rng: Rng, circle: Str) {
+fn Sketch.add_circle(edit self, edit rng: Rng, circle: Str, factor: Int = 1) {
   var stops = List<Int>()
   for letter in circle.lower_ascii().chars {
     kinds: List<Kind> = match letter {
@@ -103,7 +110,7 @@ fn Sketch.add_circle(edit self, edit rng: Rng, circle: Str) {
     stops.push(rng.choice(@of_kind(kinds)) else return)
   }
 
-  @send_round(circle, stops, rng.between(1, 300))
+  @send_round(circle, stops, rng.between(1, 300) * factor)
 }
 
 fn Sketch.send_round(edit self, circle: Str, stops: [Int], amount: Int) {

@@ -80,7 +80,9 @@ pub fn Actor.paid(self, rule: Rule) -> F64 {
   @flows.sum(flow => if flow.rule == rule { flow.amount } else { 0.0 })
 }
 
-pub fn Actor.after_tax(self) -> F64 { @total - @paid(:income_tax) }
+// This goes by way of the tax rate, as the model does. Subtracting the tax would round differently,
+// which shows when little is left.
+pub fn Actor.after_tax(self) -> F64 { @total * (1.0 - @paid(:income_tax) / @total) }
 
 pub fn Economy.find_kind(self, kind: Kind) -> Size? {
   @actors.find_where(actor => actor.account.kind == kind)

@@ -101,3 +101,15 @@ test "with a huge elasticity of demand, an exporter takes the world's price" {
 test "a target near zero isn't mistaken for a bad choice of what to fix" {
   expect outcome(samples.fiji(), "set demand(Transport) to 1e-322") fails :stuck(_, _, _)
 }
+
+test "a buyer with a huge elasticity gives up imports that have got dearer" {
+  economy = samples.economy_of(
+    ",A,H,J,W\nA,,50,,100\nH,100,,,\nJ,50,,,\nW,,50,50,\n",
+    "account,kind,between_factors,local_or_imported,export_demand\nA,industry,1,,2\nH,household,,9999,\nJ,household,,,\nW,world,,,\n",
+  )
+
+  // H then buys only A, and its wage is A's price. J's third of the work pays for all the imports.
+  levels = outcome(economy, "change import_price(H) by 100%")
+  expect has_level(levels, "exports(A)", 50.0) and has_level(levels, "price(A)", (2.0).sqrt())
+  expect has_level(levels, "purchases(H)", 100.0 * (0.5).pow(1.0 / 9998.0))
+}

@@ -36,3 +36,18 @@ test "it agrees with the textbook's formulas" (a: u8, b: u8, tenths: u8) {
     expect (quote.shares[part] * price / prices[part] / quantity).is_near(1.0, 1e-11)
   }
 }
+
+test "at any elasticity and any prices, the shares add up to 1 and agree with the price" (
+  parts: [(u16, i8); 3],
+) {
+  elasticity = each(0.0, 0.5, 3.0, 100.0, 9999.0, 1e6, 1e12)
+  spending = parts.map(((amount, _)) => F64(Int(amount) + 1))
+  log_prices = parts.map(((_, price)) => F64(price) * 5.0)
+  quote = Mix.new(spending, elasticity).quote(log_prices)
+  expect quote.shares.all(share => share >= 0.0) and quote.shares.sum().is_near(1.0, 1e-12)
+
+  // The price of the whole follows from the share of any one part.
+  most = quote.shares.find_max_by(share => share) else panic("there are parts")
+  growth = quote.shares[most] / (spending[most] / spending.sum())
+  expect quote.log_price.is_near(log_prices[most] - growth.ln() / (1.0 - elasticity), 1e-9)
+}

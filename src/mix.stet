@@ -15,27 +15,45 @@ pub fn Mix.new(spending: [F64], elasticity: F64) -> Mix {
 }
 
 // The textbook price is (sum of share * price^power)^(1 / power). That loses every digit as the
-// elasticity nears 1, so this works out how far the price is from the geometric mean instead.
+// elasticity nears 1, and overflows when it's large. So this measures each price from the one whose
+// share grows the most, and works out how far the sum then falls short of 1.
 pub fn Mix.quote(self, log_prices: [F64]) -> Quote {
   require log_prices.size == @base_shares.size
 
-  var mean = 0.0
-  for part, share in @base_shares { mean += share * log_prices[part] }
-
   power = 1.0 - @elasticity
-  if power == 0.0 { return Quote { log_price: mean, shares: @base_shares } }
+  if power == 0.0 {
+    var mean = 0.0
+    for part, share in @base_shares { mean += share * log_prices[part] }
+    return Quote { log_price: mean, shares: @base_shares }
+  }
 
-  var shares = copy @base_shares, excess = 0.0
+  leader = @leading_price(log_prices, power)
+    else return Quote { log_price: 0.0, shares: @base_shares }
+  var shares = copy @base_shares, total = 0.0, shortfall = 0.0
   for part in 0..shares.size {
     if shares[part] == 0.0 { continue }
-    exponent = power * (log_prices[part] - mean)
+    exponent = power * (log_prices[part] - leader)
     growth = exponent.expm1()
-    excess += shares[part] * growth
+    shortfall -= shares[part] * growth
 
     // 1 + growth saves a call, but has too few digits when it's near zero.
     shares[part] *= if growth > -0.5 { 1.0 + growth } else { exponent.exp() }
+    total += shares[part]
   }
 
-  for edit share in shares { share /= 1.0 + excess }
-  Quote { log_price: mean + excess.log1p() / power, shares }
+  for edit share in shares { share /= total }
+  log_total = if shortfall < 0.5 { (-shortfall).log1p() } else { total.ln() }
+  Quote { log_price: leader + log_total / power, shares }
+}
+
+// The price that has the largest power, or none if nothing was bought.
+fn Mix.leading_price(self, log_prices: [F64], power: F64) -> F64? {
+  var leader: F64? = none
+  for part, share in @base_shares {
+    if share == 0.0 { continue }
+    if leader is some(best) and power * log_prices[part] <= power * best { continue }
+    leader = log_prices[part]
+  }
+
+  leader
 }

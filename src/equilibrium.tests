@@ -113,3 +113,25 @@ test "a buyer with a huge elasticity gives up imports that have got dearer" {
   expect has_level(levels, "exports(A)", 50.0) and has_level(levels, "price(A)", (2.0).sqrt())
   expect has_level(levels, "purchases(H)", 100.0 * (0.5).pow(1.0 / 9998.0))
 }
+
+test "how far it got is a share of the shock as it was written" {
+  // Investment runs out when the government buys about 80% more.
+  expect outcome(samples.fiji(), "change purchases(Government) by 79%") succeeds
+  expect outcome(samples.fiji(), "change purchases(Government) by 81%") fails :stuck(_, _, _)
+  _ = outcome(samples.fiji(), "change purchases(Government) by 500%") catch NoAnswer(failure) {
+    expect failure is :stuck(share, _, _) and 79.0 < share * 500.0 < 81.0
+    return
+  }
+
+  expect false
+}
+
+test "an island that sends money abroad can grow tenfold" {
+  economy = samples.economy_of(
+    ",T,H,W\nT,,,100\nH,100,,-60\nW,,40,\n",
+    "account,kind,export_demand\nT,industry,2\nH,household,\nW,world,\n",
+  )
+
+  text = "change jobs(H) by 900%\nchange demand(T) by 900%\nchange inflow(H) by 900%"
+  expect has_level(outcome(economy, text), "purchases(H)", 400.0)
+}

@@ -3,6 +3,7 @@
 import ./calibration { calibrate }
 import ./economy { Economy }
 import ./equilibrium { NoAnswer }
+import ./experiment { Experiment }
 import ./made_up
 import ./samples
 import ./scenario
@@ -11,7 +12,10 @@ import ./scenario
 type Ending = answer(List<F64>) | undetermined | stuck(share: F64)
 
 fn ending(economy: Economy, text: Str, steps: Int, scale: F64 = 1.0) -> Ending {
-  experiment = scenario.read(text, calibrate(economy))
+  ending_of(scenario.read(text, calibrate(economy)), steps, scale)
+}
+
+fn ending_of(experiment: Experiment, steps: Int, scale: F64 = 1.0) -> Ending {
   solution = equilibrium.solve(experiment, steps) catch NoAnswer(reason) {
     return if reason is :stuck(share, _, _) { :stuck(share) } else { :undetermined }
   }
@@ -55,6 +59,44 @@ test "most of those shocks have an answer, and some have none" {
 
   expect endings.count(found => found is :answer(_)) >= 30
   expect endings.any(found => found is :stuck(_))
+}
+
+// The same scenario, with each change cut to this share of its size.
+fn part_of(whole: Experiment, share: F64) -> Experiment {
+  all = whole.fitted.model.quantities.all
+  targets = List.filled_by(all.size, at => {
+    whole.targets[at].map(target => all[at].base + (target - all[at].base) * share)
+  })
+
+  Experiment.new(whole.fitted, targets)
+}
+
+test "a shock that's a little smaller than the share it got to has an answer, and a larger one hasn't" (
+  seed: u32,
+) {
+  economy = made_up.sketch(seed).economy()
+  whole = scenario.read(made_up.shock(seed, economy, made_up.severe).text, calibrate(economy))
+  :stuck(share) = ending_of(whole, 2) else return
+  expect ending_of(part_of(whole, share * 0.99), 2) is :answer(_)
+  expect ending_of(part_of(whole, min(share + 0.01, 1.0)), 2) is :stuck(_)
+}
+
+test "an economy can grow or shrink by any factor, and every payment follows" (seed: u32) {
+  fitted = calibrate(made_up.sketch(seed).economy())
+  unmoved = scenario.read("", fitted)
+  if ending_of(unmoved, 1) is :undetermined { return }
+
+  for factor in [0.001, 0.1, 10.0, 1e6] {
+    var targets = copy unmoved.targets
+    for at, quantity in fitted.model.quantities.all {
+      if quantity.key.measure is :jobs | :stock | :demand | :purchases | :saving | :transfers
+          | :inflow {
+        targets[at] = targets[at].map(level => level * factor)
+      }
+    }
+
+    expect is_same(ending_of(Experiment.new(fitted, targets), 2, factor), ending_of(unmoved, 1))
+  }
 }
 
 test "the example takes a collapse or a boom in visitors the same way in any number of steps" {

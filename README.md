@@ -23,10 +23,12 @@ The example is shaped like Fiji, but its numbers are made up. This is part of it
       Unskilled  235,000  235,000   0.00%  -5.20%     -2.33%
 
 `--show csv` prints the report's figures unrounded, and `--show payments` the table after the shock.
-`--steps N` applies the shock in N steps and not 10. A step that fails is halved.
+`--steps N` applies the shock in N steps and not 10. A step that fails is halved. After each step,
+the same share of every change in the scenario has been applied.
 
 The exit code is 1 if a file is refused, 2 for a wrong command or a file that can't be read, 3 if
-output was lost, and 4 if no equilibrium was found. In that case it says how far it got.
+output was lost, and 4 if no equilibrium was found. In that case it says how far it got: "beyond
+16% of the shock", for a rise of 500%, means that it found one up to a rise of 80%.
 
 ## The table
 This is a CSV file whose first row and first column name the same accounts. Each cell is a whole

@@ -4,6 +4,7 @@ import ./clearing { balances, is_fully_hired, sells_its_output }
 import ./equations { gaps }
 import ./experiment { Experiment }
 import ./newton { Progress, Steps }
+import ./pace { Pace, Portion }
 import ./quantities { Quantity }
 
 // No answer has a wider gap than this in any equation, as a share of that equation's terms.
@@ -40,7 +41,7 @@ pub fn solve(experiment: Experiment, steps: Steps) -> Solution {
 
   fitted = experiment.fitted
   end = follow(experiment, steps)
-  levels = levels_at(experiment, 1.0, end.point)
+  levels = levels_at(experiment, pace.whole, end.point)
   if not is_equilibrium(fitted.model, fitted.equations, levels, tolerance) {
     panic("the solver stopped where the markets don't clear")
   }
@@ -51,17 +52,30 @@ pub fn solve(experiment: Experiment, steps: Steps) -> Solution {
 fn follow(experiment: Experiment, steps: Steps) -> Progress {
   fitted = experiment.fitted
   unknowns = unknowns_of(experiment)
-  newton.follow(unknowns.size, steps, (share, point) => {
-    gaps(fitted.model, fitted.equations, levels_at(experiment, share, point))
+  spacing = pace_of(experiment)
+  newton.follow(unknowns.size, steps, (progress, point) => {
+    gaps(fitted.model, fitted.equations, levels_at(experiment, spacing.portion_at(progress), point))
   }) catch failure {
     match failure {
       :undetermined(coordinate) => fail NoAnswer.undetermined(unknowns[coordinate].name)
       :stuck(last) => {
         at = last.point.find_max_by(move => move.abs()) else panic("every model has unknowns")
-        fail NoAnswer.stuck(last.share, unknowns[at], level_after(unknowns[at], last.point[at]))
+        share = spacing.portion_at(last.share).applied
+        fail NoAnswer.stuck(share, unknowns[at], level_after(unknowns[at], last.point[at]))
       }
     }
   }
+}
+
+fn pace_of(experiment: Experiment) -> Pace {
+  var found = Pace.new()
+  for at, quantity in experiment.fitted.model.quantities.all {
+    if quantity.key.measure.form == :positive and experiment.targets[at] is some(target) {
+      found.allow_for(quantity.base, target)
+    }
+  }
+
+  found
 }
 
 // The solver's point has a move for each of these.
@@ -74,9 +88,9 @@ fn unknowns_of(experiment: Experiment) -> List<Quantity> {
   unknowns
 }
 
-fn levels_at(experiment: Experiment, share: F64, point: [F64]) -> List<F64> {
+fn levels_at(experiment: Experiment, portion: Portion, point: [F64]) -> List<F64> {
   claim result.size == experiment.targets.size
-  claim if share == 1.0 {
+  claim if portion.left == 0.0 {
     every at, target in experiment.targets {
       if target is some(level) { identical(result[at], level) }
     }
@@ -85,10 +99,7 @@ fn levels_at(experiment: Experiment, share: F64, point: [F64]) -> List<F64> {
   var levels = List<F64>(), unknown = 0
   for at, quantity in experiment.fitted.model.quantities.all {
     if experiment.targets[at] is some(target) {
-      // Going to a move and back would round the target.
-      levels.push(
-        if share == 1.0 { target } else { level_after(quantity, share * move_to(quantity, target)) }
-      )
+      levels.push(portion.level(quantity.base, target))
     } else {
       levels.push(level_after(quantity, point[unknown]))
       unknown += 1
@@ -106,13 +117,7 @@ fn level_after(quantity: Quantity, move: F64) -> F64 {
   }
 }
 
-fn move_to(quantity: Quantity, level: F64) -> F64 {
-  match quantity.key.measure.form {
-    :positive => level.ln() - quantity.base.ln()
-    :signed | :rate => (level - quantity.base) / quantity.scale
-  }
-}
-
+// A share that's just short of the whole can round to 1, but is still shown as 99%.
 pub fn NoAnswer.describe(self) -> Text {
   match self {
     :undetermined(name) => """
@@ -120,7 +125,7 @@ pub fn NoAnswer.describe(self) -> Text {
         Some of those that it fixes may depend on each other, or an elasticity may leave no room to adjust.
       """
     :stuck(share, farthest, level) => """
-      no equilibrium was found beyond {(share * 100.0).floor()}% of the shock
+      no equilibrium was found beyond {min((share * 100.0).floor(), 99.0)}% of the shock
         By then {farthest.name} had moved the most, from {farthest.base.to_fixed(3).with_commas()} to {level.to_fixed(3).with_commas()}.
       """
   }

@@ -86,6 +86,9 @@ test "an economy can grow or shrink by any factor, and every payment follows" (s
   unmoved = scenario.read("", fitted)
   if ending_of(unmoved, 1) is :undetermined { return }
 
+  // A sale from stocks is a fixed amount, which no scenario can scale with the rest.
+  if fitted.model.economy.actors.any(actor => actor.paid(:from_stocks) != 0.0) { return }
+
   for factor in [0.001, 0.1, 10.0, 1e6] {
     var targets = copy unmoved.targets
     for at, quantity in fitted.model.quantities.all {
@@ -206,7 +209,7 @@ test "a long step doesn't leap over the point where the equilibrium ends" {
     change productivity(B) by -50%
     """)
       is :stuck(share)
-    and 0.05 <= share < 0.06
+    and 0.07 <= share < 0.08
 }
 
 test "a shock that needs a very short first step gets one, even if one step was asked for" {

@@ -1,0 +1,48 @@
+// How a shock is spread over the solver's steps.
+//
+// At every point, the same share of each change has been applied. So a scenario that's partly
+// applied is just a smaller one of the same kind. But the steps aren't equal shares: a price or an
+// amount that moves a thousandfold is far easier to follow by equal ratios.
+
+// The share of the shock that's been applied, and the share that's left. They add up to 1, but
+// either may be too small to work out from the other.
+pub data Portion { applied: F64, left: F64 }
+
+pub const whole = Portion { applied: 1.0, left: 0.0 }
+
+// The logarithms of the largest factors by which any price or amount rises and falls.
+pub type Pace { rise: F64 = 0.0, fall: F64 = 0.0 }
+
+pub fn Pace.new() -> Pace { Pace {} }
+
+pub fn Pace.allow_for(edit self, base: F64, target: F64) {
+  require base > 0.0, target > 0.0
+
+  log_ratio = target.ln() - base.ln()
+  @rise = max(@rise, log_ratio)
+  @fall = max(@fall, -log_ratio)
+}
+
+// As `progress` goes from 0 to 1, the quantities that rise and fall the most move apart by equal
+// ratios.
+pub fn Pace.portion_at(self, progress: F64) -> Portion {
+  if progress == 1.0 { return whole }
+  spread = @rise + @fall
+  if spread == 0.0 { return Portion { applied: progress, left: 1.0 - progress } }
+
+  applied = -(-progress * spread).expm1() * (progress * spread - @rise).exp()
+  left = -((progress - 1.0) * spread).expm1()
+  Portion { applied: applied / (applied + left), left: left / (applied + left) }
+}
+
+// The level of a quantity that the whole shock takes from `base` to `target`.
+pub fn Portion.level(self, base: F64, target: F64) -> F64 {
+  claim if @left == 0.0 { identical(result, target) }
+
+  if @left == 0.0 { return target }
+  if @applied < @left {
+    base + (target - base) * @applied
+  } else {
+    target + (base - target) * @left
+  }
+}

@@ -262,3 +262,13 @@ test "a government's only tax can be abolished, or turned into a subsidy" {
   found = only_ending(economy, "set tax_rate(A) to {tax}%")
   expect is_same(found, :answer(by_hand.flat_map(row => row)))
 }
+
+test "an island that invests next to nothing can start to save a tenth of its income" {
+  economy = samples.economy_of(
+    ",A,H,S\nA,,99999999,1\nH,100000000,,\nS,,1,\n",
+    "account,kind\nA,industry\nH,household\nS,savings\n",
+  )
+
+  found = only_ending(economy, "set saving_rate(H) to 10%")
+  expect is_same(found, :answer([0.0, 9e7, 1e7, 1e8, 0.0, 0.0, 0.0, 1e7, 0.0]))
+}

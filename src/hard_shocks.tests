@@ -272,3 +272,19 @@ test "an island that invests next to nothing can start to save a tenth of its in
   found = only_ending(economy, "set saving_rate(H) to 10%")
   expect is_same(found, :answer([0.0, 9e7, 1e7, 1e8, 0.0, 0.0, 0.0, 1e7, 0.0]))
 }
+
+test "the smallest account can take any share of the economy, however large that is" (percent: u8) {
+  (kind, rate) = each(("savings", "saving_rate"), ("government", "tax_rate"))
+  share = F64(Int(percent) % 99 + 1) / 100.0
+  for digits in 1..=14 {
+    all = (10).pow(digits)
+    economy = samples.economy_of(
+      ",A,H,B\nA,,{all - 1},1\nH,{all},,\nB,,1,\n",
+      "account,kind\nA,industry\nH,household\nB,{kind}\n",
+    )
+
+    (total, taken) = (F64(all), F64(all) * share)
+    by_hand: List<F64> = [0.0, total - taken, taken, total, 0.0, 0.0, 0.0, taken, 0.0]
+    expect is_same(only_ending(economy, "set {rate}(H) to {share * 100.0}%"), :answer(by_hand))
+  }
+}

@@ -21,9 +21,10 @@ pub data Progress { share: F64, point: List<F64>, steps: Int }
 
 pub type Failure = undetermined(coordinate: Size) | stuck(Progress)
 
-// A step that fails is halved, down to this share of the whole shock, however many steps there are.
+// A step that fails is halved, down to this fraction of the share that's been applied, however many
+// steps there are. So the first can be very short, as it must be if a shock dwarfs some account.
 const shortest_step = 1e-7
-const parts_of_a_step = 1 << 24  // A part has to be shorter than the shortest step.
+const parts_of_a_step = 1 << 52  // A float can't hold a finer fraction of a step.
 
 // A guess that's this far off is given up.
 const longest_move = 0.5
@@ -70,8 +71,8 @@ pub fn follow(size: Size, steps: Steps, gaps_at: pure fn(F64, [F64]) -> List<Gap
 
         are_slopes_fresh = true
       } else {
-        if distance / 2.0 < shortest_step { fail Failure.stuck(now) }
         stride = (next - done) / 2
+        if stride == 0 or distance / 2.0 < shortest_step * now.share { fail Failure.stuck(now) }
       }
     }
   }

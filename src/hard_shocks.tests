@@ -288,3 +288,14 @@ test "the smallest account can take any share of the economy, however large that
     expect is_same(only_ending(economy, "set {rate}(H) to {share * 100.0}%"), :answer(by_hand))
   }
 }
+
+// The world only passes a remittance to H, which it takes back from savings.
+test "the remittances of an island that doesn't trade can stop" {
+  economy = samples.economy_of(
+    ",A,H,S,W\nA,,90,20,\nH,110,,,10\nS,,30,,-10\nW,,,,\n",
+    "account,kind\nA,industry\nH,household\nS,savings\nW,world\n",
+  )
+
+  found = only_ending(economy, "free inflow(S)\nfix consumer_prices\nset inflow(H) to 0")
+  expect found is :answer(cells) and cells[2].is_near(110.0 / 4.0, 1e-9)
+}

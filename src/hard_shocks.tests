@@ -299,3 +299,28 @@ test "the remittances of an island that doesn't trade can stop" {
   found = only_ending(economy, "free inflow(S)\nfix consumer_prices\nset inflow(H) to 0")
   expect found is :answer(cells) and cells[2].is_near(110.0 / 4.0, 1e-9)
 }
+
+// Industries, households, savings, labour and capital always have a payment that stays above zero.
+test "an account that only passes money on can stop, and the rest is as if it weren't there" (
+  amount: u8,
+) {
+  passed = Int(amount) + 1
+  (kind, lines) = each(
+    ("government", "set transfers(H) to 0"),
+    ("world", "free inflow(S)\nfix consumer_prices\nset inflow(H) to 0"),
+  )
+
+  economy = samples.economy_of(
+    ",A,H,S,B\nA,,900,300,\nH,1200,,,{passed}\nS,,{300 + passed},,{-passed}\nB,,,,\n",
+    "account,kind\nA,industry\nH,household\nS,savings\nB,{kind}\n",
+  )
+
+  saved = 1200.0 * F64(300 + passed) / F64(1200 + passed)
+  by_hand: List<List<F64>> = [
+    [0.0, 1200.0 - saved, saved, 0.0],
+    [1200.0, 0.0, 0.0, 0.0],
+    [0.0, saved, 0.0, 0.0],
+    [0.0, 0.0, 0.0, 0.0],
+  ]
+  expect is_same(only_ending(economy, lines), :answer(by_hand.flat_map(row => row)))
+}

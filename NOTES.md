@@ -35,8 +35,9 @@
   some quantity undetermined.
 - Prices and amounts stay above zero, and a scenario can't set a rate to 100% or more. A shock that
   would take a price or an amount to zero has no equilibrium.
-- A government that buys nothing may shrink to no payments at all. Below a ten-thousandth of its size
-  in the table, its balance is measured against that ten-thousandth, at the day's consumer prices.
+- A government or a world that neither buys nor sells may shrink to no payments at all. Below a
+  ten-thousandth of its size in the table, its balance is measured against that ten-thousandth, at
+  the day's consumer prices.
 - Where there's more than one equilibrium, the answer is the one that the economy reaches as the shock
   grows. If that one ends partway, none is reported, even if another exists under the whole shock.
 - Two lines about one quantity are refused, unless the second is an exception to a `*`, or moves what

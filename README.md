@@ -110,7 +110,7 @@ A household's purchasing power is its income after tax, divided by its own cost 
 - Before any shock, the model gives back every payment in the table, to one part in a trillion.
 - In an answer, every account pays what it receives, every industry is paid for what it makes, and
   all the labour and capital on offer is hired. Each holds to one part in a billion of the payments
-  involved. NOTES.md has one exception, for a government that has all but vanished.
+  involved. NOTES.md has one exception, for a government or a world that has all but vanished.
 - The report and the new table are made from the answer that was checked.
 
 Those proofs take the model's payments as given. They don't say that the payments follow the rules

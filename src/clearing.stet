@@ -13,7 +13,7 @@ pub spec fn balances(model: Model, levels: [F64], ledger: Ledger, account: Size)
   is_within_a_billionth(
     ledger.cells[account].sum(),
     paid_by(ledger, account),
-    max(size_of(ledger, account), size_floor(model, levels, account)),
+    max(size_of(ledger, account), size_floor(model, levels, ledger, account)),
   )
 }
 
@@ -25,10 +25,12 @@ pub spec fn size_of(ledger: Ledger, account: Size) -> F64 {
   max(max(gross(ledger.cells[account]), paid_by(ledger, account).abs()), gross_paid)
 }
 
-// Only a government that buys nothing is ever measured against more than its own payments.
-pub spec fn size_floor(model: Model, levels: [F64], account: Size) -> F64 {
+// Only a government or a world that neither buys nor sells is ever measured against more than its
+// own payments.
+pub spec fn size_floor(model: Model, levels: [F64], ledger: Ledger, account: Size) -> F64 {
   actor = model.economy.actors[account]
-  if actor.account.kind == :government and actor.basket is none {
+  buys_nothing = actor.basket is none and every flow in actor.flows { flow.rule != :export }
+  if actor.account.kind is :government | :world and buys_nothing and ledger.sales[account] == 0.0 {
     actor.gross * model.level(levels, :consumer_prices) * 1e-4
   } else {
     0.0

@@ -118,7 +118,7 @@ fn balance_gap(model: Model, levels: [F64], ledger: Ledger, account: Size) -> Ga
   claim if is_small(result) { balances(model, levels, ledger, account) }
 
   gap = account_gap(ledger, account)
-  Gap { ..gap, size: max(gap.size, least_size(model, levels, account)) }
+  Gap { ..gap, size: max(gap.size, least_size(model, levels, ledger, account)) }
 }
 
 fn account_gap(ledger: Ledger, account: Size) -> Gap {
@@ -129,13 +129,15 @@ fn account_gap(ledger: Ledger, account: Size) -> Gap {
   Gap { ..gap, size: max(gap.size, ledger.cells.sum(row => row[account].abs())) }
 }
 
-// A scenario can take every payment of a government that buys nothing to zero. What's left is then
-// only rounding, which can't be measured against itself.
-fn least_size(model: Model, levels: [F64], account: Size) -> F64 {
-  claim identical(result, size_floor(model, levels, account))
+// If the government or the world neither buys nor sells, a scenario can take all of its payments to
+// zero. What's left is then only rounding, which can't be measured against itself.
+fn least_size(model: Model, levels: [F64], ledger: Ledger, account: Size) -> F64 {
+  claim identical(result, size_floor(model, levels, ledger, account))
 
   actor = model.economy.actors[account]
-  if actor.account.kind != :government or actor.basket is not none { return 0.0 }
+  if actor.account.kind is not :government | :world { return 0.0 }
+  buys = actor.basket is not none or actor.flows.any(flow => flow.rule == :export)
+  if buys or ledger.sales[account] != 0.0 { return 0.0 }
   actor.gross * model.level(levels, :consumer_prices) * 1e-4
 }
 

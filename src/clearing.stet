@@ -1,6 +1,7 @@
 // What README.md promises of an answer, for claims. It's written apart from the equations and the
 // solver's tolerance on purpose, so that a slip in those can't change the promise too.
 import ./model { Ledger, Model }
+import ./payments { size_in_table }
 
 spec fn is_within_a_billionth(left: F64, right: F64, size: F64) -> Bool {
   ((left - right) / size).abs() <= 1e-9
@@ -31,7 +32,8 @@ pub spec fn size_floor(model: Model, levels: [F64], ledger: Ledger, account: Siz
   actor = model.economy.actors[account]
   buys_nothing = actor.basket is none and every flow in actor.flows { flow.rule != :export }
   if actor.account.kind is :government | :world and buys_nothing and ledger.sales[account] == 0.0 {
-    actor.gross * model.level(levels, :consumer_prices) * 1e-4
+    size_in_table(model.economy.payments.cells, account) * model.level(levels, :consumer_prices)
+      * 1e-4
   } else {
     0.0
   }

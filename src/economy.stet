@@ -48,7 +48,6 @@ pub data Flow { payee: Size, rule: Rule, amount: F64 }
 pub data Actor {
   account: Account,
   total: F64,   // Its receipts, and so its payments too.
-  gross: F64,   // The larger of those two with their signs ignored, which is never zero.
   earned: F64,  // The part of its receipts that's for hiring it.
   basket: Basket?,
   flows: List<Flow>,
@@ -94,11 +93,7 @@ pub fn Economy.counts_workers(self) -> Bool {
 
 fn read_actor(payments: Table, listed: [Account], at: Size) -> Actor {
   account = listed[at]
-  gross = max(
-    payments.cells[at].sum(cell => F64(cell).abs()),
-    payments.cells.sum(row => F64(row[at]).abs()),
-  )
-  if gross == 0.0 {
+  if payments.gross(at) == 0.0 {
     fail account.refusal("pays and receives nothing. Take it out of both files")
   }
 
@@ -120,7 +115,7 @@ fn read_actor(payments: Table, listed: [Account], at: Size) -> Actor {
   }
 
   basket = if purchases.total() > 0.0 { some(Basket.new(account, purchases)) } else { none }
-  Actor { account, total: F64(payments.total(at)), gross, earned, basket, flows }
+  Actor { account, total: F64(payments.total(at)), earned, basket, flows }
 }
 
 fn checked_role(payer: Account, payee: Account, amount: Int) -> Role {

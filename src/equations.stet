@@ -138,7 +138,7 @@ fn least_size(model: Model, levels: [F64], ledger: Ledger, account: Size) -> F64
   if actor.account.kind is not :government | :world { return 0.0 }
   buys = actor.basket is not none or actor.flows.any(flow => flow.rule == :export)
   if buys or ledger.sales[account] != 0.0 { return 0.0 }
-  actor.gross * model.level(levels, :consumer_prices) * 1e-4
+  model.economy.payments.gross(account) * model.level(levels, :consumer_prices) * 1e-4
 }
 
 fn value_on_offer(model: Model, levels: [F64], factor: Size) -> F64 {

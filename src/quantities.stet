@@ -86,7 +86,7 @@ fn Quantities.add(
   var quantity = Quantity { key, name: measure.name, base, is_fixed_by_default: default == :fixed }
   if account is some(at) {
     quantity.name += "({economy.actors[at].account.name})"
-    if measure.form == :signed { quantity.scale = economy.actors[at].gross }
+    if measure.form == :signed { quantity.scale = economy.payments.gross(at) }
   }
 
   @positions[key] = @all.size

@@ -60,3 +60,13 @@ test "it names a coordinate that the equations leave open" {
     gap(2.0 * (point[0] - share)),
   ]) fails :undetermined(1)
 }
+
+test "such a coordinate takes only a few steps for each doubling, whether it rises or falls" {
+  sign = each(1.0, -1.0)
+  end = follow(1, 1, (share, point) => {
+    wanted = (21.0 * share).exp()
+    [Gap { difference: 1.0 + sign * point[0] - wanted, size: wanted }]
+  })
+
+  expect end.steps <= 5 * 30  // It doubles 30 times.
+}

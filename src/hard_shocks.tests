@@ -324,3 +324,13 @@ test "an account that only passes money on can stop, and the rest is as if it we
   ]
   expect is_same(only_ending(economy, lines), :answer(by_hand.flat_map(row => row)))
 }
+
+// H buys 40 of A's good, of which A makes only 10. The rest comes from stocks.
+test "an industry that's priced out by its own stocks doesn't go on at no output and any price" {
+  economy = samples.economy_of(
+    ",A,B,H,S\nA,,,40,-30\nB,,,30,60\nH,10,90,,\nS,,,30,\n",
+    "account,kind,between_goods\nA,industry,\nB,industry,\nH,household,4\nS,savings,\n",
+  )
+
+  expect only_ending(economy, "change productivity(A) by {each(-50, -70, -90)}%") is :stuck(_)
+}

@@ -46,6 +46,14 @@ pub spec fn sells_its_output(model: Model, levels: [F64], ledger: Ledger, indust
   is_within_a_billionth(receipts.sum(), made, max(gross(receipts), made.abs()))
 }
 
+// What an industry makes is worth just what it pays out, however little that is beside the stocks
+// of its good. So its price is its cost plus tax.
+pub spec fn breaks_even(model: Model, levels: [F64], ledger: Ledger, industry: Size) -> Bool {
+  made = model.level(levels, :price, industry) * model.level(levels, :output, industry)
+  gross_paid = ledger.cells.sum(row => row[industry].abs())
+  is_within_a_billionth(made, paid_by(ledger, industry), max(made.abs(), gross_paid))
+}
+
 // Employers pay for just the work or the capital that's on offer.
 pub spec fn is_fully_hired(model: Model, levels: [F64], ledger: Ledger, seller: Size) -> Bool {
   actor = model.economy.actors[seller]

@@ -1,6 +1,6 @@
 // Finds the prices and quantities that clear every market after an experiment's shock.
 import ./calibration { is_equilibrium }
-import ./clearing { balances, is_fully_hired, sells_its_output }
+import ./clearing { balances, breaks_even, is_fully_hired, sells_its_output }
 import ./equations { gaps }
 import ./experiment { Experiment }
 import ./newton { Progress, Steps }
@@ -26,6 +26,7 @@ pub fn solve(experiment: Experiment, steps: Steps) -> Solution {
       balances(model, result.levels, model.ledger(result.levels), at)
         and (if actor.account.kind == :industry {
           sells_its_output(model, result.levels, model.ledger(result.levels), at)
+            and breaks_even(model, result.levels, model.ledger(result.levels), at)
         })
         and (if actor.earned > 0.0 {
           is_fully_hired(model, result.levels, model.ledger(result.levels), at)

@@ -34,7 +34,8 @@
 - A scenario with the right count is still refused if it fixes no price, or if what it fixes leaves
   some quantity undetermined.
 - Prices and amounts stay above zero, and a scenario can't set a rate to 100% or more. A shock that
-  would take a price or an amount to zero has no equilibrium.
+  would take a price or an amount to zero has no equilibrium. So an industry never shuts down, even
+  if stocks could supply all of its good.
 - A government or a world that neither buys nor sells may shrink to no payments at all. Below a
   ten-thousandth of its size in the table, its balance is measured against that ten-thousandth, at
   the day's consumer prices.

@@ -77,4 +77,6 @@ pub fn is_equilibrium(
 }
 
 // How many quantities are left over once each independent equation has settled one.
-pub fn Calibrated.needed_fixed(self) -> Int { @model.quantities.all.size - (@equations.size - 1) }
+pub fn Calibrated.needed_fixed(self) -> Int {
+  @model.quantities.all.size - (@equations.count(equation => not equation.is_implied()) - 1)
+}

@@ -20,9 +20,13 @@ pub spec fn balances(model: Model, levels: [F64], ledger: Ledger, account: Size)
 
 pub spec fn paid_by(ledger: Ledger, account: Size) -> F64 { ledger.cells.sum(row => row[account]) }
 
+pub spec fn gross_paid_by(ledger: Ledger, account: Size) -> F64 {
+  ledger.cells.sum(row => row[account].abs())
+}
+
 // The larger of an account's receipts and its payments, with their signs ignored.
 pub spec fn size_of(ledger: Ledger, account: Size) -> F64 {
-  gross_paid = ledger.cells.sum(row => row[account].abs())
+  gross_paid = gross_paid_by(ledger, account)
   max(max(gross(ledger.cells[account]), paid_by(ledger, account).abs()), gross_paid)
 }
 
@@ -50,8 +54,11 @@ pub spec fn sells_its_output(model: Model, levels: [F64], ledger: Ledger, indust
 // of its good. So its price is its cost plus tax.
 pub spec fn breaks_even(model: Model, levels: [F64], ledger: Ledger, industry: Size) -> Bool {
   made = model.level(levels, :price, industry) * model.level(levels, :output, industry)
-  gross_paid = ledger.cells.sum(row => row[industry].abs())
-  is_within_a_billionth(made, paid_by(ledger, industry), max(made.abs(), gross_paid))
+  is_within_a_billionth(
+    made,
+    paid_by(ledger, industry),
+    max(made.abs(), gross_paid_by(ledger, industry)),
+  )
 }
 
 // Employers pay for just the work or the capital that's on offer.

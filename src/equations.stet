@@ -1,10 +1,14 @@
 // The conditions of an equilibrium.
-import ./clearing { balances, is_fully_hired, paid_by, sells_its_output, size_floor, size_of }
+import ./clearing {
+  balances, breaks_even, gross_paid_by, is_fully_hired, paid_by, sells_its_output, size_floor,
+  size_of,
+}
 import ./model { Ledger, Model }
 import ./newton { Gap }
 
 pub type Equation =
-  | balance(Size)        // An account pays what it receives. So an industry makes no excess profit.
+  | balance(Size)        // An account pays what it receives.
+  | no_profit(Size)      // An industry's price is its cost plus tax.
   | goods_market(Size)   // An industry makes what's bought.
   | factor_market(Size)  // The labour or capital on offer is all hired.
   | export_demand(Size, elasticity: F64)
@@ -12,11 +16,17 @@ pub type Equation =
   | income(Size)
   | consumer_prices
 
+// An industry's balance and its market imply that it makes no profit, but only in proportion to its
+// output. Where stocks supply nearly all of its good, they'd pass at any price.
+pub fn Equation.is_implied(self) -> Bool { self is :no_profit(_) }
+
 // No account and no market is left out.
 pub spec fn is_complete(equations: [Equation], model: Model) -> Bool {
   every at, actor in model.economy.actors {
     equations.has(:balance(at))
-      and (if actor.account.kind == :industry { equations.has(:goods_market(at)) })
+      and (if actor.account.kind == :industry {
+        equations.has(:goods_market(at)) and equations.has(:no_profit(at))
+      })
       and (if actor.earned > 0.0 { equations.has(:factor_market(at)) })
   }
 }
@@ -29,6 +39,7 @@ pub fn equations_of(model: Model) -> List<Equation> {
   for at, actor in model.economy.actors {
     equations.push(:balance(at))
     if actor.account.kind == :industry { equations.push(:goods_market(at)) }
+    if actor.account.kind == :industry { equations.push(:no_profit(at)) }
     if actor.account.kind == :household { equations.push(:income(at)) }
     if actor.earned > 0.0 { equations.push(:factor_market(at)) }
     if actor.sells_work() { equations.push(:real_wage(at)) }
@@ -44,6 +55,7 @@ pub fn equations_of(model: Model) -> List<Equation> {
 pub spec fn is_kept(equation: Equation, model: Model, levels: [F64], ledger: Ledger) -> Bool {
   match equation {
     :balance(at) => balances(model, levels, ledger, at)
+    :no_profit(at) => breaks_even(model, levels, ledger, at)
     :goods_market(at) => sells_its_output(model, levels, ledger, at)
     :factor_market(at) => if model.economy.actors[at].earned > 0.0 {
       is_fully_hired(model, levels, ledger, at)
@@ -69,6 +81,7 @@ fn gap_in(equation: Equation, model: Model, levels: [F64], ledger: Ledger) -> Ga
 
   match equation {
     :balance(at) => balance_gap(model, levels, ledger, at)
+    :no_profit(at) => profit_gap(model, levels, ledger, at)
     :goods_market(at) => goods_gap(model, levels, ledger, at)
     :factor_market(at) => factor_gap(model, levels, ledger, at)
     :export_demand(at, elasticity) => {
@@ -100,10 +113,26 @@ fn receipts_gap(ledger: Ledger, account: Size, expected: F64) -> Gap {
   }
 }
 
+fn payments_gap(ledger: Ledger, account: Size, expected: F64) -> Gap {
+  claim identical(result.difference, expected - paid_by(ledger, account))
+  claim identical(result.size, max(expected.abs(), gross_paid_by(ledger, account)))
+
+  Gap {
+    difference: expected - ledger.cells.sum(row => row[account]),
+    size: max(expected.abs(), ledger.cells.sum(row => row[account].abs())),
+  }
+}
+
 fn goods_gap(model: Model, levels: [F64], ledger: Ledger, industry: Size) -> Gap {
   claim if is_small(result) { sells_its_output(model, levels, ledger, industry) }
 
   receipts_gap(ledger, industry, model.turnover(levels, industry))
+}
+
+fn profit_gap(model: Model, levels: [F64], ledger: Ledger, industry: Size) -> Gap {
+  claim if is_small(result) { breaks_even(model, levels, ledger, industry) }
+
+  payments_gap(ledger, industry, model.turnover(levels, industry))
 }
 
 fn factor_gap(model: Model, levels: [F64], ledger: Ledger, factor: Size) -> Gap {

@@ -6,8 +6,10 @@ import ./calibration { Calibrated }
 pub type Experiment { pub readonly fitted: Calibrated, pub readonly targets: List<F64?> }
   claim @targets.size == @fitted.model.quantities.all.size
 
-  // There's one unknown for each equation, apart from the one that follows from the rest.
-  claim @targets.count(target => target is none) == @fitted.equations.size - 1
+  // There's one unknown for each equation, apart from one balance and the industries' profits,
+  // which follow from the rest.
+  claim @targets.count(target => target is none)
+    == @fitted.equations.count(equation => equation is not :no_profit(_)) - 1
 
 pub data WrongCount { fixed: Int, needed: Int }
 

@@ -7,6 +7,14 @@
   back, or that a fifth fewer come whatever the price? A scenario can say either.
 - "Clear every market" is taken to include labour, so by default wages move and total jobs don't. A
   scenario can fix a wage and free the jobs instead.
+- Should the report warn when an equilibrium is unstable, or may not be the only one? It doesn't. In
+  the example, with `export_demand` at 0.3 and `local_or_imported` at 0.2, a fifth less demand for
+  tourism raises the unskilled wage by 185%.
+- Should an amount be able to reach zero? Today, abolishing all saving, or pricing out an industry
+  whose good also comes from stocks, has "no equilibrium". The alternative is to report no investment,
+  or an industry that has shut down.
+- Rule 6 has a known exception. Near the limits that README.md lists, whether an answer is found can
+  depend on `--steps`. Is that acceptable, or should such runs be refused outright?
 
 ## Rules that must always hold
 1. A table is refused unless each account's whole-number receipts exactly equal its payments.
@@ -40,7 +48,8 @@
   ten-thousandth of its size in the table, its balance is measured against that ten-thousandth, at
   the day's consumer prices.
 - Where there's more than one equilibrium, the answer is the one that the economy reaches as the shock
-  grows. If that one ends partway, none is reported, even if another exists under the whole shock.
+  grows, with every change in step. If that one ends partway, none is reported, even if another exists
+  under the whole shock.
 - Two lines about one quantity are refused, unless the second is an exception to a `*`, or moves what
   the first fixed. Every change is from the table's level.
 - The report's real totals add up goods at the table's prices. So a buyer whose `purchases` are fixed

@@ -101,20 +101,22 @@ A household's purchasing power is its income after tax, divided by its own cost 
 **Proved:**
 - A table is accepted as balanced if, and only if, each account's receipts exactly equal its
   payments. Reading the numbers from the file is only tested.
-- The solver is only given a scenario that leaves one unknown for each independent equation. Any
-  other is rejected with the number that it fixes and the number needed. Reading the scenario,
-  listing the equations and wording the message are only tested.
+- The solver is only given a scenario that leaves as many unknowns as the model has equations, less
+  those that follow from the rest. Any other is rejected with the number that it fixes and the number
+  needed. Reading the scenario, listing the equations, that the rest are independent, and the
+  message's wording are only tested.
 - In an answer, each fixed quantity is exactly at the target that the solver was given.
 
 **Checked on every run,** with a proof that the check is made, to these figures, and can't be skipped:
 - Before any shock, the model gives back every payment in the table, to one part in a trillion.
-- In an answer, every account pays what it receives, every industry is paid for what it makes, and
-  all the labour and capital on offer is hired. Each holds to one part in a billion of the payments
-  involved. NOTES.md has one exception, for a government or a world that has all but vanished.
+- In an answer, every account pays what it receives, every industry is paid for what it makes and
+  sells at cost plus tax, and all the labour and capital on offer is hired. Each holds to one part in
+  a billion of the payments involved. NOTES.md has one exception, for a government or a world that
+  has all but vanished.
 - The report and the new table are made from the answer that was checked.
 
-Those proofs take the model's payments as given. They don't say that the payments follow the rules
-above, or that any answer is found.
+Those proofs take as given the model's payments, and its reading of which accounts are hired and for
+how much. They don't say that the payments follow the rules above, or that any answer is found.
 
 **Only tested:**
 - The payments' rules, the equations for exports, incomes and consumer prices, and the report's
@@ -123,11 +125,21 @@ above, or that any answer is found.
   scenarios. Those economies have up to 11 accounts, may lack a government, savings or the world,
   and may have negative payments.
 - That a scenario's lines become the right targets.
+- That a run with no equilibrium says truly how far it got.
 - That neither the unit of money nor the number of steps changes the answer, or whether there is
-  one. This is tried on the same economies, with shocks from -99% to +900%, and with exports, wages
-  and other quantities fixed in place of the usual ones. There can then be several equilibria. The
-  solver is built to stay on the one that it starts from, but it doesn't look for others or warn of
-  them.
+  one, outside the limits below. This is tried on the same economies, with shocks from -99% to +900%,
+  and with exports, wages and other quantities fixed in place of the usual ones. There can then be
+  several equilibria. The solver is built to stay on the one that it starts from, but it doesn't look
+  for others or warn of them.
+
+**Limits.** The solver may find no answer though there is one, or call a quantity undetermined, if:
+- an elasticity is above about 100,000
+- the shock leaves an amount ten million times larger or smaller than the payments around it
+- the main parts of the economy are linked only by payments a million times smaller than they are
+- the shock passes very close to a point where the equilibrium ends
+
+In those cases, whether it finds one can depend on `--steps`. An answer that's shown has still been
+checked.
 
 On four cores, 120 industries that all trade with each other take under a second, and 700 take
 20 to 35 seconds. Finding that there's no equilibrium can take some 30 times as long.

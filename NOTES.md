@@ -1,20 +1,7 @@
 # Notes
 
 ## Open questions
-- SPEC.md names no model. This one is a standard single-country model of one year: competitive
-  industries, constant elasticities of substitution, and exports that sell less as they get dearer.
-- Does "tourism falls by a fifth" mean that demand falls, so that cheaper holidays win some visitors
-  back, or that a fifth fewer come whatever the price? A scenario can say either.
-- "Clear every market" is taken to include labour, so by default wages move and total jobs don't. A
-  scenario can fix a wage and free the jobs instead.
-- Should the report warn when an equilibrium is unstable, or may not be the only one? It doesn't. In
-  the example, with `export_demand` at 0.3 and `local_or_imported` at 0.2, a fifth less demand for
-  tourism raises the unskilled wage by 185%.
-- Should an amount be able to reach zero? Today, abolishing all saving, or pricing out an industry
-  whose good also comes from stocks, has "no equilibrium". The alternative is to report no investment,
-  or an industry that has shut down.
-- Rule 6 has a known exception. Near the limits that README.md lists, whether an answer is found can
-  depend on `--steps`. Is that acceptable, or should such runs be refused outright?
+None.
 
 ## Rules that must always hold
 1. A table is refused unless each account's whole-number receipts exactly equal its payments.
@@ -22,9 +9,20 @@
 3. A scenario that fixes too many or too few quantities is rejected with the count.
 4. I'm never shown an answer in which a market doesn't clear or an account doesn't balance.
 5. What I fixed stays where I put it, and the whole shock is applied.
-6. The answer doesn't depend on the unit of money, or on how many steps the shock took.
+6. The answer doesn't depend on the unit of money, or on how many steps the shock took. Near the
+   limits in README.md, one number of steps may find an answer where another finds none, but two
+   answers that are shown always agree.
+7. I never get an answer about an unstable economy without the warning, or the warning about any
+   other.
 
 ## Other rules
+- An economy is unstable if, starting from the table and with the default choice of what's fixed, a
+  vanishingly small rise in every `demand`, by the same percentage, lowers `consumer_prices`. It isn't
+  if it has no exports, if that choice leaves a quantity undetermined, or if consumer prices move by
+  no more than rounding.
+- The warning is the first line of what `check` prints, and of a report. It goes to standard error
+  with `--show csv` or `--show payments`, and when no equilibrium is found. `quantities`, and a
+  command that's refused, give none. It changes no figure and no exit code.
 - A CSV file may use commas, semicolons, tabs or bars. Rows may come in any order. Names are trimmed,
   and their case matters. No account may be called `*`.
 - Lines end with LF or CR LF. A scenario with another kind of line break is refused.

@@ -145,3 +145,20 @@ test "the quantities are listed as a scenario names them" with scenarios {
       """
   })
 }
+
+test "a world whose payments have ended pays and receives nothing at all" with scenarios {
+  with_tool(() => {
+    write_file("table.csv", ",A,H,S,B\nA,,900,300,\nH,1200,,,7\nS,,307,,-7\nB,,,,\n")
+    write_file("accounts.csv", "account,kind\nA,industry\nH,household\nS,savings\nB,world\n")
+    write_file("s", "free inflow(S)\nfix consumer_prices\nset inflow(H) to 0")
+    for steps in [1, 10, 100] {
+      command = "run table.csv accounts.csv s --steps {steps}"
+      rows = csv.rows(run_command("{command} --show payments").stdout, ',')
+      expect rows[4] == ["B", "", "", "", ""]
+      expect rows.map(row => row[4]) == ["B", "", "", "", ""]
+
+      figures = csv.rows(run_command("{command} --show csv").stdout, ',')
+      expect figures.any(row => row == ["Scenario", "inflow(S), freed", "level", "-7", "0", ""])
+    }
+  })
+}

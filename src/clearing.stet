@@ -9,13 +9,10 @@ spec fn is_within_a_billionth(left: F64, right: F64, size: F64) -> Bool {
 
 spec fn gross(amounts: [F64]) -> F64 { amounts.sum(amount => amount.abs()) }
 
-// An account pays what it receives.
-pub spec fn balances(model: Model, levels: [F64], ledger: Ledger, account: Size) -> Bool {
-  is_within_a_billionth(
-    ledger.cells[account].sum(),
-    paid_by(ledger, account),
-    max(size_of(ledger, account), size_floor(model, levels, ledger, account)),
-  )
+// An account pays what it receives, however little that is. One with no payments balances exactly.
+pub spec fn balances(ledger: Ledger, account: Size) -> Bool {
+  (received, paid) = (ledger.cells[account].sum(), paid_by(ledger, account))
+  received - paid == 0.0 or is_within_a_billionth(received, paid, size_of(ledger, account))
 }
 
 pub spec fn paid_by(ledger: Ledger, account: Size) -> F64 { ledger.cells.sum(row => row[account]) }

@@ -54,7 +54,7 @@ pub fn equations_of(model: Model) -> List<Equation> {
 // The part of an answer's promise that rests on this equation.
 pub spec fn is_kept(equation: Equation, model: Model, levels: [F64], ledger: Ledger) -> Bool {
   match equation {
-    :balance(at) => balances(model, levels, ledger, at)
+    :balance(at) => balances(ledger, at)
     :no_profit(at) => breaks_even(model, levels, ledger, at)
     :goods_market(at) => sells_its_output(model, levels, ledger, at)
     :factor_market(at) => if model.economy.actors[at].earned > 0.0 {
@@ -144,7 +144,7 @@ fn factor_gap(model: Model, levels: [F64], ledger: Ledger, factor: Size) -> Gap 
 }
 
 fn balance_gap(model: Model, levels: [F64], ledger: Ledger, account: Size) -> Gap {
-  claim if is_small(result) { balances(model, levels, ledger, account) }
+  claim if is_small(result) { balances(ledger, account) }
 
   gap = account_gap(ledger, account)
   Gap { ..gap, size: max(gap.size, least_size(model, levels, ledger, account)) }

@@ -23,7 +23,7 @@ pub fn solve(experiment: Experiment, steps: Steps) -> Solution {
   spec model = experiment.fitted.model
   claim if succeeds {
     every at, actor in model.economy.actors {
-      balances(model, result.levels, model.ledger(result.levels), at)
+      balances(model.ledger(result.levels), at)
         and (if actor.account.kind == :industry {
           sells_its_output(model, result.levels, model.ledger(result.levels), at)
             and breaks_even(model, result.levels, model.ledger(result.levels), at)

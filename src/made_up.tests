@@ -58,7 +58,37 @@ pub fn lopsided(seed: u32, factor: Int) -> Sketch {
   made
 }
 
-fn pick<T: Copy>(edit rng: Rng, items: [T]) -> T { rng.choice(items) else panic("there are some") }
+const passing_circles: List<Text> = ["GH", "IGH", "GSIFH", "gHS", "wHS", "wGS", "wGH"]
+
+// An economy whose government and world neither buy nor sell. The world pays the government.
+pub fn passing_on(seed: u32) -> Sketch {
+  var rng = random.new(seed)
+  var kinds: List<Kind> = [
+    :industry, :industry, :labour, :household, :household, :government, :savings, :world,
+  ]
+  rng.shuffle(edit kinds)
+  members = List.filled_by(kinds.size, at => Member {
+    name: "{kinds[at].name} {at}",
+    kind: kinds[at],
+    elasticities: Map.of(Choice.all, choice => (choice, 2.0)),
+    workers: none,
+  })
+
+  var made = Sketch { members, cells: List.filled(members.size, List.filled(members.size, 0)) }
+  for industry in made.of_kind([:industry]) {
+    for household in made.of_kind([:household]) {
+      stops: List<Int> = [industry, made.of_kind([:labour])[0], household]
+      made.send_round("IFH", stops, rng.between(2000, 4000))
+      made.send_round("IFHS", stops + made.of_kind([:savings]), rng.between(2000, 4000))
+    }
+  }
+
+  for circle in ["GH", "wGS"] { made.add_circle(edit rng, circle) }
+  for _ in 0..rng.below(6) { made.add_circle(edit rng, pick(edit rng, passing_circles)) }
+  made
+}
+
+pub fn pick<T: Copy>(edit rng: Rng, items: [T]) -> T { rng.choice(items) else panic("there are some") }
 
 fn members_of(edit rng: Rng) -> List<Member> {
   var kinds: List<Kind> = [:household]

@@ -1,0 +1,87 @@
+// Shocks that shrink or end all the payments of a government and a world that only pass money on.
+import random
+import ./calibration { Calibrated, calibrate }
+import ./equilibrium
+import ./experiment { Experiment }
+import ./made_up
+import ./quantities { Quantity }
+import ./scenario
+
+// This is the world's payment to the government.
+fn is_aid(fitted: Calibrated, quantity: Quantity) -> Bool {
+  quantity.key.measure == :inflow
+    and quantity.key.account == fitted.model.economy.find_kind(:government)
+}
+
+fn is_governments(fitted: Calibrated, quantity: Quantity) -> Bool {
+  quantity.key.measure is :tax_rate | :transfers | :saving or is_aid(fitted, quantity)
+}
+
+// Multiplies each payment of the two accounts by `factor`, except for a free one in each.
+fn shrunk(seed: u32, factor: F64) -> Experiment {
+  var rng = random.new(u64(seed) + (1 << 32))
+  fitted = calibrate(made_up.passing_on(seed).economy())
+  all = fitted.model.quantities.all
+  everything = List.filled_by(all.size, at => at)
+  of_world = made_up.pick(edit rng, everything.filter(at => all[at].key.measure == :inflow))
+  of_government = made_up.pick(
+    edit rng,
+    everything.filter(at => is_governments(fitted, all[at]) and at != of_world),
+  )
+
+  var targets = copy scenario.read("", fitted).targets
+  for at, quantity in all {
+    if at == of_world or at == of_government {
+      targets[at] = none
+    } else if quantity.key.measure == :inflow or is_governments(fitted, quantity) {
+      targets[at] = quantity.base * factor
+    } else if quantity.key.measure == :consumer_prices {
+      targets[at] = 1.0
+    } else if quantity.key.measure == :productivity {
+      targets[at] = made_up.pick(edit rng, [0.9, 1.0, 1.2])
+    }
+  }
+
+  Experiment.new(fitted, targets)
+}
+
+fn payments_after(experiment: Experiment, steps: Int) -> List<List<F64>> {
+  experiment.fitted.model.ledger(equilibrium.solve(experiment, steps).levels).cells
+}
+
+fn size_of(cells: [List<F64>], account: Int) -> F64 {
+  max(cells[account].sum(amount => amount.abs()), cells.sum(row => row[account].abs()))
+}
+
+fn expect_balanced(cells: [List<F64>]) {
+  for at, row in cells {
+    expect row.sum().is_near(cells.sum(each => each[at]), size_of(cells, at) * 1e-9)
+  }
+}
+
+test "however far they shrink, there's an answer, and each account balances at its own size" (
+  seed: u32,
+) {
+  for factor in [1e-3, 1e-5, 1e-7, 1e-12, 1e-30, 0.0] {
+    experiment = shrunk(seed, factor)
+    (quick, slow) = (payments_after(experiment, 1), payments_after(experiment, 10))
+    expect_balanced(quick)
+    expect_balanced(slow)
+    for at, row in quick {
+      for payer, amount in row {
+        size = min(size_of(quick, at), size_of(quick, payer))
+        expect amount.is_near(slow[at][payer], size * 1e-9)
+      }
+    }
+  }
+}
+
+test "when they end, nothing at all is left of them" (seed: u32) {
+  experiment = shrunk(seed, 0.0)
+  for steps in [1, 10] {
+    cells = payments_after(experiment, steps)
+    for at in made_up.passing_on(seed).of_kind([:government, :world]) {
+      expect size_of(cells, at) == 0.0
+    }
+  }
+}

@@ -7,7 +7,8 @@ None.
 1. A table is refused unless each account's whole-number receipts exactly equal its payments.
 2. No shock is run until the model reproduces the original table.
 3. A scenario that fixes too many or too few quantities is rejected with the count.
-4. I'm never shown an answer in which a market doesn't clear or an account doesn't balance.
+4. I'm never shown an answer in which a market doesn't clear, or in which any account, however small,
+   doesn't balance to one part in a billion of its own payments.
 5. What I fixed stays where I put it, and the whole shock is applied.
 6. The answer doesn't depend on the unit of money, or on how many steps the shock took. Near the
    limits in README.md, one number of steps may find an answer where another finds none, but two
@@ -42,9 +43,8 @@ None.
 - Prices and amounts stay above zero, and a scenario can't set a rate to 100% or more. A shock that
   would take a price or an amount to zero has no equilibrium. So an industry never shuts down, even
   if stocks could supply all of its good.
-- A government or a world that neither buys nor sells may shrink to no payments at all. Below a
-  ten-thousandth of its size in the table, its balance is measured against that ten-thousandth, at
-  the day's consumer prices.
+- A government or a world that neither buys nor sells may shrink to no payments at all. Its row and
+  column are then blank.
 - Where there's more than one equilibrium, the answer is the one that the economy reaches as the shock
   grows, with every change in step. If that one ends partway, none is reported, even if another exists
   under the whole shock.

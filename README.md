@@ -111,8 +111,7 @@ A household's purchasing power is its income after tax, divided by its own cost 
 - Before any shock, the model gives back every payment in the table, to one part in a trillion.
 - In an answer, every account pays what it receives, every industry is paid for what it makes and
   sells at cost plus tax, and all the labour and capital on offer is hired. Each holds to one part in
-  a billion of the payments involved. NOTES.md has one exception, for a government or a world that
-  has all but vanished.
+  a billion of that account's own payments, however small they are.
 - The report and the new table are made from the answer that was checked.
 
 Those proofs take as given the model's payments, and its reading of which accounts are hired and for
@@ -125,6 +124,8 @@ how much. They don't say that the payments follow the rules above, or that any a
   scenarios. Those economies have up to 11 accounts, may lack a government, savings or the world,
   and may have negative payments.
 - That a scenario's lines become the right targets.
+- That a shock is answered if it shrinks or ends the payments of a government or a world that neither
+  buys nor sells.
 - That a run with no equilibrium says truly how far it got.
 - That neither the unit of money nor the number of steps changes the answer, or whether there is
   one, outside the limits below. This is tried on the same economies, with shocks from -99% to +900%,

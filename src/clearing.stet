@@ -1,7 +1,6 @@
 // What README.md promises of an answer, for claims. It's written apart from the equations and the
 // solver's tolerance on purpose, so that a slip in those can't change the promise too.
 import ./model { Ledger, Model }
-import ./payments { size_in_table }
 
 spec fn is_within_a_billionth(left: F64, right: F64, size: F64) -> Bool {
   ((left - right) / size).abs() <= 1e-9
@@ -25,19 +24,6 @@ pub spec fn gross_paid_by(ledger: Ledger, account: Size) -> F64 {
 pub spec fn size_of(ledger: Ledger, account: Size) -> F64 {
   gross_paid = gross_paid_by(ledger, account)
   max(max(gross(ledger.cells[account]), paid_by(ledger, account).abs()), gross_paid)
-}
-
-// Only a government or a world that neither buys nor sells is ever measured against more than its
-// own payments.
-pub spec fn size_floor(model: Model, levels: [F64], ledger: Ledger, account: Size) -> F64 {
-  actor = model.economy.actors[account]
-  buys_nothing = actor.basket is none and every flow in actor.flows { flow.rule != :export }
-  if actor.account.kind is :government | :world and buys_nothing and ledger.sales[account] == 0.0 {
-    size_in_table(model.economy.payments.cells, account) * model.level(levels, :consumer_prices)
-      * 1e-4
-  } else {
-    0.0
-  }
 }
 
 // Buyers pay an industry for just what it makes.

@@ -1,7 +1,6 @@
 // The conditions of an equilibrium.
 import ./clearing {
-  balances, breaks_even, gross_paid_by, is_fully_hired, paid_by, sells_its_output, size_floor,
-  size_of,
+  balances, breaks_even, gross_paid_by, is_fully_hired, paid_by, sells_its_output, size_of,
 }
 import ./model { Ledger, Model }
 import ./newton { Gap }
@@ -80,7 +79,7 @@ fn gap_in(equation: Equation, model: Model, levels: [F64], ledger: Ledger) -> Ga
   claim if is_small(result) { is_kept(equation, model, levels, ledger) }
 
   match equation {
-    :balance(at) => balance_gap(model, levels, ledger, at)
+    :balance(at) => balance_gap(ledger, at)
     :no_profit(at) => profit_gap(model, levels, ledger, at)
     :goods_market(at) => goods_gap(model, levels, ledger, at)
     :factor_market(at) => factor_gap(model, levels, ledger, at)
@@ -143,31 +142,24 @@ fn factor_gap(model: Model, levels: [F64], ledger: Ledger, factor: Size) -> Gap 
   between(ledger.sales[factor], value_on_offer(model, levels, factor))
 }
 
-fn balance_gap(model: Model, levels: [F64], ledger: Ledger, account: Size) -> Gap {
+fn balance_gap(ledger: Ledger, account: Size) -> Gap {
   claim if is_small(result) { balances(ledger, account) }
 
+  // An account with no payments at all balances, though zero over zero isn't a number.
   gap = account_gap(ledger, account)
-  Gap { ..gap, size: max(gap.size, least_size(model, levels, ledger, account)) }
+  if gap.difference == 0.0 and gap.size == 0.0 {
+    Gap { ..gap, size: F64.smallest_normal() }
+  } else {
+    gap
+  }
 }
 
-fn account_gap(ledger: Ledger, account: Size) -> Gap {
+pub fn account_gap(ledger: Ledger, account: Size) -> Gap {
   claim identical(result.difference, ledger.cells[account].sum() - paid_by(ledger, account))
   claim identical(result.size, size_of(ledger, account))
 
   gap = receipts_gap(ledger, account, ledger.cells.sum(row => row[account]))
   Gap { ..gap, size: max(gap.size, ledger.cells.sum(row => row[account].abs())) }
-}
-
-// If the government or the world neither buys nor sells, a scenario can take all of its payments to
-// zero. What's left is then only rounding, which can't be measured against itself.
-fn least_size(model: Model, levels: [F64], ledger: Ledger, account: Size) -> F64 {
-  claim identical(result, size_floor(model, levels, ledger, account))
-
-  actor = model.economy.actors[account]
-  if actor.account.kind is not :government | :world { return 0.0 }
-  buys = actor.basket is not none or actor.flows.any(flow => flow.rule == :export)
-  if buys or ledger.sales[account] != 0.0 { return 0.0 }
-  model.economy.payments.gross(account) * model.level(levels, :consumer_prices) * 1e-4
 }
 
 fn value_on_offer(model: Model, levels: [F64], factor: Size) -> F64 {

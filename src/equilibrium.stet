@@ -1,10 +1,10 @@
 // Finds the prices and quantities that clear every market after an experiment's shock.
 import ./calibration { is_equilibrium }
 import ./clearing { balances, breaks_even, is_fully_hired, sells_its_output }
-import ./equations { gaps }
 import ./experiment { Experiment }
 import ./newton { Progress, Steps }
 import ./pace { Pace, Portion }
+import ./pass_through { PassThrough }
 import ./quantities { Quantity }
 
 // No answer has a wider gap than this in any equation, as a share of that equation's terms.
@@ -41,31 +41,37 @@ pub fn solve(experiment: Experiment, steps: Steps) -> Solution {
   }
 
   fitted = experiment.fitted
-  end = follow(experiment, steps)
-  levels = levels_at(experiment, pace.whole, end.point)
+  passing = pass_through.accounts_of(experiment)
+  end = follow(experiment, passing, steps)
+  levels = pass_through.settle(experiment, passing, levels_at(experiment, pace.whole, end.point))
+
+  // The solver can get to the end with an account that's too small for it, and can't be settled.
   if not is_equilibrium(fitted.model, fitted.equations, levels, tolerance) {
-    panic("the solver stopped where the markets don't clear")
+    fail stuck_at(experiment, end)
   }
 
   Solution { levels, steps: end.steps }
 }
 
-fn follow(experiment: Experiment, steps: Steps) -> Progress {
-  fitted = experiment.fitted
+fn follow(experiment: Experiment, passing: [PassThrough], steps: Steps) -> Progress {
   unknowns = unknowns_of(experiment)
   spacing = pace_of(experiment)
   newton.follow(unknowns.size, steps, (progress, point) => {
-    gaps(fitted.model, fitted.equations, levels_at(experiment, spacing.portion_at(progress), point))
+    levels = levels_at(experiment, spacing.portion_at(progress), point)
+    pass_through.steering_gaps(experiment, passing, levels)
   }) catch failure {
     match failure {
       :undetermined(coordinate) => fail NoAnswer.undetermined(unknowns[coordinate].name)
-      :stuck(last) => {
-        at = last.point.find_max_by(move => move.abs()) else panic("every model has unknowns")
-        share = spacing.portion_at(last.share).applied
-        fail NoAnswer.stuck(share, unknowns[at], level_after(unknowns[at], last.point[at]))
-      }
+      :stuck(last) => fail stuck_at(experiment, last)
     }
   }
+}
+
+fn stuck_at(experiment: Experiment, last: Progress) -> NoAnswer {
+  at = last.point.find_max_by(move => move.abs()) else panic("every model has unknowns")
+  farthest = unknowns_of(experiment)[at]
+  share = pace_of(experiment).portion_at(last.share).applied
+  :stuck(share, farthest, level_after(farthest, last.point[at]))
 }
 
 fn pace_of(experiment: Experiment) -> Pace {

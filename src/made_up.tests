@@ -64,7 +64,14 @@ const passing_circles: List<Text> = ["GH", "IGH", "GSIFH", "gHS", "wHS", "wGS", 
 pub fn passing_on(seed: u32) -> Sketch {
   var rng = random.new(seed)
   var kinds: List<Kind> = [
-    :industry, :industry, :labour, :household, :household, :government, :savings, :world,
+    :industry,
+    :industry,
+    :labour,
+    :household,
+    :household,
+    :government,
+    :savings,
+    :world,
   ]
   rng.shuffle(edit kinds)
   members = List.filled_by(kinds.size, at => Member {
@@ -88,7 +95,9 @@ pub fn passing_on(seed: u32) -> Sketch {
   made
 }
 
-pub fn pick<T: Copy>(edit rng: Rng, items: [T]) -> T { rng.choice(items) else panic("there are some") }
+pub fn pick<T: Copy>(edit rng: Rng, items: [T]) -> T {
+  rng.choice(items) else panic("there are some")
+}
 
 fn members_of(edit rng: Rng) -> List<Member> {
   var kinds: List<Kind> = [:household]

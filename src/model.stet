@@ -92,6 +92,19 @@ fn Model.basket_growth(self, levels: [F64], buyer: Size) -> F64 {
   }
 }
 
+// The position of the quantity that a scenario changes this payment by. The payment is in
+// proportion to it.
+pub fn Model.find_lever(self, payer: Size, flow: Flow) -> Size? {
+  match flow.rule {
+    :export | :from_stocks | :payout | :gift => none
+    :sales_tax | :income_tax => @quantities.find(:tax_rate, payer)
+    :household_saving => @quantities.find(:saving_rate, payer)
+    :government_saving => @quantities.find(:saving, payer)
+    :transfer => @quantities.find(:transfers, flow.payee)
+    :inflow => @quantities.find(:inflow, flow.payee)
+  }
+}
+
 fn Model.flow_amount(self, levels: [F64], payer: Size, flow: Flow) -> F64 {
   match flow.rule {
     :export => @level(levels, :exports, flow.payee) * @level(levels, :price, flow.payee)

@@ -25,18 +25,6 @@ spec fn is_balanced(cells: [List<Int>], account: Int) -> Bool {
   row_sum(cells, account) == column_sum(cells, account)
 }
 
-// The larger of an account's receipts and its payments, with their signs ignored.
-pub spec fn size_in_table(cells: [List<Int>], account: Int) -> F64 {
-  if 0 <= account < cells.size {
-    max(
-      cells[account].sum(cell => F64(cell).abs()),
-      cells.sum(row => F64(row.get(account) else 0).abs()),
-    )
-  } else {
-    0.0
-  }
-}
-
 // Totals are i128s, since a total of Ints may not fit in one.
 fn total_receipts(cells: [List<Int>], account: Size) -> i128 {
   claim result == row_sum(cells, account)
@@ -92,9 +80,8 @@ pub fn Table.size(self) -> Size { @names.size }
 // What the account receives, which is also what it pays.
 pub fn Table.total(self, account: Size) -> i128 { total_receipts(@cells, account) }
 
+// The larger of an account's receipts and its payments, with their signs ignored.
 pub fn Table.gross(self, account: Size) -> F64 {
-  claim identical(result, size_in_table(@cells, account))
-
   max(@cells[account].sum(cell => F64(cell).abs()), @cells.sum(row => F64(row[account]).abs()))
 }
 

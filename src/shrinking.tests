@@ -1,7 +1,7 @@
 // Shocks that shrink or end all the payments of a government and a world that only pass money on.
 import random
 import ./calibration { Calibrated, calibrate }
-import ./equilibrium
+import ./equilibrium { NoAnswer }
 import ./experiment { Experiment }
 import ./made_up
 import ./quantities { Quantity }
@@ -17,17 +17,20 @@ fn is_governments(fitted: Calibrated, quantity: Quantity) -> Bool {
   quantity.key.measure is :tax_rate | :transfers | :saving or is_aid(fitted, quantity)
 }
 
-// Multiplies each payment of the two accounts by `factor`, except for a free one in each.
-fn shrunk(seed: u32, factor: F64) -> Experiment {
+// What's freed to balance the government's budget.
+type Slack = payment | jobs
+
+// Multiplies the fixed payments of the two accounts by `factor`. The world has one that's free.
+fn shrunk(seed: u32, factor: F64, slack: Slack = :payment) -> Experiment {
   var rng = random.new(u64(seed) + (1 << 32))
   fitted = calibrate(made_up.passing_on(seed).economy())
   all = fitted.model.quantities.all
   everything = List.filled_by(all.size, at => at)
   of_world = made_up.pick(edit rng, everything.filter(at => all[at].key.measure == :inflow))
-  of_government = made_up.pick(
-    edit rng,
-    everything.filter(at => is_governments(fitted, all[at]) and at != of_world),
-  )
+  of_government = made_up.pick(edit rng, everything.filter(at => match slack {
+    :payment => is_governments(fitted, all[at]) and at != of_world
+    :jobs => all[at].key.measure == :jobs
+  }))
 
   var targets = copy scenario.read("", fitted).targets
   for at, quantity in all {
@@ -59,20 +62,34 @@ fn expect_balanced(cells: [List<F64>]) {
   }
 }
 
+fn expect_one_balanced_answer(experiment: Experiment) {
+  (quick, slow) = (payments_after(experiment, 1), payments_after(experiment, 10))
+  expect_balanced(quick)
+  expect_balanced(slow)
+  for at, row in quick {
+    for payer, amount in row {
+      size = min(size_of(quick, at), size_of(quick, payer))
+      expect amount.is_near(slow[at][payer], size * 1e-9)
+    }
+  }
+}
+
 test "however far they shrink, there's an answer, and each account balances at its own size" (
   seed: u32,
 ) {
   for factor in [1e-3, 1e-5, 1e-7, 1e-12, 1e-30, 0.0] {
-    experiment = shrunk(seed, factor)
-    (quick, slow) = (payments_after(experiment, 1), payments_after(experiment, 10))
-    expect_balanced(quick)
-    expect_balanced(slow)
-    for at, row in quick {
-      for payer, amount in row {
-        size = min(size_of(quick, at), size_of(quick, payer))
-        expect amount.is_near(slow[at][payer], size * 1e-9)
-      }
-    }
+    expect_one_balanced_answer(shrunk(seed, factor))
+  }
+}
+
+test "the same holds if jobs have to balance the budget, within the solver's limits" (seed: u32) {
+  for factor in [1e-3, 1e-5] { expect_one_balanced_answer(shrunk(seed, factor, :jobs)) }
+}
+
+test "beyond those limits there may be no answer, but never one that doesn't balance" (seed: u32) {
+  for factor in [1e-8, 1e-11, 1e-14] {
+    cells = payments_after(shrunk(seed, factor, :jobs), 3) catch NoAnswer(_) { continue }
+    expect_balanced(cells)
   }
 }
 

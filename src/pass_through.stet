@@ -1,0 +1,146 @@
+// A government or a world that neither buys nor sells only passes money on, so a shock can shrink
+// or end all of its payments.
+//
+// The solver finds a free payment as a move from the table's, so it only knows it to the rounding
+// of the table's. That may be all that's left of the account. So the solver is let off the last
+// digits of such a balance, and the free payment is worked out afterwards from the account's
+// others.
+import ./economy { Economy }
+import ./equations { account_gap, gaps }
+import ./experiment { Experiment }
+import ./model { Model }
+import ./newton { Gap }
+
+// Below this share of its size in the table, an account's balance is too fine for the solver.
+const finest_share = 1e-4
+
+// A quantity that's under this share of its scale can't be told from zero.
+const rounding = 1e-12
+
+// `lever` is the position of the quantity that sets it, if one does.
+type Payment { payer: Size, payee: Size, lever: Size? }
+
+// A payment whose lever is to be solved for.
+type FreePayment { payer: Size, payee: Size, lever: Size }
+
+pub type PassThrough { account: Size, equation: Size, size_in_table: F64, free: List<FreePayment> }
+
+pub fn accounts_of(experiment: Experiment) -> List<PassThrough> {
+  model = experiment.fitted.model
+  var found = List<PassThrough>()
+  for at, equation in experiment.fitted.equations {
+    :balance(account) = equation else continue
+    if not only_passes_on(model.economy, account) { continue }
+    free = payments_of(model, account).filter_map(payment => {
+      lever = try payment.lever
+      if experiment.targets[lever] is not none { return none }
+      FreePayment { payer: payment.payer, payee: payment.payee, lever }
+    })
+
+    size_in_table = model.economy.payments.gross(account)
+    found.push(PassThrough { account, equation: at, size_in_table, free })
+  }
+
+  found
+}
+
+fn only_passes_on(economy: Economy, account: Size) -> Bool {
+  actor = economy.actors[account]
+  match actor.account.kind {
+    :government => actor.basket is none
+    :world =>
+      actor.paid(:export) == 0.0 and economy.actors.all(buyer => buyer.basket?.base.imports is none)
+    :industry | :labour | :capital | :household | :savings => false
+  }
+}
+
+// All that the account pays and receives outside any basket.
+fn payments_of(model: Model, account: Size) -> List<Payment> {
+  var found = List<Payment>()
+  for payer, actor in model.economy.actors {
+    for flow in actor.flows {
+      if payer != account and flow.payee != account { continue }
+      found.push(Payment { payer, payee: flow.payee, lever: model.find_lever(payer, flow) })
+    }
+  }
+
+  found
+}
+
+fn PassThrough.finest_size(self, model: Model, levels: [F64]) -> F64 {
+  @size_in_table * model.level(levels, :consumer_prices) * finest_share
+}
+
+// The gaps that the solver steers by. An answer is checked against the model's own.
+pub fn steering_gaps(experiment: Experiment, passing: [PassThrough], levels: [F64]) -> List<Gap> {
+  model = experiment.fitted.model
+  var found = gaps(model, experiment.fitted.equations, levels)
+  for each in passing {
+    if each.free.is_empty() { continue }  // Fixed payments keep all their digits.
+    edit gap = found[each.equation]
+    gap.size = max(gap.size, each.finest_size(model, levels))
+  }
+
+  found
+}
+
+// Balances each account that has become too small for the solver, if it has a free payment.
+pub fn settle(experiment: Experiment, passing: [PassThrough], take levels: List<F64>) -> List<F64> {
+  claim result.size == (old levels).size
+  claim every at, target in experiment.targets {
+    if target is not none and at < result.size { identical(result[at], (old levels)[at]) }
+  }
+
+  model = experiment.fitted.model
+  all = model.quantities.all
+  ledger = model.ledger(levels)
+  shrunk = passing.filter(each => {
+    account_gap(ledger, each.account).size < each.finest_size(model, levels)
+  })
+
+  for payment in shrunk.flat_map(each => each.free) {
+    if levels[payment.lever].abs() <= all[payment.lever].scale * rounding {
+      set_free(experiment, edit levels, payment.lever, 0.0)
+    }
+  }
+
+  // Moving the world's payment to the government unsettles the other of the two. So an account
+  // that has no choice goes first. If neither has, the smaller gets the last word.
+  order = shrunk.sorted_by(each => {
+    (each.free.any(payment => payment.is_outward(passing)), -account_gap(ledger, each.account).size)
+  })
+
+  for each in order {
+    payment = each.free.max_by(payment => {
+      (payment.is_outward(passing), levels[payment.lever].abs() / all[payment.lever].scale)
+    }) else continue
+
+    level = balancing_level(model, levels, each.account, payment)
+    set_free(experiment, edit levels, payment.lever, level)
+  }
+
+  levels
+}
+
+fn set_free(experiment: Experiment, edit levels: [F64], at: Size, level: F64) {
+  require experiment.targets[at] is none
+
+  levels[at] = level
+}
+
+// Whether it's to or from an account that does more than pass money on.
+fn FreePayment.is_outward(self, passing: [PassThrough]) -> Bool {
+  [@payer, @payee].any(party => not passing.any(each => each.account == party))
+}
+
+// The level of the payment's lever at which the account balances.
+fn balancing_level(model: Model, levels: [F64], account: Size, payment: FreePayment) -> F64 {
+  var trial = copy levels
+  trial[payment.lever] = 0.0
+  surplus = account_gap(model.ledger(trial), account).difference
+  if surplus == 0.0 { return 0.0 }  // Dividing it could give minus zero.
+
+  trial[payment.lever] = 1.0
+  unit = model.ledger(trial).cells[payment.payee][payment.payer]
+  if payment.payer == account { surplus / unit } else { -surplus / unit }
+}

@@ -334,3 +334,19 @@ test "an industry that's priced out by its own stocks doesn't go on at no output
 
   expect only_ending(economy, "change productivity(A) by {each(-50, -70, -90)}%") is :stuck(_)
 }
+
+// Jobs have to balance the budget, which they no longer need to once it has ended.
+test "a government that ends with all its payments fixed leaves one answer, in any number of steps" {
+  economy = samples.economy_of(
+    ",A,B,L,K,H,G\nA,,,,,50,\nB,,,,,70,\nL,30,15,,,,\nK,10,45,,,,\nH,,,45,55,,20\nG,10,10,,,,\n",
+    "{header}\nA,industry,0.5,,,\nB,industry,0.5,,,\nL,labour,,,,\nK,capital,,,,\nH,household,,2,,\nG,government,,,,\n",
+  )
+
+  expect only_ending(economy, """
+    free jobs(L)
+    set tax_rate(*) to 0%
+    set transfers(H) to 0
+    change productivity(A) by 50%
+    """)
+    is :answer(_)
+}

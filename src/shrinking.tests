@@ -102,3 +102,17 @@ test "when they end, nothing at all is left of them" (seed: u32) {
     }
   }
 }
+
+test "the answer when they end is the one that's reached as they shrink, whatever is free" (
+  seed: u32,
+) {
+  for slack in Slack.all {
+    expect_one_balanced_answer(shrunk(seed, 0.0, slack))
+    ended = payments_after(shrunk(seed, 0.0, slack), 1)
+    nearly = payments_after(shrunk(seed, 1e-6, slack), 1)
+    total = ended.sum(row => row.sum())
+    for at, row in ended {
+      for payer, amount in row { expect amount.is_near(nearly[at][payer], total * 1e-7) }
+    }
+  }
+}

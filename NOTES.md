@@ -44,7 +44,8 @@ None.
   would take a price or an amount to zero has no equilibrium. So an industry never shuts down, even
   if stocks could supply all of its good.
 - A government or a world that neither buys nor sells may shrink to no payments at all. Its row and
-  column are then blank.
+  column are then blank. If a government's budget was settling something else, such as jobs, that's
+  left where it was heading as the payments shrank.
 - Where there's more than one equilibrium, the answer is the one that the economy reaches as the shock
   grows, with every change in step. If that one ends partway, none is reported, even if another exists
   under the whole shock.

@@ -23,7 +23,13 @@ type Payment { payer: Size, payee: Size, lever: Size? }
 // A payment whose lever is to be solved for.
 type FreePayment { payer: Size, payee: Size, lever: Size }
 
-pub type PassThrough { account: Size, equation: Size, size_in_table: F64, free: List<FreePayment> }
+pub type PassThrough {
+  account: Size,
+  equation: Size,  // The position of its balance.
+  size_in_table: F64,
+  free: List<FreePayment>,
+  ending_levers: List<Size>?,  // All of its levers, if it's a government that's bound to end.
+}
 
 pub fn accounts_of(experiment: Experiment) -> List<PassThrough> {
   model = experiment.fitted.model
@@ -31,14 +37,22 @@ pub fn accounts_of(experiment: Experiment) -> List<PassThrough> {
   for at, equation in experiment.fitted.equations {
     :balance(account) = equation else continue
     if not only_passes_on(model.economy, account) { continue }
-    free = payments_of(model, account).filter_map(payment => {
+    payments = payments_of(model, account)
+    free = payments.filter_map(payment => {
       lever = try payment.lever
       if experiment.targets[lever] is not none { return none }
       FreePayment { payer: payment.payer, payee: payment.payee, lever }
     })
 
-    size_in_table = model.economy.payments.gross(account)
-    found.push(PassThrough { account, equation: at, size_in_table, free })
+    ends = model.economy.actors[account].account.kind == :government
+      and payments.all(payment => bound_level(experiment, payment) == 0.0)
+    found.push(PassThrough {
+      account,
+      equation: at,
+      size_in_table: model.economy.payments.gross(account),
+      free,
+      ending_levers: if ends { payments.filter_map(payment => payment.lever) } else { none },
+    })
   }
 
   found
@@ -67,6 +81,22 @@ fn payments_of(model: Model, account: Size) -> List<Payment> {
   found
 }
 
+// The level at which the shock leaves a payment's lever, if that doesn't depend on prices.
+fn bound_level(experiment: Experiment, payment: Payment) -> F64? {
+  if experiment.targets[try payment.lever] is some(target) { return target }
+
+  // A world that has only inflows, and only one that's free, has to pay what the rest leave over.
+  model = experiment.fitted.model
+  is_from_world = model.economy.actors[payment.payer].account.kind == :world
+  if not is_from_world or not only_passes_on(model.economy, payment.payer) { return none }
+  var level = 0.0
+  for other in payments_of(model, payment.payer) {
+    if other != payment { level -= try experiment.targets[try other.lever] }
+  }
+
+  level
+}
+
 fn PassThrough.finest_size(self, model: Model, levels: [F64]) -> F64 {
   @size_in_table * model.level(levels, :consumer_prices) * finest_share
 }
@@ -76,9 +106,16 @@ pub fn steering_gaps(experiment: Experiment, passing: [PassThrough], levels: [F6
   model = experiment.fitted.model
   var found = gaps(model, experiment.fitted.equations, levels)
   for each in passing {
-    if each.free.is_empty() { continue }  // Fixed payments keep all their digits.
     edit gap = found[each.equation]
-    gap.size = max(gap.size, each.finest_size(model, levels))
+    if each.ending_levers is some(levers) {
+      // Once it has ended, it balances at any prices, which leaves the answer open. But its levers
+      // shrink in step, so all the way there it balances just when it would with the table's.
+      var unshrunk = copy levels
+      for lever in levers { unshrunk[lever] = model.quantities.all[lever].base }
+      gap = account_gap(model.ledger(unshrunk), each.account)
+    } else if not each.free.is_empty() {  // Fixed payments keep all their digits.
+      gap.size = max(gap.size, each.finest_size(model, levels))
+    }
   }
 
   found

@@ -76,3 +76,21 @@ pub fn Factors.solve(self, right_sides: [F64]) -> List<F64> {
   for step, column in @column_order { unknowns[column] = values[step] }
   unknowns
 }
+
+// How much one unknown of `solve` moves for each unit of each right side.
+pub fn Factors.weights(self, column: Size) -> List<F64> {
+  size = @column_order.size
+  var values = @column_order.map(each => if each == column { 1.0 } else { 0.0 })
+  for step in 0..size {
+    values[step] /= @rows[step][step]
+    for later in step + 1..size { values[later] -= @rows[step][later] * values[step] }
+  }
+
+  for step in reverse 0..size {
+    for earlier in 0..step { values[earlier] -= @rows[step][earlier] * values[step] }
+  }
+
+  var found = List.filled(@rows.size, 0.0)
+  for step, value in values { found[@row_order[step]] = value }
+  found
+}

@@ -39,3 +39,15 @@ test "it finds the unknowns exactly when the determinant isn't zero" (
     expect found.is_near(F64(wanted[at]), 1e-6)
   }
 }
+
+test "an unknown's weights are what it is when each right side in turn is 1" (
+  matrix: [[i8; 3]; 4],
+) {
+  factors = factor(matrix.map(row => row.map(entry => F64(entry))), 3, 1e-9) catch _ { return }
+  for row in 0..4 {
+    unit = List.filled_by(4, at => if at == row { 1.0 } else { 0.0 })
+    for column, found in factors.solve(unit) {
+      expect factors.weights(column)[row].is_near(found, 1e-9 * max(found.abs(), 1.0))
+    }
+  }
+}

@@ -80,6 +80,54 @@ pub fn follow(size: Size, steps: Steps, gaps_at: pure fn(F64, [F64]) -> List<Gap
   Progress { ..now, point: polish(now.point, slopes, point => gaps_at(1.0, point)) }
 }
 
+// It's `still` if it moves by no more than rounding.
+pub type Direction = up | down | still | undetermined
+
+// Which way a coordinate of the solution moves under a vanishingly small share of the shock.
+//
+// The slopes alone can't say, since their own error may be all that they show. So this tries ever
+// larger shares, until the move stands out from rounding and grows in proportion to the share.
+pub fn first_move(
+  size: Size,
+  coordinate: Size,
+  gaps_at: pure fn(F64, [F64]) -> List<Gap>,
+) -> Direction {
+  start = List.filled(size, 0.0)
+  slopes = slopes_at(start, point => gaps_at(0.0, point), slope_noise) catch _ {
+    return :undetermined
+  }
+
+  (above, below) = (gaps_at(nudge, start), gaps_at(-nudge, start))
+  trend = slopes.solve(List.filled_by(above.size, row => {
+    (below[row].relative() - above[row].relative()) / (2.0 * nudge)
+  }))
+
+  weights = slopes.weights(coordinate)
+  noise = rounding * weights.sum(weight => weight.abs())
+  speed = max(length_of(trend, start), 1.0)
+  var share = rounding / speed, last_move = 0.0
+  while share * speed < longest_move {
+    // This is the trend's guess, with one of Newton's corrections. Taking it both ways cancels the
+    // part of the move that goes by the square of the share.
+    both_ways = [share, -share].map(signed => {
+      guess = trend.map(slope => slope * signed)
+      var corrected = guess[coordinate]
+      for row, gap in gaps_at(signed, guess) { corrected -= weights[row] * gap.relative() }
+      corrected
+    })
+
+    move = (both_ways[0] - both_ways[1]) / 2.0
+    if last_move.abs() > noise and (move / last_move).is_near(4.0, 0.2) {
+      return if move > 0.0 { :up } else { :down }
+    }
+
+    last_move = move
+    share *= 4.0
+  }
+
+  :still
+}
+
 // Takes a solution that's near enough on to its last digits.
 fn polish(point: [F64], slopes: Factors, gaps_at: pure fn([F64]) -> List<Gap>) -> List<F64> {
   found = correct(point, 0.0, slopes, gaps_at)

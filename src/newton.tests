@@ -70,3 +70,33 @@ test "such a coordinate takes only a few steps for each doubling, whether it ris
 
   expect end.steps <= 5 * 30  // It doubles 30 times.
 }
+
+test "a coordinate's first move has the sign of its slope, however steep or slight that is" {
+  (sign, wanted) = each((1.0, Direction.up), (-1.0, Direction.down))
+  slope = sign * each(1e-10, 1e-5, 1.0, 1e6)
+  expect first_move(2, 1, (share, point) => [
+    gap(point[0].exp() - 1.0 - share),
+    gap(point[1].exp() - 1.0 - slope * point[0]),
+  ]) == wanted
+}
+
+test "it's the first move that counts, even if the coordinate soon turns back" {
+  expect first_move(1, 0, (share, point) => [
+    gap(point[0] + share - 1e6 * share.powi(2) - 1e12 * share.powi(3)),
+  ]) == :down
+}
+
+test "a coordinate with no slope is still, though it's rounded or moves later" {
+  power = each(2, 3)
+  expect first_move(1, 0, (share, point) => [gap(point[0] + share.powi(power))]) == :still
+
+  weight = each(1.0, -1.0, 1e6, -1e6)
+  expect first_move(2, 1, (share, point) => [
+    gap(point[0].exp() - 1.0 - share),
+    gap(point[1] / weight + (0.7 * point[0].exp() - 0.7 * share - 0.7)),
+  ]) == :still
+}
+
+test "there's no first move if the equations leave any coordinate open" {
+  expect first_move(2, 0, (share, point) => [gap(point[0] + share), gap(0.0)]) == :undetermined
+}

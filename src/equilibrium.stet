@@ -86,7 +86,7 @@ fn pace_of(experiment: Experiment) -> Pace {
 }
 
 // The solver's point has a move for each of these.
-fn unknowns_of(experiment: Experiment) -> List<Quantity> {
+pub fn unknowns_of(experiment: Experiment) -> List<Quantity> {
   var unknowns = List<Quantity>()
   for at, quantity in experiment.fitted.model.quantities.all {
     if experiment.targets[at] is none { unknowns.push(quantity) }
@@ -95,7 +95,7 @@ fn unknowns_of(experiment: Experiment) -> List<Quantity> {
   unknowns
 }
 
-fn levels_at(experiment: Experiment, portion: Portion, point: [F64]) -> List<F64> {
+pub fn levels_at(experiment: Experiment, portion: Portion, point: [F64]) -> List<F64> {
   claim result.size == experiment.targets.size
   claim if portion.left == 0.0 {
     every at, target in experiment.targets {

@@ -1,4 +1,5 @@
 // Economies for the tests of several modules.
+import csv
 import ./accounts
 import ./economy { Economy }
 import ./table_file
@@ -14,3 +15,12 @@ pub fn economy_of(table_text: Str, accounts_text: Str) -> Economy {
 pub fn fiji() -> Economy {
   economy_of(fiji_table.utf8_lossy(), fiji_accounts.utf8_lossy())
 }
+
+// The example's accounts, with every export_demand at 0.5 and every local_or_imported at 0.
+pub fn short_run_accounts() -> Text {
+  var rows = csv.rows(fiji_accounts.utf8_lossy(), ',')
+  for edit row in rows[1..] { (row[4], row[5]) = ("0", "0.5") }
+  rows.map(row => row.join(",")).join("\n")
+}
+
+pub fn short_run_fiji() -> Economy { economy_of(fiji_table.utf8_lossy(), short_run_accounts()) }

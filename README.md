@@ -61,8 +61,24 @@ account has that choice. Factors and goods are used in fixed proportion to each 
 | `export_demand` | The percentage by which its exports fall when its price abroad rises by 1% |
 | `workers` | Optional: the people in a labour account. Without it, jobs are measured by the wages paid for them in the table |
 
-If `export_demand` and `local_or_imported` are both low, so that cheaper local goods would worsen
-the trade balance, the equilibrium is unstable, and prices move the opposite way to the usual one.
+## An unstable economy
+If `export_demand` and `local_or_imported` are both low, cheaper local goods may worsen the trade
+balance, and prices then move the opposite way to the usual one. For such an economy, `check` and a
+report begin with this line:
+
+    Warning: this economy is unstable, so prices may move the wrong way. Check export_demand and local_or_imported.
+
+It goes to standard error with `--show csv` or `--show payments`, and if no equilibrium is found.
+`quantities`, and a command that's refused, give no warning.
+
+An economy is **unstable** if, starting from the table and with the default choice of what's fixed, a
+vanishingly small rise in every industry's `demand`, by the same percentage, lowers
+`consumer_prices`. An economy with no exports isn't unstable. Nor is one where the default choice
+leaves some quantity undetermined, or where consumer prices move by no more than rounding.
+
+That's judged at the table, so it's the same for every scenario, and says nothing of where a large
+shock ends up. It may warn where a scenario that fixes wages behaves well. It doesn't look for other
+equilibria.
 
 ## The scenario
 Each quantity is either fixed or solved for, and the model needs an exact number fixed. The
@@ -106,6 +122,10 @@ A household's purchasing power is its income after tax, divided by its own cost 
   needed. Reading the scenario, listing the equations, that the rest are independent, and the
   message's wording are only tested.
 - In an answer, each fixed quantity is exactly at the target that the solver was given.
+- The warning is put at the top of a report, or of what `check` has to say, if and only if the
+  economy is judged unstable. On the same condition, it's written to standard error for any other
+  answer, and for a run that finds no equilibrium. The judging is only tested, and so is printing the
+  report once it's made.
 
 **Checked on every run,** with a proof that the check is made, to these figures, and can't be skipped:
 - Before any shock, the model gives back every payment in the table, to one part in a trillion.
@@ -123,6 +143,8 @@ how much. They don't say that the payments follow the rules above, or that any a
   example. A plain model checks every payment, market and figure on generated economies and
   scenarios. Those economies have up to 11 accounts, may lack a government, savings or the world,
   and may have negative payments.
+- Whether an economy is unstable. That's compared with economies worked out by hand, and with small
+  shocks that are run on the generated ones.
 - That a scenario's lines become the right targets.
 - That a shock is answered if it shrinks or ends the payments of a government or a world that neither
   buys nor sells.
@@ -140,7 +162,9 @@ how much. They don't say that the payments follow the rules above, or that any a
 - the shock passes very close to a point where the equilibrium ends
 
 In those cases, whether it finds one can depend on `--steps`. An answer that's shown has still been
-checked.
+checked. Two that are shown agree, apart from the rounding of the larger payments around an amount.
+If the solver calls a quantity undetermined under the default choice, there's no warning.
 
 On four cores, 120 industries that all trade with each other take under a second, and 700 take
-20 to 35 seconds. Finding that there's no equilibrium can take some 30 times as long.
+about 45 seconds. Half of that goes on judging stability, which `check` does too. Finding that there's
+no equilibrium can take some 15 times as long.

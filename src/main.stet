@@ -10,6 +10,7 @@ import ./refusal { Refusal }
 import ./report
 import ./results
 import ./scenario
+import ./stability { is_unstable, warning }
 import ./table_file
 
 // Fits a model of a small economy to a table of payments, and works out what a shock does to it.
@@ -78,15 +79,42 @@ fn answer(command: Command) -> Text {
   }
 }
 
+fn with_warning(fitted: Calibrated, text: Str) -> Text {
+  claim if is_unstable(fitted) { result == "{warning}\n{text}" } else { result == text }
+
+  if is_unstable(fitted) { "{warning}\n{text}" } else { text }
+}
+
+// This is for when the output is data, or there is none.
+fn warn_on_stderr(fitted: Calibrated) {
+  if is_unstable(fitted) { io.print_error(warning) }
+}
+
 fn summary(fitted: Calibrated) -> Text {
-  """
+  claim any with_warning(judged, _) returned text { identical(judged, fitted) and text == result }
+
+  with_warning(fitted, """
     All {fitted.model.economy.actors.size} accounts balance, and the model reproduces the table.
     It has {fitted.model.quantities.all.size} quantities, of which a scenario has to fix {fitted.needed_fixed()}.
 
-    """
+    """)
 }
 
 fn run_scenario(fitted: Calibrated, file: cli.File, options: RunOptions) -> Text {
+  claim if succeeds and options.show == :report {
+    any with_warning(judged, _) returned text { identical(judged, fitted) and text == result }
+  }
+
+  // In any other case but a refusal, the warning goes to standard error.
+  spec is_aside = if succeeds {
+    options.show != :report
+  } else {
+    fails Failure { exit: :no_answer, .. }
+  }
+
+  claim (io.print_error called) == (is_aside and is_unstable(fitted))
+  claim before io.print_error(line) { line == warning }
+
   experiment = load(file, text => scenario.read(text, fitted))
   solution = equilibrium.solve(experiment, options.steps) catch reason {
     exit: Exit = match reason {
@@ -94,12 +122,17 @@ fn run_scenario(fitted: Calibrated, file: cli.File, options: RunOptions) -> Text
       :stuck(_, _, _) => :no_answer
     }
 
+    if exit == :no_answer { warn_on_stderr(fitted) }
     fail Failure { exit, message: "{file}: {reason.describe()}" }
   }
 
+  if options.show != :report { warn_on_stderr(fitted) }
   match options.show {
-    :report => results.introduction(solution.steps)
-      + report.as_text(results.sections(experiment, solution.levels))
+    :report => with_warning(
+      fitted,
+      results.introduction(solution.steps)
+        + report.as_text(results.sections(experiment, solution.levels)),
+    )
     :csv => report.as_csv(results.sections(experiment, solution.levels))
     :payments => {
       model = experiment.fitted.model

@@ -32,6 +32,12 @@ echo 'free jobs(*)' > too-few.txt
 expect_exit 1 "$PROGRAM" run table.csv accounts.csv too-few.txt
 expect_text err 'fixes 53 quantities, but the model needs 55'
 
+awk -F, -v OFS=, 'NR > 1 { $5 = 0; $6 = 0.5 } 1' accounts.csv > short-run.csv
+expect_exit 0 "$PROGRAM" run table.csv short-run.csv tourism.txt
+expect_text out 'this economy is unstable'
+expect_exit 0 "$PROGRAM" run table.csv short-run.csv tourism.txt --show csv
+expect_text err 'this economy is unstable'
+
 expect_exit 2 "$PROGRAM" check missing accounts.csv
 expect_text err 'no such file or folder'
 

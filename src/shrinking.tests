@@ -5,6 +5,7 @@ import ./equilibrium { NoAnswer }
 import ./experiment { Experiment }
 import ./made_up
 import ./quantities { Quantity }
+import ./samples
 import ./scenario
 
 // This is the world's payment to the government.
@@ -114,5 +115,23 @@ test "the answer when they end is the one that's reached as they shrink, whateve
     for at, row in ended {
       for payer, amount in row { expect amount.is_near(nearly[at][payer], total * 1e-7) }
     }
+  }
+}
+
+// H's tax all comes back as a transfer, so without either it buys as much as before.
+test "an account that ends with two free payments doesn't pay one's rounding out of the other" (
+  amount: u8,
+) {
+  tax = Int(amount) + 1
+  fitted = calibrate(
+    samples.economy_of(
+      ",A,H,S,G\nA,,900,307,\nH,1207,,,{tax}\nS,,307,,\nG,,{tax},,\n",
+      "account,kind\nA,industry\nH,household\nS,savings\nG,government\n",
+    )
+  )
+
+  text = "set tax_rate(H) to 0%\nfree transfers(H)\nfix purchases(H)"
+  for steps in [1, 10] {
+    expect size_of(payments_after(scenario.read(text, fitted), steps), 3) == 0.0
   }
 }

@@ -14,16 +14,12 @@ None.
    limits in README.md, one number of steps may find an answer where another finds none, but two
    answers that are shown always agree.
 7. I never get an answer about an unstable economy without the warning, or the warning about any
-   other.
+   other. README.md says which economies are unstable, and where the warning goes.
 
 ## Other rules
-- An economy is unstable if, starting from the table and with the default choice of what's fixed, a
-  vanishingly small rise in every `demand`, by the same percentage, lowers `consumer_prices`. It isn't
-  if it has no exports, if that choice leaves a quantity undetermined, or if consumer prices move by
-  no more than rounding.
-- The warning is the first line of what `check` prints, and of a report. It goes to standard error
-  with `--show csv` or `--show payments`, and when no equilibrium is found. `quantities`, and a
-  command that's refused, give none. It changes no figure and no exit code.
+- By default wages move and total jobs don't. A scenario can fix a wage and free the jobs instead.
+- "Tourism falls by a fifth" can be a fall in `demand`, so that cheaper holidays win some visitors
+  back, or in `exports`, whatever the price. A scenario can say either.
 - A CSV file may use commas, semicolons, tabs or bars. Rows may come in any order. Names are trimmed,
   and their case matters. No account may be called `*`.
 - Lines end with LF or CR LF. A scenario with another kind of line break is refused.

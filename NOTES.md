@@ -15,6 +15,9 @@ None.
    answers that are shown always agree.
 7. I never get an answer about an unstable economy without the warning, or the warning about any
    other. README.md says which economies are unstable, and where the warning goes.
+8. In any answer, each buyer pays just the rate of duty and of VAT that's charged, on just what's
+   taxable, and all of it reaches the government.
+9. Adding a tax account with no payments changes no figure, until a scenario charges that tax.
 
 ## Other rules
 - By default wages move and total jobs don't. A scenario can fix a wage and free the jobs instead.
@@ -23,7 +26,8 @@ None.
 - A CSV file may use commas, semicolons, tabs or bars. Rows may come in any order. Names are trimmed,
   and their case matters. No account may be called `*`.
 - Lines end with LF or CR LF. A scenario with another kind of line break is refused.
-- A payment has to fit in 64 bits. An account with no payments at all is refused.
+- A payment has to fit in 64 bits. An account with no payments at all is refused, unless it's for
+  duty or VAT.
 - A payment that the model has no rule for is refused, such as one from an industry to savings.
 - A purchase can't be negative, except that negative investment in a good is a fixed sale from stocks.
 - Industries, households and savings have to buy something. Industries, labour and capital need
@@ -36,9 +40,12 @@ None.
   account, the government's purchases adjust to its budget, or else its largest transfer does.
 - A scenario with the right count is still refused if it fixes no price, or if what it fixes leaves
   some quantity undetermined.
-- Prices and amounts stay above zero, and a scenario can't set a rate to 100% or more. A shock that
-  would take a price or an amount to zero has no equilibrium. So an industry never shuts down, even
-  if stocks could supply all of its good.
+- Prices and amounts stay above zero, and a scenario can't set a `tax_rate` or a `saving_rate` to 100%
+  or more. A shock that would take a price or an amount to zero has no equilibrium. So an industry
+  never shuts down, even if stocks could supply all of its good.
+- A rate of duty or VAT that's charged stays above -100%. A table or a scenario that breaks that is
+  refused, naming the buyer. If solving would break it, even partway, there's no equilibrium.
+- A shock that ends duty or VAT, or shrinks it to almost nothing, is answered.
 - A government or a world that neither buys nor sells may shrink to no payments at all. Its row and
   column are then blank. If a government's budget was settling something else, such as jobs, that's
   left where it was heading as the payments shrank.

@@ -1,4 +1,5 @@
 // Who would pay whom, at any levels of the quantities.
+import ./basket { Rates }
 import ./economy { Economy, Flow }
 import ./quantities { Measure, Quantities }
 
@@ -73,7 +74,7 @@ pub fn Model.ledger(self, levels: [F64]) -> Ledger {
     basket = actor.basket else continue
     quantity = basket.base.total() * @basket_growth(levels, payer)
     log_import_price = (@local_import_price(levels, payer) else 1.0).ln()
-    price = basket.buy(quantity, log_prices, log_import_price, (seller, amount) => {
+    price = basket.buy(quantity, log_prices, log_import_price, Rates {}, (seller, amount) => {
       ledger.cells[seller][payer] = amount
       ledger.sales[seller] += amount
     })

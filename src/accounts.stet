@@ -11,6 +11,15 @@ pub table Kind | is_single: Bool {
   government   | true
   savings      | true
   world        | true
+  duty         | true
+  vat          | true
+}
+
+pub fn Kind.is_tax(self) -> Bool { self is :duty | :vat }
+
+pub table Tax | kind: Kind | title: Str {
+  duty        | :duty      | "duty"
+  vat         | :vat       | "VAT"
 }
 
 // Each of these is a column of the file, which holds an elasticity.

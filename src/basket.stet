@@ -5,13 +5,11 @@
 //       goods with their VAT, by local_or_imported
 //         local goods, by between_goods: each industry's good
 //         imports with their duty
-import ./accounts { Account, Choice }
+import ./accounts { Account, Choice, Tax }
 import ./mix { Mix, Quote }
 
 // A payment in the base year, to the account at position `seller` in the table.
 pub data Purchase { seller: Size, amount: F64 }
-
-pub type Tax = duty | vat
 
 // Each tax as a share of what it's charged on.
 pub data Rates { duty: F64 = 0.0, vat: F64 = 0.0 }

@@ -82,3 +82,32 @@ test "an economy is reproduced, however far apart the sizes of its payments are"
     expect calibrate(made_up.lopsided(seed, (10).pow(digits)).economy()) succeeds
   }
 }
+
+// H's duty pays for a subsidy on J's imports, and leaves the government `left` of it.
+test "a tax is reproduced if subsidies cancel it, or take a rate nearly to -100%" (amount: u16) {
+  (unit, left) = (each(1, 1_000_003, 99_999_999_999_973), each(0, 1))
+  imports = (Int(amount) % 9000 + 2) * unit
+  subsidy = each(imports / 3, imports - max(unit / 1_000_000, 1))
+  expect calibrate(
+    samples.economy_of(
+      """
+        ,A,H,J,G,W,D
+        A,,7,11,,{2 * imports},
+        H,{imports + subsidy + 6},,,{1 + left},,
+        J,{imports - subsidy + 12},,,,,
+        G,,,1,,,{left}
+        W,,{imports},{imports},,,
+        D,,{subsidy + left},{-subsidy},,,
+        """,
+      """
+        account,kind,between_factors,local_or_imported,export_demand
+        A,industry,1,,2
+        H,household,,0.7,
+        J,household,,3,
+        G,government,,,
+        W,world,,,
+        D,duty,,,
+        """,
+    )
+  ) succeeds
+}

@@ -1,5 +1,5 @@
 // The base year, with each payment sorted by what it's for.
-import ./accounts { Account, Kind }
+import ./accounts { Account, Kind, Tax }
 import ./basket { Basket, Purchase, Purchases }
 import ./payments { Table }
 import ./refusal { Refusal }
@@ -19,27 +19,32 @@ pub table Rule      | is_lever: Bool {
   inflow            | true
 }
 
-type Role = hire | local_good | imported | ruled(Rule) | unknown
+type Role = hire | local_good | imported | taxed(Tax) | revenue | ruled(Rule) | unknown
 
 table role_of(payer: Kind, payee: Kind) -> Role {
-  :labour or :capital | :industry                             => :unknown
-  :labour or :capital | _                                     => :ruled(:payout)
-  :world              | :industry                             => :ruled(:export)
-  :world              | :world                                => :unknown
-  :world              | _                                     => :ruled(:inflow)
-  _                   | :labour or :capital                   => :hire
-  _                   | :industry                             => :local_good
-  _                   | :world                                => :imported
-  :industry           | :household                            => :hire
-  :industry           | :government                           => :ruled(:sales_tax)
-  :industry           | :savings                              => :unknown
-  :household          | :household                            => :ruled(:gift)
-  :household          | :government                           => :ruled(:income_tax)
-  :household          | :savings                              => :ruled(:household_saving)
-  :government         | :household                            => :ruled(:transfer)
-  :government         | :savings                              => :ruled(:government_saving)
-  :government         | :government                           => :unknown
-  :savings            | :household or :government or :savings => :unknown
+  :duty or :vat                 | :government                           => :revenue
+  :duty or :vat                 | _                                     => :unknown
+  :labour or :capital or :world | :duty or :vat                         => :unknown
+  _                             | :duty                                 => :taxed(:duty)
+  _                             | :vat                                  => :taxed(:vat)
+  :labour or :capital           | :industry                             => :unknown
+  :labour or :capital           | _                                     => :ruled(:payout)
+  :world                        | :industry                             => :ruled(:export)
+  :world                        | :world                                => :unknown
+  :world                        | _                                     => :ruled(:inflow)
+  _                             | :labour or :capital                   => :hire
+  _                             | :industry                             => :local_good
+  _                             | :world                                => :imported
+  :industry                     | :household                            => :hire
+  :industry                     | :government                           => :ruled(:sales_tax)
+  :industry                     | :savings                              => :unknown
+  :household                    | :household                            => :ruled(:gift)
+  :household                    | :government                           => :ruled(:income_tax)
+  :household                    | :savings                              => :ruled(:household_saving)
+  :government                   | :household                            => :ruled(:transfer)
+  :government                   | :savings                              => :ruled(:government_saving)
+  :government                   | :government                           => :unknown
+  :savings                      | :household or :government or :savings => :unknown
 }
 
 pub data Flow { payee: Size, rule: Rule, amount: F64 }
@@ -93,7 +98,11 @@ pub fn Economy.counts_workers(self) -> Bool {
 
 fn read_actor(payments: Table, listed: [Account], at: Size) -> Actor {
   account = listed[at]
-  if payments.gross(at) == 0.0 {
+  if account.kind.is_tax() {
+    if not listed.any(other => other.kind == :government) {
+      fail account.refusal("needs a government account, to pass its receipts to")
+    }
+  } else if payments.gross(at) == 0.0 {
     fail account.refusal("pays and receives nothing. Take it out of both files")
   }
 
@@ -110,12 +119,33 @@ fn read_actor(payments: Table, listed: [Account], at: Size) -> Actor {
       :hire if cell != 0 => purchases.factors.push(purchase)
       :local_good if cell != 0 => purchases.local_goods.push(purchase)
       :imported if cell != 0 => purchases.imports = purchase
+      :taxed(:duty) => purchases.duty = purchase
+      :taxed(:vat) => purchases.vat = purchase
       else => {}
     }
   }
 
+  if not is_liable(account, purchases, :duty) { purchases.duty = none }
+  if not is_liable(account, purchases, :vat) { purchases.vat = none }
+
   basket = if purchases.total() > 0.0 { some(Basket.new(account, purchases)) } else { none }
   Actor { account, total: F64(payments.total(at)), earned, basket, flows }
+}
+
+// Whether the buyer has something to charge the tax on. It fails if what was paid can't be a tax.
+fn is_liable(buyer: Account, purchases: Purchases, tax: Tax) -> Bool {
+  (paid, taxable) = (purchases.paid(tax), purchases.taxable(tax))
+  if taxable == 0.0 and paid != 0.0 {
+    fail buyer.refusal("pays {paid} in {tax.title}, but buys nothing to charge it on")
+  }
+
+  if purchases.rate(tax) <= -1.0 {
+    fail buyer.refusal(
+      "pays {paid} in {tax.title} on {taxable}, but the rate has to be above -100%"
+    )
+  }
+
+  taxable > 0.0
 }
 
 fn checked_role(payer: Account, payee: Account, amount: Int) -> Role {
@@ -140,7 +170,7 @@ fn check_actor(actor: Actor) {
     fail account.refusal("buys nothing, which no {account.kind.name} account can do")
   }
 
-  if account.kind is :government | :savings | :world { return }
+  if account.kind is :government | :savings | :world | :duty | :vat { return }
   if actor.total <= 0.0 { fail account.refusal("has to receive more than zero in all") }
   if actor.after_tax() <= 0.0 { fail account.refusal("has no income left after tax") }
 }

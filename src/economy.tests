@@ -67,13 +67,15 @@ fn is_allowed(payer: Kind, payee: Kind, amount: Int) -> Bool {
 test "each kind of account may make just the payments that the model has a rule for" {
   // The payees are in the same order as the payers.
   for (payer, signs) in [
-    (Kind.industry, "plus plus plus plus any  none plus"),
-    (Kind.labour, "none any  any  any  any  any  any"),
-    (Kind.capital, "none any  any  any  any  any  any"),
-    (Kind.household, "plus plus plus any  any  any  plus"),
-    (Kind.government, "plus plus plus any  none any  plus"),
-    (Kind.savings, "any  plus plus none none none plus"),
-    (Kind.world, "plus any  any  any  any  any  none"),
+    (Kind.industry, "plus plus plus plus any  none plus any  any"),
+    (Kind.labour, "none any  any  any  any  any  any  none none"),
+    (Kind.capital, "none any  any  any  any  any  any  none none"),
+    (Kind.household, "plus plus plus any  any  any  plus any  any"),
+    (Kind.government, "plus plus plus any  none any  plus any  any"),
+    (Kind.savings, "any  plus plus none none none plus any  any"),
+    (Kind.world, "plus any  any  any  any  any  none none none"),
+    (Kind.duty, "none none none none any  none none none none"),
+    (Kind.vat, "none none none none any  none none none none"),
   ] {
     for at, sign in signs.words().list() {
       allowed = [0, 1, -1].map(amount => is_allowed(payer, Kind.all[at], amount))
@@ -95,4 +97,42 @@ test "a household has to have something left after tax" {
     ",A,B,C,D\nA,,1,3,1\nB,5,,,\nC,,5,,\nD,,-1,2,\n",
     "account,kind\nA,industry\nB,household\nC,government\nD,savings\n",
   ) fails Refusal { line: some(3), message: "B has no income left after tax" }
+}
+
+test "a tax account needs a government, but may have no payments" {
+  kind = each("duty", "vat")
+  expect refusal_of(["industry", "household", kind], "A,,5,\nB,5,,\nC,,,\n")
+    == "C needs a government account, to pass its receipts to"
+  expect samples.economy_of(
+    ",A,H,G,T\nA,,5,,\nH,5,,1,\nG,,1,,\nT,,,,\n",
+    "account,kind\nA,industry\nH,household\nG,government\nT,{kind}\n",
+  ) succeeds
+}
+
+// A only hires. H buys 50 from A and imports 50, and gets its taxes back from the government.
+fn taxed(duty: Int, vat: Int, vat_from_a: Int = 0) -> Text {
+  _ = samples.economy_of(
+    """
+      ,A,H,G,W,D,V
+      A,,50,,50,,
+      H,{100 - vat_from_a},,{duty + vat + vat_from_a},,,
+      G,,,,,{duty},{vat + vat_from_a}
+      W,,50,,,,
+      D,,{duty},,,,
+      V,{vat_from_a},{vat},,,,
+      """,
+    "account,kind,local_or_imported\nA,industry,\nH,household,1\nG,government,\nW,world,\nD,duty,\nV,vat,\n",
+  ) catch refusal {
+    return refusal.message
+  }
+
+  "accepted"
+}
+
+test "a tax needs something to charge it on, and a rate above -100%" {
+  expect taxed(500, 5000) == "accepted" and taxed(-49, -50) == "accepted"
+  expect taxed(5, 5, 3) == "A pays 3 in VAT, but buys nothing to charge it on"
+  expect taxed(5, 5, -3) == "A pays -3 in VAT, but buys nothing to charge it on"
+  expect taxed(-50, 0) == "H pays -50 in duty on 50, but the rate has to be above -100%"
+  expect taxed(-20, -80) == "H pays -80 in VAT on 80, but the rate has to be above -100%"
 }

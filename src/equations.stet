@@ -19,10 +19,10 @@ pub type Equation =
 // output. Where stocks supply nearly all of its good, they'd pass at any price.
 pub fn Equation.is_implied(self) -> Bool { self is :no_profit(_) }
 
-// No account and no market is left out.
+// No market is left out, and no account but a tax's, which balances at any prices.
 pub spec fn is_complete(equations: [Equation], model: Model) -> Bool {
   every at, actor in model.economy.actors {
-    equations.has(:balance(at))
+    (equations.has(:balance(at)) or actor.account.kind.is_tax())
       and (if actor.account.kind == :industry {
         equations.has(:goods_market(at)) and equations.has(:no_profit(at))
       })
@@ -36,7 +36,7 @@ pub fn equations_of(model: Model) -> List<Equation> {
 
   var equations: List<Equation> = [:consumer_prices]
   for at, actor in model.economy.actors {
-    equations.push(:balance(at))
+    if not actor.account.kind.is_tax() { equations.push(:balance(at)) }
     if actor.account.kind == :industry { equations.push(:goods_market(at)) }
     if actor.account.kind == :industry { equations.push(:no_profit(at)) }
     if actor.account.kind == :household { equations.push(:income(at)) }

@@ -1,7 +1,8 @@
 // Who would pay whom, at any levels of the quantities.
+import ./accounts { Tax }
 import ./basket { Rates }
 import ./economy { Economy, Flow }
-import ./quantities { Measure, Quantities }
+import ./quantities { Measure, Quantities, rate_of, scale_of }
 
 pub data Model { economy: Economy, quantities: Quantities }
 
@@ -53,6 +54,12 @@ pub fn Model.after_tax(self, levels: [F64], household: Size) -> F64 {
   @level(levels, :income, household) * (1.0 - tax_rate)
 }
 
+// It's zero if there's no such tax, or the buyer has nothing to charge it on.
+pub fn Model.rate_charged(self, levels: [F64], tax: Tax, buyer: Size) -> F64 {
+  rate = @find_level(levels, rate_of(tax), buyer) else return 0.0
+  rate * @level(levels, scale_of(tax))
+}
+
 pub fn Model.ledger(self, levels: [F64]) -> Ledger {
   claim result.cells.size == @economy.actors.size and result.sales.size == @economy.actors.size
   claim every row in result.cells { row.size == @economy.actors.size }
@@ -74,7 +81,12 @@ pub fn Model.ledger(self, levels: [F64]) -> Ledger {
     basket = actor.basket else continue
     quantity = basket.base.total() * @basket_growth(levels, payer)
     log_import_price = (@local_import_price(levels, payer) else 1.0).ln()
-    price = basket.buy(quantity, log_prices, log_import_price, Rates {}, (seller, amount) => {
+    rates = Rates {
+      duty: @rate_charged(levels, :duty, payer),
+      vat: @rate_charged(levels, :vat, payer),
+    }
+
+    price = basket.buy(quantity, log_prices, log_import_price, rates, (seller, amount) => {
       ledger.cells[seller][payer] = amount
       ledger.sales[seller] += amount
     })
@@ -82,7 +94,27 @@ pub fn Model.ledger(self, levels: [F64]) -> Ledger {
     ledger.basket_prices[payer] = price
   }
 
+  for tax in Tax.all {
+    account = @economy.find_kind(tax.kind) else continue
+    government = @economy.find_kind(:government) else panic("a tax needs a government")
+    ledger.cells[government][account] = @revenue(account, ledger.cells[account])
+  }
+
   ledger
+}
+
+// What a tax account passes on. Where subsidies cancel most of the tax, the rounding of each may be
+// much of their total, or all of it. So a total that only that keeps from the table's, or from
+// zero, is taken for it.
+fn Model.revenue(self, account: Size, receipts: [F64]) -> F64 {
+  (total, gross) = (receipts.sum(), receipts.sum(amount => amount.abs()))
+  if total.abs() < gross / 2.0 {
+    for exact in [@economy.actors[account].total, 0.0] {
+      if total.is_near(exact, gross * 1e-14) { return exact }
+    }
+  }
+
+  total
 }
 
 fn Model.basket_growth(self, levels: [F64], buyer: Size) -> F64 {

@@ -64,7 +64,7 @@ fn only_passes_on(economy: Economy, account: Size) -> Bool {
     :government => actor.basket is none
     :world =>
       actor.paid(:export) == 0.0 and economy.actors.all(buyer => buyer.basket?.base.imports is none)
-    :industry | :labour | :capital | :household | :savings => false
+    :industry | :labour | :capital | :household | :savings | :duty | :vat => false
   }
 }
 

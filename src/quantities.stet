@@ -1,4 +1,5 @@
 // The model's quantities, each of which is either fixed or solved for.
+import ./accounts { Tax }
 import ./economy { Actor, Economy }
 
 // A positive quantity moves by ratios, and so never reaches zero. The others move by differences.
@@ -27,6 +28,20 @@ pub table Measure | form: Form | is_nominal: Bool {
   inflow          | :signed    | false
   exchange_rate   | :positive  | true
   consumer_prices | :positive  | true
+  duty_rate       | :rate      | false
+  duty_scale      | :signed    | false
+  vat_rate        | :rate      | false
+  vat_scale       | :signed    | false
+}
+
+pub table rate_of(tax: Tax) -> Measure {
+  :duty => :duty_rate
+  :vat  => :vat_rate
+}
+
+pub table scale_of(tax: Tax) -> Measure {
+  :duty => :duty_scale
+  :vat  => :vat_scale
 }
 
 // The account is none for a quantity of the whole economy.
@@ -52,7 +67,7 @@ pub fn Quantities.new(economy: Economy) -> Quantities {
       :industry => found.add_seller(economy, at)
       :labour | :capital => found.add(economy, at, :income, actor.total, :free)
       :household => found.add(economy, at, :income, actor.total, :free)
-      :government | :savings | :world => {}
+      :government | :savings | :world | :duty | :vat => {}
     }
 
     if actor.earned > 0.0 { found.add_factor(economy, at) }
@@ -64,6 +79,7 @@ pub fn Quantities.new(economy: Economy) -> Quantities {
   is_open = economy.find_kind(:world) is not none
   if is_open { found.add(economy, none, :exchange_rate, 1.0, :fixed) }
   found.add(economy, none, :consumer_prices, 1.0, if is_open { :free } else { :fixed })
+  for tax in Tax.all { found.add_tax(economy, tax) }
   found.free_budget_item(economy)
   found
 }
@@ -144,6 +160,17 @@ fn Quantities.add_flows(edit self, economy: Economy, at: Size) {
       :from_stocks | :payout | :gift => {}
     }
   }
+}
+
+fn Quantities.add_tax(edit self, economy: Economy, tax: Tax) {
+  if economy.find_kind(tax.kind) is none { return }
+  for buyer, actor in economy.actors {
+    if actor.basket is some(basket) and basket.base.taxable(tax) > 0.0 {
+      @add(economy, buyer, rate_of(tax), basket.base.rate(tax), :fixed)
+    }
+  }
+
+  @add(economy, none, scale_of(tax), 1.0, :fixed)
 }
 
 // Something has to give when the government's receipts change. That's its saving, or else its

@@ -51,10 +51,10 @@ pub fn quantity_list(model: Model) -> Text {
 fn unit_of(model: Model, measure: Measure) -> Unit {
   match measure {
     :price | :productivity | :import_price | :wage | :real_wage | :rent => :index
-    :exchange_rate | :consumer_prices => :index
+    :exchange_rate | :consumer_prices | :duty_scale | :vat_scale => :index
     :output | :exports | :demand | :stock | :income | :purchases => :money
     :saving | :transfers | :inflow => :money
-    :tax_rate | :saving_rate => :rate
+    :tax_rate | :saving_rate | :duty_rate | :vat_rate => :rate
     :jobs => if model.economy.counts_workers() { :people } else { :money }
   }
 }

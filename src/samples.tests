@@ -24,3 +24,32 @@ pub fn short_run_accounts() -> Text {
 }
 
 pub fn short_run_fiji() -> Economy { economy_of(fiji_table.utf8_lossy(), short_run_accounts()) }
+
+// A small island with duty and VAT.
+pub const taxed_table = """
+  ,Farm,Hotel,Work,Homes,Gov,Saving,World,Duty,VAT
+  Farm,,100,,500,60,140,200,,
+  Hotel,,,,100,,,700,,
+  Work,800,465,,,135,,,,
+  Homes,,,1400,,50,,100,,
+  Gov,24,20,,130,,,,166,141
+  Saving,,,,100,230,,20,,
+  World,160,160,,500,,200,,,
+  Duty,16,40,,100,,10,,,
+  VAT,,15,,120,6,,,,
+  """
+
+pub const taxed_accounts = """
+  account,kind,between_goods,local_or_imported,export_demand,workers
+  Farm,industry,,,4,
+  Hotel,industry,,1.5,2,
+  Work,labour,,,,7000
+  Homes,household,0.7,2,,
+  Gov,government,,,,
+  Saving,savings,,0.5,,
+  World,world,,,,
+  Duty,duty,,,,
+  VAT,vat,,,,
+  """
+
+pub fn taxed() -> Economy { economy_of(taxed_table, taxed_accounts) }

@@ -33,6 +33,7 @@ pub fn sections(experiment: Experiment, levels: [F64]) -> List<Section> {
     both.levels_section("Exports", [:exports]),
     both.imports(),
     both.households(),
+    both.revenue(),
   ]
 
   all.filter(section => not section.rows.is_empty())
@@ -181,4 +182,12 @@ fn Comparison.households(self) -> Section {
     measures: ["purchasing power", "income after tax", "cost of living"],
     rows,
   }
+}
+
+fn Comparison.revenue(self) -> Section {
+  rows = @by_account((at, actor) => {
+    if actor.account.kind.is_tax() { [@figure(:money, year => year.revenue(at))] } else { none }
+  })
+
+  Section { title: "Revenue", measures: ["revenue"], rows }
 }

@@ -44,15 +44,16 @@ fn net(gains: F64, losses: F64) -> F64 {
   if gains.is_near(losses, (gains + losses) * 1e-12) { 0.0 } else { gains - losses }
 }
 
-// All that the accounts of one kind buy.
+// All that the accounts of one kind buy, with duty and VAT at the base year's rates.
 pub fn Volumes.spending(self, kind: Kind) -> F64 {
   @sum_over_accounts(buyer => {
     actor = @model.economy.actors[buyer]
     if actor.account.kind != kind { return 0.0 }
     basket = actor.basket else return 0.0
-    basket.base.factors.sum(each => @bought(buyer, each.seller))
-      + basket.base.local_goods.sum(each => @bought(buyer, each.seller))
-      + @imports(buyer)
+    local = basket.base.local_goods.sum(each => @bought(buyer, each.seller))
+    imports = @imports(buyer) * (1.0 + basket.base.rate(:duty))
+    vat = (local + imports) * basket.base.rate(:vat)
+    basket.base.factors.sum(each => @bought(buyer, each.seller)) + local + imports + vat
   })
 }
 
@@ -94,4 +95,9 @@ pub fn Volumes.living_cost(self, household: Size) -> F64 { @ledger.basket_prices
 // What a household's income after tax would be at the base year's prices, for it to be as well off.
 pub fn Volumes.purchasing_power(self, household: Size) -> F64 {
   @after_tax(household) / @living_cost(household)
+}
+
+// A tax account's receipts, which are all that it pays, over consumer prices.
+pub fn Volumes.revenue(self, account: Size) -> F64 {
+  @ledger.cells.sum(row => row[account]) / @level(:consumer_prices)
 }

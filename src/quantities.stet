@@ -55,8 +55,16 @@ pub data Quantity {
   is_fixed_by_default: Bool,
 }
 
+// A tax that a buyer can be charged, and the positions of the two quantities whose product is the
+// rate charged.
+pub data Charge { tax: Tax, buyer: Size, rate: Size, scale: Size }
+
 // A list of levels has one for each of `all`, in the same order.
-pub type Quantities { pub readonly all: List<Quantity> = [], positions: Map<Key, Size> = Map() }
+pub type Quantities {
+  pub readonly all: List<Quantity> = [],
+  pub readonly charges: List<Charge> = [],
+  positions: Map<Key, Size> = Map(),
+}
 
 type Default = fixed | free
 
@@ -164,12 +172,15 @@ fn Quantities.add_flows(edit self, economy: Economy, at: Size) {
 
 fn Quantities.add_tax(edit self, economy: Economy, tax: Tax) {
   if economy.find_kind(tax.kind) is none { return }
+  var rates = List<(Size, Size)>()
   for buyer, actor in economy.actors {
     if actor.basket is some(basket) and basket.base.taxable(tax) > 0.0 {
+      rates.push((buyer, @all.size))
       @add(economy, buyer, rate_of(tax), basket.base.rate(tax), :fixed)
     }
   }
 
+  for (buyer, rate) in rates { @charges.push(Charge { tax, buyer, rate, scale: @all.size }) }
   @add(economy, none, scale_of(tax), 1.0, :fixed)
 }
 

@@ -3,6 +3,7 @@ import ./calibration { Calibrated }
 import ./experiment { Experiment, WrongCount }
 import ./quantities { Measure, Quantity }
 import ./refusal { Refusal }
+import ./report { Unit }
 import ./statements { Statement }
 
 pub fn read(text: Str, fitted: Calibrated) -> Experiment {
@@ -18,7 +19,26 @@ pub fn read(text: Str, fitted: Calibrated) -> Experiment {
     }
   }
 
+  check_rates_charged(found)
   found
+}
+
+// A rate that a scenario takes to -100% may be left just above it by rounding.
+const lowest_rate = -1.0 + 1e-14
+
+fn check_rates_charged(experiment: Experiment) {
+  model = experiment.fitted.model
+  for charge in model.quantities.charges {
+    rate = experiment.targets[charge.rate] else continue
+    scale = experiment.targets[charge.scale] else continue
+    charged = rate * scale
+    if charged <= lowest_rate and charged != model.quantities.all[charge.rate].base {
+      buyer = model.economy.actors[charge.buyer].account.name
+      fail Refusal {
+        message: "the scenario charges {buyer} {charge.tax.title} at {Unit.rate.format(charged)}, but a rate times its scale has to stay above -100%",
+      }
+    }
+  }
 }
 
 fn targets_of(lines: [Statement], all: [Quantity]) -> List<F64?> {
@@ -87,7 +107,10 @@ fn target_of(statement: Statement, quantity: Quantity) -> F64? {
   }
 
   if not target.is_finite() { fail statement.refusal("that's too large for {name}") }
-  if form == :rate and target >= 1.0 { fail statement.refusal("{name} has to stay below 100%") }
+  if quantity.key.measure is :tax_rate | :saving_rate and target >= 1.0 {
+    fail statement.refusal("{name} has to stay below 100%")
+  }
+
   if form == :positive and target <= 0.0 {
     fail statement.refusal("{name} has to stay above zero. To all but end it, change it by -99.99%")
   }

@@ -145,3 +145,29 @@ test "a wildcard covers every account, whatever the accounts are called" {
   found = read("set productivity(*) to 2", calibrate(economy))
   expect found.targets.count(level => level == 2.0) == 2
 }
+
+test "duty and VAT may be at any rate and scale, so long as the rate charged is above -100%" {
+  taxed = calibrate(samples.taxed())
+  for text in [
+    "set duty_rate(Homes) to 100%\nchange vat_rate(*) by 900 points",
+    "set vat_scale to -9.99\nset duty_rate(Farm) to -99.999%",
+    "set vat_rate(Homes) to -150%\nset vat_scale to 0.5",
+    "set vat_rate(Homes) to -150%\nfree vat_scale\nfix saving(Gov)",
+  ] {
+    expect refusal_by(taxed, text) == "accepted"
+  }
+
+  for (text, charge) in [
+    ("set duty_rate(Saving) to -100%", "Saving duty at -100.00%"),
+    ("change duty_rate(Saving) by -105 points", "Saving duty at -100.00%"),
+    ("set duty_rate(Farm) to 49%\nset duty_scale to {-1.0 / 0.49}", "Farm duty at -100.00%"),
+    ("set duty_scale to -4", "Hotel duty at -100.00%"),
+    ("set vat_scale to -2\nset vat_rate(Gov) to 70%", "Gov VAT at -140.00%"),
+  ] {
+    expect refusal_by(taxed, text).starts_with("s: the scenario charges {charge}, but")
+  }
+
+  expect refusal_by(taxed, "set tax_rate(Homes) to 100%").ends_with("has to stay below 100%")
+  expect refusal_by(taxed, "set duty_rate(Gov) to 1%").contains("this model has no duty_rate(Gov)")
+  expect refusal_of("set vat_scale to 2").contains("this model has no vat_scale")
+}

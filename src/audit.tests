@@ -6,6 +6,7 @@ import ./made_up { Member, Shock, Sketch }
 import ./model { Model }
 import ./plain_model { Plain }
 import ./plain_report
+import ./refusal { Refusal }
 import ./report { Figure, Section }
 import ./results
 import ./samples
@@ -21,9 +22,20 @@ fn plain_at(made: Sketch, model: Model, levels: [F64]) -> Plain {
   Plain { sketch: made, levels: Map.of_pairs(named) }
 }
 
+// Subsidies may cancel a tax, so its total is only as exact as these.
+fn gross_receipts(plain: Plain, at: Int) -> F64 {
+  plain.everyone().sum(payer => plain.payment(payer, at).abs())
+}
+
 fn expect_payments(plain: Plain, cells: [List<F64>]) {
   for payee, row in cells {
-    for payer, amount in row { expect_equal(amount, plain.payment(payer, payee)) }
+    for payer, amount in row {
+      if plain.kind(payer) is :duty | :vat and plain.kind(payee) == :government {
+        expect_near(amount, plain.payment(payer, payee), gross_receipts(plain, payer))
+      } else {
+        expect_equal(amount, plain.payment(payer, payee))
+      }
+    }
   }
 }
 
@@ -92,7 +104,7 @@ fn expect_figures(sections: [Section], before: Plain, after: Plain) {
     expect figure.unit == earlier[at].unit
     for (level, entries) in [(figure.before, earlier), (figure.after, later)] {
       // These are differences, which may be far smaller than their terms.
-      is_net = ["GDP", "Investment", "Trade balance"].any(word => name.contains(word))
+      is_net = ["GDP", "Investment", "Trade balance", "Revenue"].any(word => name.contains(word))
       size = if is_net { entries.sum(entry => entry.level.abs()) } else { entries[at].level.abs() }
       expect_near(level, entries[at].level, size)
     }
@@ -113,7 +125,13 @@ fn expect_scenario_section(sections: [Section], text: Str, before: Plain, after:
 
 // Returns false if the program has no answer to check.
 fn audit(made: Sketch, shock: Shock) -> Bool {
-  experiment = scenario.read(shock.text, calibrate(made.economy()))
+  fitted = calibrate(made.economy())
+  if shock.charges_too_little() {
+    expect scenario.read(shock.text, fitted) fails Refusal { .. }
+    return false
+  }
+
+  experiment = scenario.read(shock.text, fitted)
   solution = equilibrium.solve(experiment, 2) catch NoAnswer(_) { return false }
   model = experiment.fitted.model
 
@@ -126,6 +144,9 @@ fn audit(made: Sketch, shock: Shock) -> Bool {
     expect_balances(plain)
     expect_markets_clear(plain)
     expect_prices(plain)
+    for at in plain.everyone() {
+      expect plain.rate_charged(:duty, at) > -1.0 and plain.rate_charged(:vat, at) > -1.0
+    }
   }
 
   for name, target in shock.targets { expect after.whole(name) == target }
@@ -152,6 +173,26 @@ test "most mild shocks have an answer to check" {
   })
 
   expect answered >= 80
+}
+
+test "the plain model agrees about duty and VAT too" (seed: u32) {
+  made = made_up.sketch(seed).taxed(seed)
+  for percents in [made_up.mild, made_up.severe] {
+    _ = audit(made, made_up.shock(seed, made.economy(), percents))
+  }
+}
+
+test "most mild shocks to a taxed economy have an answer to check" {
+  seeds = List
+    .filled_by(100, seed => u32(seed))
+    .filter(seed => not made_up.sketch(seed).of_kind([:government]).is_empty())
+  answered = seeds.count(seed => {
+    made = made_up.sketch(seed).taxed(seed)
+    audit(made, made_up.shock(seed, made.economy(), made_up.mild))
+  })
+
+  // Some free a tax that nobody pays, which settles nothing.
+  expect seeds.size >= 60 and answered >= 42
 }
 
 fn sketch_of(economy: Economy) -> Sketch {

@@ -51,6 +51,14 @@ test "neither the steps nor the unit of money matter, whatever the economy and t
   expect is_same(ending(made.economy(999_999_999_999), text, 10, 999_999_999_999.0), found)
 }
 
+test "nor do they matter with duty and VAT" (seed: u32) {
+  made = made_up.sketch(seed).taxed(seed)
+  shock = made_up.shock(seed, made.economy(), made_up.severe)
+  if shock.charges_too_little() { return }
+  found = only_ending(made.economy(), shock.text)
+  expect is_same(ending(made.economy(999_999_999_999), shock.text, 10, 999_999_999_999.0), found)
+}
+
 test "most of those shocks have an answer, and some have none" {
   endings = List.filled_by(60, seed => {
     economy = made_up.sketch(u32(seed)).economy()

@@ -95,6 +95,50 @@ pub fn passing_on(seed: u32) -> Sketch {
   made
 }
 
+// The same economy with a tax account that has no payments, at this position.
+pub fn Sketch.with_account(take self, kind: Kind, at: Int) -> Sketch {
+  @members.insert(at, Member { name: kind.name, kind, elasticities: Map(), workers: none })
+  for edit row in @cells { row.insert(at, 0) }
+  @cells.insert(at, List.filled(@members.size, 0))
+  self
+}
+
+// The same economy with duty, VAT or both, if it has a government.
+pub fn Sketch.taxed(take self, seed: u32) -> Sketch {
+  var made = self, rng = random.new(u64(seed) + (3 << 32))
+  if made.of_kind([:government]).is_empty() { return made }
+
+  choices: List<List<Kind>> = [[:duty], [:vat], [:duty, :vat], [:duty, :vat]]
+  for kind in pick(edit rng, choices) {
+    account = rng.below(made.members.size + 1)
+    made = made.with_account(kind, account)
+    if rng.chance(0.15) { continue }
+    for buyer in made.of_kind([:industry, :household, :government, :savings]) {
+      made.charge(buyer, account, pick(edit rng, [-30, 0, 5, 10, 10, 25, 150]))
+    }
+  }
+
+  made
+}
+
+// The government gives the tax back to the buyer some other way, so the table still balances.
+fn Sketch.charge(edit self, buyer: Int, account: Int, percent: Int) {
+  goods = @of_kind([:industry]).sum(seller => max(@cells[seller][buyer], 0))
+  imports = @of_kind([:world]).sum(world => @cells[world][buyer])
+  duty = @of_kind([:duty]).sum(other => @cells[other][buyer])
+  taxable = if @members[account].kind == :duty { imports } else { goods + imports + duty }
+  government = @of_kind([:government])[0]
+  circle = match @members[buyer].kind {
+    :government => "BT"
+    :industry => "bTG"
+    :household if percent < 0 => "bTG"
+    else => "BTG"
+  }
+
+  stops: List<Int> = [buyer, account, government]
+  @send_round(circle, stops[..circle.size], taxable * percent / 100)
+}
+
 pub fn pick<T: Copy>(edit rng: Rng, items: [T]) -> T {
   rng.choice(items) else panic("there are some")
 }
@@ -180,6 +224,14 @@ pub fn Sketch.economy(self, scale: Int = 1) -> Economy {
 // A scenario, and the level at which it should leave each quantity that's fixed, by its name.
 pub data Shock { text: Text, targets: Map<Text, F64> }
 
+// Whether it fixes a rate and its scale so as to charge -100% or less, give or take rounding.
+pub fn Shock.charges_too_little(self) -> Bool {
+  @targets.any((name, rate) => {
+    (tax, rest) = name.cut_text("_rate(")
+    rest is not none and @targets.get("{tax}_scale") is some(scale) and rate * scale <= -1.0 + 1e-14
+  })
+}
+
 pub const mild: List<Int> = [-20, -10, -3, 2, 10, 25]
 pub const severe: List<Int> = [-99, -90, -70, -50, -30, -5, 10, 60, 100, 300, 900]
 
@@ -193,6 +245,9 @@ const swaps: List<(Measure, Measure, F64)> = [
   (:purchases, :saving, 0.2),
   (:inflow, :purchases, 0.1),
   (:tax_rate, :purchases, 0.1),
+  (:vat_rate, :purchases, 0.05),
+  (:duty_scale, :saving, 0.2),
+  (:vat_scale, :saving, 0.4),
 ]
 
 // Changes what's fixed, and moves a few of those by one of `percents`. It names no amount of money,
@@ -207,7 +262,9 @@ pub fn shock(seed: u32, economy: Economy, percents: [Int]) -> Shock {
   for quantity in listed.all {
     for (freed, fixed, chance) in swaps {
       if quantity.key.measure != freed or not made.targets.has(quantity.name) { continue }
-      other = listed.all[listed.find(fixed, quantity.key.account) else continue]
+      is_scale = freed is :duty_scale | :vat_scale
+      account = if is_scale { economy.find_kind(:government) } else { quantity.key.account }
+      other = listed.all[listed.find(fixed, account) else continue]
       if made.targets.has(other.name) or not rng.chance(chance) { continue }
       if not quantity.is_fixed_by_default or other.is_fixed_by_default { continue }
 
@@ -223,8 +280,10 @@ pub fn shock(seed: u32, economy: Economy, percents: [Int]) -> Shock {
 
     percent = F64(pick(edit rng, percents))
     if quantity.key.measure.form == :rate {
-      // A rate's distance from 100% changes by a fraction of the percentage.
-      points = (1.0 - quantity.base) * percent.clamp(-90.0, 90.0) / 3.0
+      // A rate's distance from its limit changes by a fraction of the percentage.
+      is_on_goods = quantity.key.measure is :duty_rate | :vat_rate
+      distance = if is_on_goods { 1.0 + quantity.base } else { 1.0 - quantity.base }
+      points = distance * percent.clamp(-90.0, 90.0) / 3.0
       made.text.add("change {quantity.name} by {points} points\n")
       made.targets[quantity.name] = quantity.base + points / 100.0
     } else if quantity.base != 0.0 {

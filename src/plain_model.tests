@@ -56,6 +56,26 @@ pub fn Plain.price(self, buyer: Int, seller: Int) -> F64 {
   }
 }
 
+// What the table has a buyer pay for the things that `tax` is charged on.
+fn Plain.base_taxable(self, tax: Kind, buyer: Int) -> F64 {
+  if not @is_buyer(buyer) { return 0.0 }
+  imports = @base_to(buyer, :world)
+  if tax == :duty { return imports }
+  @sketch.of_kind([:industry]).sum(at => max(@base(buyer, at), 0.0))
+    + imports
+    + @base_to(buyer, :duty)
+}
+
+fn Plain.base_rate(self, tax: Kind, buyer: Int) -> F64 {
+  taxable = @base_taxable(tax, buyer)
+  if taxable == 0.0 { 0.0 } else { @base_to(buyer, tax) / taxable }
+}
+
+pub fn Plain.rate_charged(self, tax: Kind, buyer: Int) -> F64 {
+  if @sketch.of_kind([tax]).is_empty() or @base_taxable(tax, buyer) == 0.0 { return 0.0 }
+  @level("{tax.name}_rate", buyer) * @whole("{tax.name}_scale")
+}
+
 // Some purchases: what they cost in the table, the price of a unit now, and how much a unit takes
 // from each seller.
 pub data Bundle { base: F64, price: F64, takes: Map<Int, F64> }
@@ -95,12 +115,22 @@ fn Plain.offers(self, buyer: Int, sellers: [Int]) -> List<Bundle> {
   })
 }
 
+// The same purchases with a tax on them. A unit is still what cost 1 in the table.
+fn Plain.with_tax(self, tax: Kind, buyer: Int, bundle: Bundle) -> Bundle {
+  then = 1.0 + @base_rate(tax, buyer)
+  Bundle {
+    base: bundle.base * then,
+    price: bundle.price * (1.0 + @rate_charged(tax, buyer)) / then,
+    takes: Map.of_pairs(bundle.takes.map((seller, amount) => (seller, amount / then))),
+  }
+}
+
 pub fn Plain.basket(self, buyer: Int) -> Bundle {
   hired = @offers(buyer, @everyone().filter(seller => @hires(buyer, seller)))
   local = choose(@offers(buyer, @sketch.of_kind([:industry])), @elasticity(buyer, :between_goods))
   imports = choose(@offers(buyer, @sketch.of_kind([:world])), 0.0)
-  goods = choose([local, imports], @elasticity(buyer, :local_or_imported))
-  choose([choose(hired, @elasticity(buyer, :between_factors)), goods], 0.0)
+  goods = choose([local, @with_tax(:duty, buyer, imports)], @elasticity(buyer, :local_or_imported))
+  choose([choose(hired, @elasticity(buyer, :between_factors)), @with_tax(:vat, buyer, goods)], 0.0)
 }
 
 // How much the buyer takes from each seller, at the table's prices.
@@ -117,6 +147,14 @@ pub fn Plain.bought(self, buyer: Int) -> Map<Int, F64> {
   Map.of_pairs(basket.takes.map((seller, amount) => (seller, amount * units)))
 }
 
+// The duty and VAT on what the buyer takes, at the table's prices and rates.
+pub fn Plain.real_taxes(self, buyer: Int) -> F64 {
+  bought = @bought(buyer)
+  duty = @base_rate(:duty, buyer) * @sketch.of_kind([:world]).sum(at => bought.get(at) else 0.0)
+  goods = @sketch.of_kind([:industry, :world]).sum(at => bought.get(at) else 0.0)
+  duty + @base_rate(:vat, buyer) * (goods + duty)
+}
+
 pub fn Plain.after_tax(self, household: Int) -> F64 {
   @level("income", household) - @sketch.of_kind([:government]).sum(at => @payment(household, at))
 }
@@ -124,6 +162,16 @@ pub fn Plain.after_tax(self, household: Int) -> F64 {
 pub fn Plain.payment(self, payer: Int, payee: Int) -> F64 {
   base = @base(payer, payee)
   match (@kind(payer), @kind(payee)) {
+    (:duty | :vat, :government) => @everyone().sum(buyer => @payment(buyer, payer))
+    (:duty | :vat, _) => 0.0
+    (_, :duty | :vat) if @base_taxable(@kind(payee), payer) == 0.0 => 0.0
+    (_, :duty) => {
+      @rate_charged(:duty, payer) * @sketch.of_kind([:world]).sum(at => @payment(payer, at))
+    }
+    (_, :vat) => {
+      goods = @sketch.of_kind([:industry, :world]).sum(at => max(@payment(payer, at), 0.0))
+      @rate_charged(:vat, payer) * (goods + @sketch.of_kind([:duty]).sum(at => @payment(payer, at)))
+    }
     (:labour | :capital, _) => base / @base_total(payer) * @level("income", payer)
     (:world, :world) => 0.0
     (:world, :industry) if base == 0.0 => 0.0

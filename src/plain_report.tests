@@ -33,16 +33,16 @@ fn imports(plain: Plain, buyer: Int) -> F64 {
 }
 
 fn spending(plain: Plain, kind: Kind) -> F64 {
-  plain.sketch.of_kind([kind]).sum(at => plain.bought(at).values().sum())
+  plain.sketch.of_kind([kind]).sum(at => plain.bought(at).values().sum() + plain.real_taxes(at))
 }
 
 // The program adds up what's spent. This adds up what's made, less the goods used in making it,
-// plus the work and capital that other accounts hire for themselves.
+// plus the work and capital that other accounts hire for themselves, and the duty and VAT they pay.
 fn gdp(plain: Plain) -> F64 {
   var total = 0.0
   for buyer in plain.everyone() {
     is_industry = plain.kind(buyer) == :industry
-    if is_industry { total += plain.level("output", buyer) }
+    total += if is_industry { plain.level("output", buyer) } else { plain.real_taxes(buyer) }
     for seller, amount in plain.bought(buyer) {
       if is_industry and not plain.hires(buyer, seller) { total -= amount }
       if not is_industry and plain.hires(buyer, seller) { total += amount }
@@ -139,6 +139,11 @@ pub fn entries(plain: Plain) -> List<Entry> {
     rows.push(money("{row}/purchasing power", plain.after_tax(at) / cost))
     rows.push(money("{row}/income after tax", plain.after_tax(at)))
     rows.push(index("{row}/cost of living", cost))
+  }
+
+  for at in plain.sketch.of_kind([:duty, :vat]) {
+    receipts = plain.everyone().sum(buyer => plain.payment(buyer, at))
+    rows.push(money("Revenue/{plain.name(at)}/revenue", receipts / plain.whole("consumer_prices")))
   }
 
   rows

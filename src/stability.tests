@@ -137,6 +137,14 @@ test "the verdict is what running a small shock shows, in any economy" (seed: u3
   }
 }
 
+test "so it is with duty and VAT" (seed: u32) {
+  made = made_up.sketch(seed).taxed(seed)
+  for fitted in [calibrate(made.economy()), calibrate(rigid(made))] {
+    wanted = by_running(fitted) else continue
+    expect is_unstable(fitted) == wanted
+  }
+}
+
 test "many of those economies are unstable, and few are too close to call" {
   verdicts = List.filled_by(100, seed => by_running(calibrate(rigid(made_up.sketch(u32(seed))))))
   expect verdicts.count(verdict => verdict == true) >= 15

@@ -49,10 +49,14 @@ pub fn Purchases.paid(self, tax: Tax) -> F64 {
 }
 
 // What the tax is charged on.
-pub fn Purchases.taxable(self, tax: Tax) -> F64 {
+pub fn Purchases.taxable(self, tax: Tax) -> F64 { @taxable_at(tax, purchase => purchase.amount) }
+
+// The same, with other amounts paid to the same accounts.
+pub fn Purchases.taxable_at(self, tax: Tax, amount_of: fn(Purchase) -> F64) -> F64 {
+  imports = @imports.map(amount_of) else 0.0
   match tax {
-    :duty => @imports?.amount else 0.0
-    :vat => total_of(@local_goods) + (@imports?.amount else 0.0) + @paid(:duty)
+    :duty => imports
+    :vat => @local_goods.sum(amount_of) + imports + (@duty.map(amount_of) else 0.0)
   }
 }
 

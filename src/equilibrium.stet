@@ -42,35 +42,50 @@ pub fn solve(experiment: Experiment, steps: Steps) -> Solution {
 
   fitted = experiment.fitted
   passing = pass_through.accounts_of(experiment)
-  end = follow(experiment, passing, steps)
+  (end, spacing) = follow_to_end(experiment, passing, steps)
   levels = pass_through.settle(experiment, passing, levels_at(experiment, pace.whole, end.point))
 
   // The solver can get to the end with an account that's too small for it, and can't be settled.
   if not is_equilibrium(fitted.model, fitted.equations, levels, tolerance) {
-    fail stuck_at(experiment, end)
+    fail stuck_at(experiment, spacing, end)
   }
 
   Solution { levels, steps: end.steps }
 }
 
-fn follow(experiment: Experiment, passing: [PassThrough], steps: Steps) -> Progress {
+// A tax is best followed by equal differences. But if it shrinks to almost nothing, and takes
+// something else with it, the last of the way can only be followed by equal ratios.
+fn follow_to_end(experiment: Experiment, passing: [PassThrough], steps: Steps) -> (Progress, Pace) {
+  usual = pace_of(experiment)
+  end = follow(experiment, passing, usual, steps) catch NoAnswer(reason) {
+    finer = with_shrinking_taxes(usual, experiment)
+    if finer != usual and reason is :stuck(share, _, _) and share > 0.999 {
+      return (follow(experiment, passing, finer, steps), finer)
+    }
+
+    fail reason
+  }
+
+  (end, usual)
+}
+
+fn follow(experiment: Experiment, passing: [PassThrough], spacing: Pace, steps: Steps) -> Progress {
   unknowns = unknowns_of(experiment)
-  spacing = pace_of(experiment)
   newton.follow(unknowns.size, steps, (progress, point) => {
     levels = levels_at(experiment, spacing.portion_at(progress), point)
     pass_through.steering_gaps(experiment, passing, levels)
   }) catch failure {
     match failure {
       :undetermined(coordinate) => fail NoAnswer.undetermined(unknowns[coordinate].name)
-      :stuck(last) => fail stuck_at(experiment, last)
+      :stuck(last) => fail stuck_at(experiment, spacing, last)
     }
   }
 }
 
-fn stuck_at(experiment: Experiment, last: Progress) -> NoAnswer {
+fn stuck_at(experiment: Experiment, spacing: Pace, last: Progress) -> NoAnswer {
   at = last.point.find_max_by(move => move.abs()) else panic("every model has unknowns")
   farthest = unknowns_of(experiment)[at]
-  share = pace_of(experiment).portion_at(last.share).applied
+  share = spacing.portion_at(last.share).applied
   :stuck(share, farthest, level_after(farthest, last.point[at]))
 }
 
@@ -80,6 +95,17 @@ fn pace_of(experiment: Experiment) -> Pace {
     if quantity.key.measure.form == :positive and experiment.targets[at] is some(target) {
       found.allow_for(quantity.base, target)
     }
+  }
+
+  found
+}
+
+fn with_shrinking_taxes(usual: Pace, experiment: Experiment) -> Pace {
+  var found = usual
+  listed = experiment.fitted.model.quantities
+  for at in listed.charges.flat_map(charge => [charge.rate, charge.scale]) {
+    (base, target) = (listed.all[at].base.abs(), (experiment.targets[at] else continue).abs())
+    if 0.0 < target < base { found.allow_for(base, target) }
   }
 
   found

@@ -2,7 +2,7 @@
 import ./accounts { Tax }
 import ./basket { Rates }
 import ./economy { Economy, Flow }
-import ./quantities { Measure, Quantities, rate_of, scale_of }
+import ./quantities { Charge, Measure, Quantities, rate_of, scale_of }
 
 pub data Model { economy: Economy, quantities: Quantities }
 
@@ -58,6 +58,12 @@ pub fn Model.after_tax(self, levels: [F64], household: Size) -> F64 {
 pub fn Model.rate_charged(self, levels: [F64], tax: Tax, buyer: Size) -> F64 {
   rate = @find_level(levels, rate_of(tax), buyer) else return 0.0
   rate * @level(levels, scale_of(tax))
+}
+
+// What a buyer pays in this ledger for the things that a tax is charged on.
+pub fn Model.taxable(self, ledger: Ledger, charge: Charge) -> F64 {
+  basket = @economy.actors[charge.buyer].basket else panic("only a buyer is charged")
+  basket.base.taxable_at(charge.tax, purchase => ledger.cells[purchase.seller][charge.buyer])
 }
 
 pub fn Model.ledger(self, levels: [F64]) -> Ledger {

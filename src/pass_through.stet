@@ -4,12 +4,13 @@
 // The solver finds a free payment as a move from the table's, so it only knows it to the rounding
 // of the table's. That may be all that's left of the account. So the solver is let off the last
 // digits of such a balance, and the free payment is worked out afterwards from the account's
-// others.
+// others. Any government is treated so if duty or VAT is free, since that may shrink along with it.
 import ./economy { Economy }
 import ./equations { account_gap, gaps }
 import ./experiment { Experiment }
-import ./model { Model }
+import ./model { Ledger, Model }
 import ./newton { Gap }
+import ./quantities { Charge }
 
 // Below this share of its size in the table, an account's balance is too fine for the solver.
 const finest_share = 1e-4
@@ -20,7 +21,8 @@ const rounding = 1e-12
 // `lever` is the position of the quantity that sets it, if one does.
 type Payment { payer: Size, payee: Size, lever: Size? }
 
-// A payment whose lever is to be solved for.
+// A payment whose lever is to be solved for. A tax account's has a lever for each rate and its
+// scale.
 type FreePayment { payer: Size, payee: Size, lever: Size }
 
 pub type PassThrough {
@@ -28,7 +30,8 @@ pub type PassThrough {
   equation: Size,  // The position of its balance.
   size_in_table: F64,
   free: List<FreePayment>,
-  ending_levers: List<Size>?,  // All of its levers, if it's a government that's bound to end.
+  // Its levers but for duty and VAT, if it's a government that's bound to end.
+  ending_levers: List<Size>?,
 }
 
 pub fn accounts_of(experiment: Experiment) -> List<PassThrough> {
@@ -36,7 +39,10 @@ pub fn accounts_of(experiment: Experiment) -> List<PassThrough> {
   var found = List<PassThrough>()
   for at, equation in experiment.fitted.equations {
     :balance(account) = equation else continue
-    if not only_passes_on(model.economy, account) { continue }
+    is_government = model.economy.actors[account].account.kind == :government
+    free_taxes = if is_government { free_taxes_of(experiment, account) } else { [] }
+    is_passing = only_passes_on(model.economy, account)
+    if not is_passing and free_taxes.is_empty() { continue }
     payments = payments_of(model, account)
     free = payments.filter_map(payment => {
       lever = try payment.lever
@@ -44,13 +50,15 @@ pub fn accounts_of(experiment: Experiment) -> List<PassThrough> {
       FreePayment { payer: payment.payer, payee: payment.payee, lever }
     })
 
-    ends = model.economy.actors[account].account.kind == :government
+    ends = is_government
+      and is_passing
+      and model.quantities.charges.all(charge => is_bound_to_end(experiment, charge))
       and payments.all(payment => bound_level(experiment, payment) == 0.0)
     found.push(PassThrough {
       account,
       equation: at,
       size_in_table: model.economy.payments.gross(account),
-      free,
+      free: free + free_taxes,
       ending_levers: if ends { payments.filter_map(payment => payment.lever) } else { none },
     })
   }
@@ -75,6 +83,29 @@ fn payments_of(model: Model, account: Size) -> List<Payment> {
     for flow in actor.flows {
       if payer != account and flow.payee != account { continue }
       found.push(Payment { payer, payee: flow.payee, lever: model.find_lever(payer, flow) })
+    }
+  }
+
+  found
+}
+
+fn is_bound_to_end(experiment: Experiment, charge: Charge) -> Bool {
+  experiment.targets[charge.rate] == 0.0 or experiment.targets[charge.scale] == 0.0
+}
+
+fn tax_account(model: Model, charge: Charge) -> Size {
+  model.economy.find_kind(charge.tax.kind) else panic("a tax that's charged has an account")
+}
+
+// Leaves out a lever that's only ever multiplied by zero once the whole shock is applied.
+fn free_taxes_of(experiment: Experiment, government: Size) -> List<FreePayment> {
+  model = experiment.fitted.model
+  var found = List<FreePayment>()
+  for charge in model.quantities.charges {
+    if is_bound_to_end(experiment, charge) { continue }
+    for lever in [charge.rate, charge.scale] {
+      if experiment.targets[lever] is not none { continue }
+      found.push_unique(FreePayment { payer: tax_account(model, charge), payee: government, lever })
     }
   }
 
@@ -112,13 +143,32 @@ pub fn steering_gaps(experiment: Experiment, passing: [PassThrough], levels: [F6
       // shrink in step, so all the way there it balances just when it would with the table's.
       var unshrunk = copy levels
       for lever in levers { unshrunk[lever] = model.quantities.all[lever].base }
-      gap = account_gap(model.ledger(unshrunk), each.account)
+      var ledger = model.ledger(unshrunk)
+      unshrink_taxes(experiment, levels, edit ledger, each.account)
+      gap = account_gap(ledger, each.account)
     } else if not each.free.is_empty() {  // Fixed payments keep all their digits.
       gap.size = max(gap.size, each.finest_size(model, levels))
     }
   }
 
   found
+}
+
+// Gives the government what it would get if each tax's ending lever were as in the table. Only the
+// receipts change, since buyers still choose by the rates that they're really charged.
+fn unshrink_taxes(experiment: Experiment, levels: [F64], edit ledger: Ledger, government: Size) {
+  model = experiment.fitted.model
+  charges = model.quantities.charges
+  for charge in charges { ledger.cells[government][tax_account(model, charge)] = 0.0 }
+  for charge in charges {
+    rate = if experiment.targets[charge.scale] == 0.0 {
+      levels[charge.rate]
+    } else {
+      model.quantities.all[charge.rate].base * levels[charge.scale]
+    }
+
+    ledger.cells[government][tax_account(model, charge)] += rate * model.taxable(ledger, charge)
+  }
 }
 
 // Balances each account that has become too small for the solver, if it has a free payment.
@@ -152,7 +202,12 @@ pub fn settle(experiment: Experiment, passing: [PassThrough], take levels: List<
       (payment.is_outward(passing), levels[payment.lever].abs() / all[payment.lever].scale)
     }) else continue
 
-    level = balancing_level(model, levels, each.account, payment)
+    level = if model.economy.actors[payment.payer].account.kind.is_tax() {
+      balancing_tax(model, levels, each.account, payment.lever)
+    } else {
+      balancing_level(model, levels, each.account, payment)
+    }
+
     set_free(experiment, edit levels, payment.lever, level)
   }
 
@@ -180,4 +235,21 @@ fn balancing_level(model: Model, levels: [F64], account: Size, payment: FreePaym
   trial[payment.lever] = 1.0
   unit = model.ledger(trial).cells[payment.payee][payment.payer]
   if payment.payer == account { surplus / unit } else { -surplus / unit }
+}
+
+// The same for a rate or a scale. A tax isn't in proportion to it, since buyers respond. But what's
+// left to change is far too little for them to notice.
+fn balancing_tax(model: Model, levels: [F64], government: Size, lever: Size) -> F64 {
+  ledger = model.ledger(levels)
+  surplus = account_gap(ledger, government).difference
+  if surplus == 0.0 { return levels[lever] }
+
+  var unit = 0.0
+  for charge in model.quantities.charges {
+    if charge.buyer == government { continue }  // It pays that to itself.
+    if charge.rate == lever { unit += levels[charge.scale] * model.taxable(ledger, charge) }
+    if charge.scale == lever { unit += levels[charge.rate] * model.taxable(ledger, charge) }
+  }
+
+  levels[lever] - surplus / unit
 }

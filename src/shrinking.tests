@@ -135,3 +135,103 @@ test "an account that ends with two free payments doesn't pay one's rounding out
     expect size_of(payments_after(scenario.read(text, fitted), steps), 3) == 0.0
   }
 }
+
+// The government lives on duty and VAT, and hands it all out.
+const tax_funded_table = """
+  ,A,H,J,G,W,D,V
+  A,,500,100,,600,,
+  H,800,,,150,,,
+  J,290,,,100,,,
+  G,,,,,,130,120
+  W,100,300,200,,,,
+  D,10,60,60,,,,
+  V,,90,30,,,,
+  """
+
+fn tax_funded(text: Str) -> Experiment {
+  accounts_text = """
+    account,kind,between_factors,local_or_imported,export_demand
+    A,industry,0.8,,3
+    H,household,,2,
+    J,household,,0.5,
+    G,government,,,
+    W,world,,,
+    D,duty,,,
+    V,vat,,,
+    """
+  scenario.read(text, calibrate(samples.economy_of(tax_funded_table, accounts_text)))
+}
+
+// Each shrinks the government and both taxes by `factor`, with something else left to follow.
+fn tax_cuts(factor: F64) -> List<Text> {
+  (duty, vat) = ("set duty_scale to {factor}", "set vat_scale to {factor}")
+  rates = "set vat_rate(H) to {factor * 90.0 / 8.6}%\nset vat_rate(J) to {factor * 30.0 / 3.6}%"
+  transfers = "set transfers(H) to {150.0 * factor}\nset transfers(J) to {100.0 * factor}"
+  [
+    "{duty}\n{vat}\nset transfers(J) to {100.0 * factor}",
+    "{duty}\n{transfers}\nfree vat_scale",
+    "{vat}\n{transfers}\nfree duty_scale",
+    "{duty}\n{transfers}\nset vat_rate(J) to {5.0 * factor}%\nfree vat_rate(H)",
+    "{duty}\n{transfers}\n{rates}\nfree vat_scale",
+    "{duty}\n{vat}\n{transfers}\nfree vat_rate(H)",
+    "{duty}\n{vat}\n{transfers}\nfree jobs(H)",
+  ]
+}
+
+test "a government can shrink or end along with its duty and VAT, whichever is free" {
+  factor = each(1e-3, 1e-5, 1e-7, 1e-12, 1e-30, 0.0)
+  text = tax_cuts(factor)[each(0..7)]
+  experiment = tax_funded("{text}\nchange demand(A) by -20%")
+  expect_one_balanced_answer(experiment)
+  cells = payments_after(experiment, 10)
+  for at in [3, 5, 6] { expect (size_of(cells, at) == 0.0) == (factor == 0.0) }
+}
+
+fn levels_after(text: Str, steps: Int) -> List<F64> {
+  equilibrium.solve(tax_funded(text), steps).levels
+}
+
+test "what a budget of duty and VAT was settling is left where it was heading" {
+  for at, text in tax_cuts(0.0) {
+    nearly = levels_after(tax_cuts(1e-5)[at], 10)
+    all = tax_funded(text).fitted.model.quantities.all
+    for steps in [1, 10] {
+      for position, level in levels_after(text, steps) {
+        expect level.is_near(nearly[position], 1e-4 * max(level.abs(), all[position].scale))
+      }
+    }
+  }
+}
+
+test "a government can end while one buyer's VAT pays for another's subsidy" {
+  text = "set duty_scale to 0\nset transfers(*) to 0\nset vat_rate(J) to -10%\nfree vat_rate(H)"
+  for steps in [1, 10] {
+    cells = payments_after(tax_funded(text), steps)
+    expect_balanced(cells)
+    expect size_of(cells, 3) == 0.0 and cells[6][1] > 20.0
+  }
+}
+
+// This government spends all of its VAT on goods.
+fn spender(text: Str) -> Experiment {
+  economy = samples.economy_of(
+    ",A,H,G,V\nA,,900,100,\nH,1000,,,\nG,,,,110\nV,,100,10,\n",
+    "account,kind\nA,industry\nH,household\nG,government\nV,vat\n",
+  )
+  scenario.read(text, calibrate(economy))
+}
+
+test "a free tax shrinks as far as the purchases that it pays for" {
+  amount = each(1e-3, 1e-7, 1e-12, 1e-30)
+  lever = each("vat_scale", "vat_rate(H)")
+  expect_one_balanced_answer(spender("set purchases(G) to {amount}\nfree {lever}"))
+}
+
+test "purchases shrink as far as the tax that pays for them, but can't end with it" {
+  for factor in [1e-3, 1e-7, 1e-12, 1e-30] {
+    expect_one_balanced_answer(spender("set vat_scale to {factor}"))
+    expect_one_balanced_answer(spender("set vat_rate(H) to {factor}%"))
+  }
+
+  expect payments_after(spender("set vat_scale to 0"), 10) fails :stuck(_, _, _)
+}

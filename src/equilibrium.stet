@@ -71,15 +71,39 @@ fn follow_to_end(experiment: Experiment, passing: [PassThrough], steps: Steps) -
 
 fn follow(experiment: Experiment, passing: [PassThrough], spacing: Pace, steps: Steps) -> Progress {
   unknowns = unknowns_of(experiment)
-  newton.follow(unknowns.size, steps, (progress, point) => {
-    levels = levels_at(experiment, spacing.portion_at(progress), point)
-    pass_through.steering_gaps(experiment, passing, levels)
-  }) catch failure {
+  newton.follow(
+    unknowns.size,
+    steps,
+    (from, to) => keeps_rates_in_range(experiment, spacing, from, to),
+    (progress, point) => {
+      levels = levels_at(experiment, spacing.portion_at(progress), point)
+      pass_through.steering_gaps(experiment, passing, levels)
+    },
+  ) catch failure {
     match failure {
       :undetermined(coordinate) => fail NoAnswer.undetermined(unknowns[coordinate].name)
       :stuck(last) => fail stuck_at(experiment, spacing, last)
     }
   }
+}
+
+// If a rate and its scale both move, the rate charged may dip to -100% and come back within a step.
+fn keeps_rates_in_range(
+  experiment: Experiment,
+  spacing: Pace,
+  from: Progress,
+  to: Progress,
+) -> Bool {
+  first = levels_at(experiment, spacing.portion_at(from.share), from.point)
+  last = levels_at(experiment, spacing.portion_at(to.share), to.point)
+  experiment.fitted.model.quantities.charges.all(charge => {
+    (rate, rate_move) = (first[charge.rate], last[charge.rate] - first[charge.rate])
+    (scale, scale_move) = (first[charge.scale], last[charge.scale] - first[charge.scale])
+    if rate_move * scale_move <= 0.0 { return true }
+
+    lowest = -(rate / rate_move + scale / scale_move) / 2.0  // As a share of the step.
+    not (0.0 < lowest < 1.0) or (rate + rate_move * lowest) * (scale + scale_move * lowest) > -1.0
+  })
 }
 
 fn stuck_at(experiment: Experiment, spacing: Pace, last: Progress) -> NoAnswer {

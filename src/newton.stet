@@ -39,7 +39,14 @@ const near_enough = 1e-10
 // A gap this small may be only rounding, which new slopes wouldn't mend.
 const rounding = 1e-13
 
-pub fn follow(size: Size, steps: Steps, gaps_at: pure fn(F64, [F64]) -> List<Gap>) -> Progress {
+// `is_passable(from, to)` is false if a step between two solutions would jump a stretch that has
+// none.
+pub fn follow(
+  size: Size,
+  steps: Steps,
+  is_passable: fn(Progress, Progress) -> Bool,
+  gaps_at: pure fn(F64, [F64]) -> List<Gap>,
+) -> Progress {
   var now = Progress { share: 0.0, point: List.filled(size, 0.0), steps: 0 }
   var trend = List.filled(size, 0.0), stride = parts_of_a_step
 
@@ -57,10 +64,11 @@ pub fn follow(size: Size, steps: Steps, gaps_at: pure fn(F64, [F64]) -> List<Gap
       distance = share - now.share
       guess = List.filled_by(size, at => now.point[at] + trend[at] * distance)
       found = correct(guess, near_enough, slopes, point => gaps_at(share, point))
+      reached = Progress { share, point: found.point, steps: now.steps + 1 }
 
-      if found.gap <= near_enough {
+      if found.gap <= near_enough and is_passable(now, reached) {
         trend = List.filled_by(size, at => (found.point[at] - now.point[at]) / distance)
-        now = Progress { share, point: found.point, steps: now.steps + 1 }
+        now = reached
         are_slopes_fresh = false
         done = next
         stride = min(stride * 2, parts_of_a_step)

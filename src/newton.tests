@@ -2,10 +2,12 @@ fn gap(difference: F64) -> Gap { Gap { difference, size: 1.0 } }
 
 test "it solves curved equations to the last digits, in any number of steps" {
   steps = each(1, 3, 50)
-  end = follow(2, steps, (share, point) => [
-    gap(point[0].exp() - 1.0 - share),
-    gap(point[1] - point[0] * point[0]),
-  ])
+  end = follow(
+    2,
+    steps,
+    (_, _) => true,
+    (share, point) => [gap(point[0].exp() - 1.0 - share), gap(point[1] - point[0] * point[0])],
+  )
 
   expect end.share == 1.0 and end.steps >= steps
   expect end.point[0].is_near((2.0).ln(), 1e-15)
@@ -13,34 +15,54 @@ test "it solves curved equations to the last digits, in any number of steps" {
 }
 
 test "a step that's too long is halved" {
-  end = follow(1, 1, (share, point) => [gap((point[0] - 20.0 * share).atan())])
+  end = follow(1, 1, (_, _) => true, (share, point) => [gap((point[0] - 20.0 * share).atan())])
   expect end.steps > 1 and end.point[0].is_near(20.0, 1e-13)
 }
 
 test "it stays on the solution that it started from, though others come nearer to its guess" {
   // Any whole number of turns could be added to this solution.
   steps = each(1, 2, 3, 7)
-  end = follow(1, steps, (share, point) => [gap((point[0] - 5.0 * share * share).sin())])
+  end = follow(
+    1,
+    steps,
+    (_, _) => true,
+    (share, point) => [gap((point[0] - 5.0 * share * share).sin())],
+  )
   expect end.point[0].is_near(5.0, 1e-13)
 }
 
 test "it finds the last digits even if its slopes have gone stale" {
-  end = follow(1, 1, (share, point) => [gap((point[0] - share * 1e-12) * (1.0 + 9.0 * share))])
+  end = follow(
+    1,
+    1,
+    (_, _) => true,
+    (share, point) => [gap((point[0] - share * 1e-12) * (1.0 + 9.0 * share))],
+  )
   expect end.point[0].is_near(1e-12, 1e-15)
 }
 
 test "it follows a coordinate that grows a billionfold, as an amount that moves by differences may" {
-  end = follow(1, each(1, 10), (share, point) => {
-    wanted = (21.0 * share).exp()
-    [Gap { difference: 1.0 + point[0] - wanted, size: wanted }]
-  })
+  end = follow(
+    1,
+    each(1, 10),
+    (_, _) => true,
+    (share, point) => {
+      wanted = (21.0 * share).exp()
+      [Gap { difference: 1.0 + point[0] - wanted, size: wanted }]
+    },
+  )
 
   expect (end.point[0] / (21.0).exp()).is_near(1.0, 1e-8)
 }
 
 test "it stops where the solution ceases to exist" {
   // (x + 1)^2 = 1 - 2.5 share has no solution past 0.4.
-  _ = follow(1, 7, (share, point) => [gap((point[0] + 1.0).powi(2) - 1.0 + 2.5 * share)]) catch e {
+  _ = follow(
+    1,
+    7,
+    (_, _) => true,
+    (share, point) => [gap((point[0] + 1.0).powi(2) - 1.0 + 2.5 * share)],
+  ) catch e {
     expect e is :stuck(last) and last.share.is_near(0.4, 0.001)
     return
   }
@@ -49,24 +71,34 @@ test "it stops where the solution ceases to exist" {
 }
 
 test "a gap that isn't a number is never taken for a solution" {
-  expect follow(1, 2, (share, point) => [
-    gap(if share > 0.6 { F64.nan() } else { point[0] }),
-  ]) fails :stuck(_)
+  expect follow(
+    1,
+    2,
+    (_, _) => true,
+    (share, point) => [gap(if share > 0.6 { F64.nan() } else { point[0] })],
+  ) fails :stuck(_)
 }
 
 test "it names a coordinate that the equations leave open" {
-  expect follow(2, 1, (share, point) => [
-    gap(point[0] - share),
-    gap(2.0 * (point[0] - share)),
-  ]) fails :undetermined(1)
+  expect follow(
+    2,
+    1,
+    (_, _) => true,
+    (share, point) => [gap(point[0] - share), gap(2.0 * (point[0] - share))],
+  ) fails :undetermined(1)
 }
 
 test "such a coordinate takes only a few steps for each doubling, whether it rises or falls" {
   sign = each(1.0, -1.0)
-  end = follow(1, 1, (share, point) => {
-    wanted = (21.0 * share).exp()
-    [Gap { difference: 1.0 + sign * point[0] - wanted, size: wanted }]
-  })
+  end = follow(
+    1,
+    1,
+    (_, _) => true,
+    (share, point) => {
+      wanted = (21.0 * share).exp()
+      [Gap { difference: 1.0 + sign * point[0] - wanted, size: wanted }]
+    },
+  )
 
   expect end.steps <= 5 * 30  // It doubles 30 times.
 }

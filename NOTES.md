@@ -45,6 +45,7 @@ None.
   never shuts down, even if stocks could supply all of its good.
 - A rate of duty or VAT that's charged stays above -100%. A table or a scenario that breaks that is
   refused, naming the buyer. If solving would break it, even partway, there's no equilibrium.
+- The scale of a tax that nobody pays in the table can be freed, if the scenario sets a rate for it.
 - A shock that ends duty or VAT, or shrinks it to almost nothing, is answered.
 - A government or a world that neither buys nor sells may shrink to no payments at all. Its row and
   column are then blank. If a government's budget was settling something else, such as jobs, that's

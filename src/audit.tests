@@ -191,7 +191,7 @@ test "most mild shocks to a taxed economy have an answer to check" {
     audit(made, made_up.shock(seed, made.economy(), made_up.mild))
   })
 
-  // Some free a tax that nobody pays, which settles nothing.
+  // Some free a tax that nobody is charged, which settles nothing.
   expect seeds.size >= 60 and answered >= 42
 }
 

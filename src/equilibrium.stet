@@ -109,8 +109,10 @@ fn keeps_rates_in_range(
 fn stuck_at(experiment: Experiment, spacing: Pace, last: Progress) -> NoAnswer {
   at = last.point.find_max_by(move => move.abs()) else panic("every model has unknowns")
   farthest = unknowns_of(experiment)[at]
-  share = spacing.portion_at(last.share).applied
-  :stuck(share, farthest, level_after(farthest, last.point[at]))
+  position = experiment.fitted.model.quantities.find(farthest.key.measure, farthest.key.account)
+    else panic("an unknown is a quantity")
+  portion = spacing.portion_at(last.share)
+  :stuck(portion.applied, farthest, levels_at(experiment, portion, last.point)[position])
 }
 
 fn pace_of(experiment: Experiment) -> Pace {
@@ -156,9 +158,9 @@ pub fn levels_at(experiment: Experiment, portion: Portion, point: [F64]) -> List
   var levels = List<F64>(), unknown = 0
   for at, quantity in experiment.fitted.model.quantities.all {
     if experiment.targets[at] is some(target) {
-      levels.push(portion.level(quantity.base, target))
+      levels.push(portion.level(experiment.starts[at], target))
     } else {
-      levels.push(level_after(quantity, point[unknown]))
+      levels.push(level_after(quantity, experiment.starts[at], point[unknown]))
       unknown += 1
     }
   }
@@ -166,11 +168,11 @@ pub fn levels_at(experiment: Experiment, portion: Portion, point: [F64]) -> List
   levels
 }
 
-// A move is a distance from the base, which doesn't depend on the unit of money.
-fn level_after(quantity: Quantity, move: F64) -> F64 {
+// A move is a distance from the start, which doesn't depend on the unit of money.
+fn level_after(quantity: Quantity, start: F64, move: F64) -> F64 {
   match quantity.key.measure.form {
-    :positive => quantity.base * move.exp()
-    :signed | :rate => quantity.base + move * quantity.scale
+    :positive => start * move.exp()
+    :signed | :rate => start + move * quantity.scale
   }
 }
 

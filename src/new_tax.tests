@@ -6,6 +6,7 @@ import ./equilibrium { NoAnswer }
 import ./made_up { Sketch }
 import ./report
 import ./results
+import ./samples
 import ./scenario
 import ./stability { is_unstable }
 
@@ -49,4 +50,28 @@ test "nor does it change how a government shrinks or ends" (seed: u32) {
     wanted = figures(made, text)
     expect wanted.starts_with("The model reproduces") and figures(widened, text) == wanted
   }
+}
+
+// H buys 1,000 of A's good, and gets its income tax of 200 back.
+fn level_with_new_vat(text: Str, name: Str, steps: Int) -> F64 {
+  economy = samples.economy_of(
+    ",A,H,G,V\nA,,1000,,\nH,1000,,200,\nG,,200,,\nV,,,,\n",
+    "account,kind\nA,industry\nH,household\nG,government\nV,vat\n",
+  )
+
+  experiment = scenario.read(text, calibrate(economy))
+  at = experiment.fitted.model.quantities.all.find_where(each => each.name == name)
+    else panic("it's a quantity")
+  equilibrium.solve(experiment, steps).levels[at]
+}
+
+test "a new tax's rate can be solved for, and so can its scale once it has a rate" {
+  // Consumer prices are fixed, so H's 1,000 has to be 800 for the good and 200 in VAT.
+  (text, steps) = ("set tax_rate(H) to 0%\nfix transfers(H)", each(1, 10))
+  expect level_with_new_vat("{text}\nfree vat_rate(H)", "vat_rate(H)", steps).is_near(0.25, 1e-12)
+
+  scaled = "{text}\nfree vat_scale"
+  scale = level_with_new_vat("{scaled}\nset vat_rate(*) to 10%", "vat_scale", steps)
+  expect scale.is_near(2.5, 1e-12)
+  expect level_with_new_vat(scaled, "vat_scale", steps) fails :undetermined("vat_scale")
 }

@@ -15,7 +15,15 @@ pub table Kind | is_single: Bool {
   vat          | true
 }
 
-pub fn Kind.is_tax(self) -> Bool { self is :duty | :vat }
+pub fn Kind.is_tax(self) -> Bool { @tax() is not none }
+
+pub fn Kind.tax(self) -> Tax? {
+  match self {
+    :duty => Tax.duty
+    :vat => Tax.vat
+    else => none
+  }
+}
 
 pub table Tax | kind: Kind | title: Str {
   duty        | :duty      | "duty"

@@ -1,5 +1,6 @@
 // What README.md promises of an answer, for claims. It's written apart from the equations and the
 // solver's tolerance on purpose, so that a slip in those can't change the promise too.
+import ./accounts { Kind, Tax }
 import ./model { Ledger, Model }
 
 spec fn is_within_a_billionth(left: F64, right: F64, size: F64) -> Bool {
@@ -55,4 +56,51 @@ pub spec fn is_fully_hired(model: Model, levels: [F64], ledger: Ledger, seller: 
   }
 
   is_within_a_billionth(hired, offered, max(hired.abs(), offered.abs()))
+}
+
+// The part of a payment that a tax is charged on. A negative one to an industry is a sale from
+// stocks.
+pub spec fn taxable_part(tax: Tax, payee: Kind, amount: F64) -> F64 {
+  match tax {
+    :duty => if payee == :world { amount } else { 0.0 }
+    :vat => if payee is :world | :duty or (payee == :industry and amount > 0.0) {
+      amount
+    } else {
+      0.0
+    }
+  }
+}
+
+pub spec fn taxable(model: Model, ledger: Ledger, tax: Tax, buyer: Size) -> F64 {
+  range_list(0, ledger.cells.size).sum(payee => {
+    taxable_part(tax, model.economy.actors[payee].account.kind, ledger.cells[payee][buyer])
+  })
+}
+
+// An account pays a tax just the rate charged on just what's taxable.
+pub spec fn pays_what_is_due(
+  model: Model,
+  levels: [F64],
+  ledger: Ledger,
+  tax: Tax,
+  account: Size,
+  payer: Size,
+) -> Bool {
+  due = model.rate_charged(levels, tax, payer) * taxable(model, ledger, tax, payer)
+  paid = ledger.cells[account][payer]
+  paid == due or is_within_a_billionth(paid, due, due)
+}
+
+// Everyone pays the tax's account what's due, and it pays all of that to the government alone.
+pub spec fn is_collected(
+  model: Model,
+  levels: [F64],
+  ledger: Ledger,
+  tax: Tax,
+  account: Size,
+) -> Bool {
+  balances(ledger, account) and every other, actor in model.economy.actors {
+    pays_what_is_due(model, levels, ledger, tax, account, other)
+      and (actor.account.kind == :government or ledger.cells[other][account] == 0.0)
+  }
 }

@@ -142,7 +142,7 @@ fn factor_gap(model: Model, levels: [F64], ledger: Ledger, factor: Size) -> Gap 
   between(ledger.sales[factor], value_on_offer(model, levels, factor))
 }
 
-fn balance_gap(ledger: Ledger, account: Size) -> Gap {
+pub fn balance_gap(ledger: Ledger, account: Size) -> Gap {
   claim if is_small(result) { balances(ledger, account) }
 
   // An account with no payments at all balances, though zero over zero isn't a number.

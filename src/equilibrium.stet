@@ -1,11 +1,12 @@
 // Finds the prices and quantities that clear every market after an experiment's shock.
 import ./calibration { is_equilibrium }
-import ./clearing { balances, breaks_even, is_fully_hired, sells_its_output }
+import ./clearing { balances, breaks_even, is_collected, is_fully_hired, sells_its_output }
 import ./experiment { Experiment }
 import ./newton { Progress, Steps }
 import ./pace { Pace, Portion }
 import ./pass_through { PassThrough }
 import ./quantities { Quantity }
+import ./tax_check { are_taxes_collected }
 
 // No answer has a wider gap than this in any equation, as a share of that equation's terms.
 const tolerance = 1e-9
@@ -35,6 +36,14 @@ pub fn solve(experiment: Experiment, steps: Steps) -> Solution {
   }
 
   claim if succeeds {
+    every at, actor in model.economy.actors {
+      if actor.account.kind.tax() is some(tax) {
+        is_collected(model, result.levels, model.ledger(result.levels), tax, at)
+      }
+    }
+  }
+
+  claim if succeeds {
     every at, target in experiment.targets {
       if target is some(level) { identical(result.levels[at], level) }
     }
@@ -47,6 +56,10 @@ pub fn solve(experiment: Experiment, steps: Steps) -> Solution {
 
   // The solver can get to the end with an account that's too small for it, and can't be settled.
   if not is_equilibrium(fitted.model, fitted.equations, levels, tolerance) {
+    fail stuck_at(experiment, spacing, end)
+  }
+
+  if not are_taxes_collected(fitted.model, levels, fitted.model.ledger(levels)) {
     fail stuck_at(experiment, spacing, end)
   }
 

@@ -45,8 +45,9 @@ This is a CSV file with a row for each account, whose `kind` is one of these.
 | `government` | Buys a fixed amount, pays transfers that keep up with consumer prices, and saves what's left. |
 | `savings` | Spends all that's saved on investment. |
 | `world` | Buys exports and sells imports. Its other payments, such as remittances, aid and lending, are fixed in foreign money. |
+| `duty`, `vat` | Collects [import duty or VAT](#import-duty-and-vat), and passes all of it to the government. |
 
-There has to be a household. The last three kinds are optional, and have one account each at most.
+There has to be a household. The last five kinds are optional, and have one account each at most.
 Write borrowing as negative saving. Whatever a buyer pays the world is taken for imports, so write a
 gift or interest that's sent abroad as a negative payment from the world.
 
@@ -60,6 +61,51 @@ account has that choice. Factors and goods are used in fixed proportion to each 
 | `local_or_imported` | How readily it substitutes between local goods and imports |
 | `export_demand` | The percentage by which its exports fall when its price abroad rises by 1% |
 | `workers` | Optional: the people in a labour account. Without it, jobs are measured by the wages paid for them in the table |
+
+## Import duty and VAT
+Industries, households, the government and savings may pay a `duty` account and a `vat` account.
+Either needs a government, and pays only that. To try a new tax, add its account with no payments.
+
+- **Duty** is charged on what the buyer pays the world for imports.
+- **VAT** is charged on the local goods and imports that it buys, and on its duty. It isn't charged
+  on labour, capital, exports or sales from stocks, and nothing is refunded.
+
+Each buyer with something to charge a tax on has its own rate, which comes from the table. The rate
+charged is that times the tax's scale, which is 1 in the table. It may be 100% or more, and a negative
+one is a subsidy. A table or a scenario that makes it -100% or lower is refused. If solving would take
+it there, even partway through the shock, there's no equilibrium.
+
+Buyers choose between local goods and imports by prices with duty. Both taxes are part of an
+industry's cost, of `purchases`, of a household's cost of living and of consumer prices. Neither is
+taken off income after tax.
+
+In the report, household consumption, government purchases, investment and real GDP include both
+taxes at the table's rates. Imports and the trade balance leave them out. The last section, `Revenue`,
+shows each tax account's receipts divided by consumer prices.
+
+What VAT would make up for ending duty, and who'd lose? The second example has both taxes, and asks:
+
+    set duty_scale to 0
+    fix saving(Government)
+    free vat_scale
+
+Its numbers are made up too. This is part of its [report](example/end-duty.out):
+
+    ../tmp/island run taxed-table.csv taxed-accounts.csv end-duty.txt
+
+    Scenario                     before  after    change
+      vat_scale, freed            1.000  1.820   +82.00%
+
+    Purchasing power   before    after  change  income after tax  cost of living
+      Rural           2,010.0  1,981.4  -1.42%            -1.96%          -0.54%
+      Urban poor      1,860.0  1,806.3  -2.89%            -2.22%          +0.69%
+      Urban rich      4,290.0  4,199.7  -2.10%            -3.45%          -1.37%
+
+    Revenue  before    after    change
+      Duty    526.0      0.0  -100.00%
+      VAT     716.0  1,213.5   +69.49%
+
+Every rate of VAT has to be 1.82 times what it was. All three groups lose, and the urban poor most.
 
 ## An unstable economy
 If `export_demand` and `local_or_imported` are both low, cheaper local goods may worsen the trade
@@ -110,6 +156,8 @@ Each quantity is either fixed or solved for, and the model needs an exact number
 | `saving`, `transfers` | What the government saves, and pays a household, at the table's prices |
 | `inflow` | What the world pays an account that isn't an industry, in foreign money |
 | `exchange_rate`, `consumer_prices` | Local money for one unit of foreign, and the households' average cost of living |
+| `duty_rate`, `vat_rate` | A buyer's duty or VAT, as a share of what it's charged on, at a scale of 1 |
+| `duty_scale`, `vat_scale` | What every buyer's rate is multiplied by. It may be any number, and 0 ends the tax |
 
 A household's purchasing power is its income after tax, divided by its own cost of living.
 
@@ -132,22 +180,27 @@ A household's purchasing power is its income after tax, divided by its own cost 
 - In an answer, every account pays what it receives, every industry is paid for what it makes and
   sells at cost plus tax, and all the labour and capital on offer is hired. Each holds to one part in
   a billion of that account's own payments, however small they are.
+- In an answer, each buyer's duty and VAT are the rate charged times what's taxable, and each tax
+  account pays what it receives to the government alone, to one part in a billion.
 - The report and the new table are made from the answer that was checked.
 
-Those proofs take as given the model's payments, and its reading of which accounts are hired and for
-how much. They don't say that the payments follow the rules above, or that any answer is found.
+Those proofs take as given the model's payments, its reading of which accounts are hired and for how
+much, and the rate that it finds each buyer is charged. They don't say that the other payments follow
+the rules above, or that any answer is found.
 
 **Only tested:**
 - The payments' rules, the equations for exports, incomes and consumer prices, and the report's
   figures. They're compared with economies solved by hand, and with a separately solved model of the
-  example. A plain model checks every payment, market and figure on generated economies and
-  scenarios. Those economies have up to 11 accounts, may lack a government, savings or the world,
-  and may have negative payments.
+  first example. A plain model checks every payment, market and figure on generated economies and
+  scenarios. Those economies have up to 13 accounts, may lack a government, savings, the world, duty
+  or VAT, and may have negative payments.
+- That the rate charged is the buyer's rate times the scale, and stays above -100%.
+- That a tax account with no payments changes no figure, until a scenario charges that tax.
 - Whether an economy is unstable. That's compared with economies worked out by hand, and with small
   shocks that are run on the generated ones.
 - That a scenario's lines become the right targets.
-- That a shock is answered if it shrinks or ends the payments of a government or a world that neither
-  buys nor sells.
+- That a shock is answered if it shrinks or ends duty, VAT, or the payments of a government or a world
+  that neither buys nor sells.
 - That a run with no equilibrium says truly how far it got.
 - That neither the unit of money nor the number of steps changes the answer, or whether there is
   one, outside the limits below. This is tried on the same economies, with shocks from -99% to +900%,
@@ -159,6 +212,7 @@ how much. They don't say that the payments follow the rules above, or that any a
 - an elasticity is above about 100,000
 - the shock leaves an amount ten million times larger or smaller than the payments around it
 - the main parts of the economy are linked only by payments a million times smaller than they are
+- a rate charged is within a ten-millionth of -100%
 - the shock passes very close to a point where the equilibrium ends
 
 In those cases, whether it finds one can depend on `--steps`. An answer that's shown has still been

@@ -28,6 +28,9 @@ diff tourism.out out
 expect_exit 0 "$PROGRAM" run table.csv accounts.csv tourism-sticky-wages.txt
 expect_text out 'jobs(Unskilled), freed'
 
+expect_exit 0 "$PROGRAM" run taxed-table.csv taxed-accounts.csv end-duty.txt
+diff end-duty.out out
+
 echo 'free jobs(*)' > too-few.txt
 expect_exit 1 "$PROGRAM" run table.csv accounts.csv too-few.txt
 expect_text err 'fixes 53 quantities, but the model needs 55'

@@ -1,7 +1,8 @@
 #!/usr/bin/env python3
 """Runs the built program on a large economy, whose industries differ a millionfold in size.
 
-Every industry buys from every other. To try another number of industries, pass it.
+Every industry buys from every other. It's run without duty and VAT, and then with them. To try
+another number of industries, pass it.
 """
 import csv, math, os, pathlib, random, subprocess, sys
 
@@ -31,18 +32,35 @@ for at, name in enumerate(industries):
     send_round(size[name], name, "World")
     send_round(size[name], name, "Government")
 
-with open("table.csv", "w") as file:
-    csv.writer(file).writerows([["", *kinds]] + [[name, *row.values()] for name, row in cells.items()])
-with open("accounts.csv", "w") as file:
-    file.write("account,kind,between_factors,between_goods,local_or_imported,export_demand\n")
-    for name, kind in kinds.items():
-        file.write(f"{name},{kind},{rng.uniform(0.2, 1.5)},{rng.random()},{rng.uniform(0, 4)},{rng.uniform(2, 8)}\n")
-pathlib.Path("scenario.txt").write_text("change demand(*) by -20%\nchange productivity(Industry 0) by -30%\n")
 
-command = [os.environ["PROGRAM"], "run", "table.csv", "accounts.csv", "scenario.txt", "--show", "payments"]
-_, *rows = csv.reader(subprocess.check_output(command, text=True).splitlines())
-after = [[float(cell or 0) for cell in row[1:]] for row in rows]
-assert len(after) == len(kinds)
-assert sum(after[-1]) < 0.99 * sum(cells["World"].values()), "imports should have fallen"
-for at, row in enumerate(after):
-    assert math.isclose(sum(row), sum(each[at] for each in after), rel_tol=1e-9), rows[at][0]
+def receipts_after(scenario):
+    with open("table.csv", "w") as file:
+        csv.writer(file).writerows([["", *kinds]] + [[name, *row.values()] for name, row in cells.items()])
+    with open("accounts.csv", "w") as file:
+        file.write("account,kind,between_factors,between_goods,local_or_imported,export_demand\n")
+        for name, kind in kinds.items():
+            file.write(f"{name},{kind},{rng.uniform(0.2, 1.5)},{rng.random()},{rng.uniform(0, 4)},{rng.uniform(2, 8)}\n")
+    pathlib.Path("scenario.txt").write_text(scenario)
+
+    command = [os.environ["PROGRAM"], "run", "table.csv", "accounts.csv", "scenario.txt", "--show", "payments"]
+    _, *rows = csv.reader(subprocess.check_output(command, text=True).splitlines())
+    after = [[float(cell or 0) for cell in row[1:]] for row in rows]
+    assert len(after) == len(kinds)
+    for at, row in enumerate(after):
+        assert math.isclose(sum(row), sum(each[at] for each in after), rel_tol=1e-9), rows[at][0]
+    return dict(zip(kinds, map(sum, after)))
+
+
+receipts = receipts_after("change demand(*) by -20%\nchange productivity(Industry 0) by -30%\n")
+assert receipts["World"] < 0.99 * sum(cells["World"].values()), "imports should have fallen"
+
+kinds.update(Duty="duty", VAT="vat")
+cells = {payee: {payer: cells.get(payee, {}).get(payer, 0) for payer in kinds} for payee in kinds}
+for name in industries:
+    send_round(size[name] * rng.uniform(0, 0.3), name, "Duty", "Government")
+    send_round(size[name] * rng.uniform(0, 0.1), name, "VAT", "Government")
+for name in households:
+    send_round(sum(cells[industry][name] for industry in industries) * 0.1, name, "VAT", "Government")
+
+receipts = receipts_after("set duty_scale to 0\nfix saving(Government)\nfree vat_scale\n")
+assert receipts["Duty"] == 0 and receipts["VAT"] > cells["Government"]["VAT"], "VAT should replace duty"

@@ -182,6 +182,12 @@ test "the plain model agrees about duty and VAT too" (seed: u32) {
   }
 }
 
+test "it agrees where income tax is solved for, and comes to 99.999997%" {
+  seed: u32 = 766003533
+  made = made_up.sketch(seed).taxed(seed)
+  expect audit(made, made_up.shock(seed, made.economy(), made_up.severe))
+}
+
 test "most mild shocks to a taxed economy have an answer to check" {
   seeds = List
     .filled_by(100, seed => u32(seed))

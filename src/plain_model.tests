@@ -155,8 +155,10 @@ pub fn Plain.real_taxes(self, buyer: Int) -> F64 {
   duty + @base_rate(:vat, buyer) * (goods + duty)
 }
 
+// Subtracting the tax itself would leave too few digits at a rate near 100%.
 pub fn Plain.after_tax(self, household: Int) -> F64 {
-  @level("income", household) - @sketch.of_kind([:government]).sum(at => @payment(household, at))
+  rate = @sketch.of_kind([:government]).sum(_ => @level("tax_rate", household))
+  @level("income", household) * (1.0 - rate)
 }
 
 pub fn Plain.payment(self, payer: Int, payee: Int) -> F64 {

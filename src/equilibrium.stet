@@ -107,9 +107,12 @@ fn keeps_rates_in_range(
   from: Progress,
   to: Progress,
 ) -> Bool {
+  charges = experiment.fitted.model.quantities.charges
+  if charges.is_empty() { return true }
+
   first = levels_at(experiment, spacing.portion_at(from.share), from.point)
   last = levels_at(experiment, spacing.portion_at(to.share), to.point)
-  experiment.fitted.model.quantities.charges.all(charge => {
+  charges.all(charge => {
     (rate, rate_move) = (first[charge.rate], last[charge.rate] - first[charge.rate])
     (scale, scale_move) = (first[charge.scale], last[charge.scale] - first[charge.scale])
     if rate_move * scale_move <= 0.0 { return true }

@@ -56,6 +56,7 @@ pub fn Model.after_tax(self, levels: [F64], household: Size) -> F64 {
 
 // It's zero if there's no such tax, or the buyer has nothing to charge it on.
 pub fn Model.rate_charged(self, levels: [F64], tax: Tax, buyer: Size) -> F64 {
+  if @quantities.charges.is_empty() { return 0.0 }  // This only saves time.
   rate = @find_level(levels, rate_of(tax), buyer) else return 0.0
   rate * @level(levels, scale_of(tax))
 }

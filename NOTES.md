@@ -1,7 +1,9 @@
 # Notes
 
 ## Open questions
-None.
+- A scenario that moves both a rate and its scale can end above -100% but pass through it on the way,
+  as `set vat_rate(Gov) to -500%` does with `set vat_scale to 0`. Should that be answered? Today it has
+  no equilibrium, even if it ends the tax, since every change is applied in step.
 
 ## Rules that must always hold
 1. A table is refused unless each account's whole-number receipts exactly equal its payments.
@@ -43,10 +45,11 @@ None.
 - Prices and amounts stay above zero, and a scenario can't set a `tax_rate` or a `saving_rate` to 100%
   or more. A shock that would take a price or an amount to zero has no equilibrium. So an industry
   never shuts down, even if stocks could supply all of its good.
-- A rate of duty or VAT that's charged stays above -100%. A table or a scenario that breaks that is
-  refused, naming the buyer. If solving would break it, even partway, there's no equilibrium.
+- A payment of duty or VAT is refused if there's nothing to charge it on. That refusal names the
+  buyer, as does one for a rate charged of -100% or lower.
 - The scale of a tax that nobody pays in the table can be freed, if the scenario sets a rate for it.
-- A shock that ends duty or VAT, or shrinks it to almost nothing, is answered.
+- A shock that ends duty or VAT, or shrinks it to almost nothing, is answered, unless that would
+  take an amount such as the government's purchases to zero. An ended tax's row and column are blank.
 - A government or a world that neither buys nor sells may shrink to no payments at all. Its row and
   column are then blank. If a government's budget was settling something else, such as jobs, that's
   left where it was heading as the payments shrank.

@@ -1,9 +1,11 @@
 # Notes
 
 ## Open questions
-- A scenario that moves both a rate and its scale can end above -100% but pass through it on the way,
-  as `set vat_rate(Gov) to -500%` does with `set vat_scale to 0`. Should that be answered? Today it has
-  no equilibrium, even if it ends the tax, since every change is applied in step.
+- Rounding each payment to the nearest whole number leaves most tables out of balance, against rule 4.
+  So `--show rounded` rounds a few the other way. Is that what "the nearest by preference" allows?
+- If no rounding within rule 10 kept rule 4, rule 11 would clash with it. Rule 4 then wins, and the run
+  exits with 4. That takes an answer whose accounts are together out by a whole unit before rounding,
+  and no run is known to do it. Would an unbalanced table be better than none?
 
 ## Rules that must always hold
 1. A table is refused unless each account's whole-number receipts exactly equal its payments.
@@ -20,6 +22,8 @@
 8. In any answer, each buyer pays just the rate of duty and of VAT that's charged, on just what's
    taxable, and all of it reaches the government.
 9. Adding a tax account with no payments changes no figure, until a scenario charges that tax.
+10. No cell of `--show rounded` is a whole unit or more from the payment that `--show payments` gives.
+11. Whenever `--show payments` gives a table, so does `--show rounded`.
 
 ## Other rules
 - By default wages move and total jobs don't. A scenario can fix a wage and free the jobs instead.
@@ -48,6 +52,8 @@
 - A payment of duty or VAT is refused if there's nothing to charge it on. That refusal names the
   buyer, as does one for a rate charged of -100% or lower.
 - The scale of a tax that nobody pays in the table can be freed, if the scenario sets a rate for it.
+- A scenario whose rate charged would pass through -100% on the way has no equilibrium, even if it ends
+  above that or ends the tax, as `set vat_rate(Gov) to -500%` does with `set vat_scale to 0`.
 - A shock that ends duty or VAT, or shrinks it to almost nothing, is answered, unless that would
   take an amount such as the government's purchases to zero. An ended tax's row and column are blank.
 - A government or a world that neither buys nor sells may shrink to no payments at all. Its row and
@@ -63,3 +69,7 @@
 - A change from a level of zero or less is shown as a difference, and not as a percentage.
 - The trade balance, investment and GDP are each a difference of two totals. One that is under a
   trillionth of those totals is shown as zero.
+- Rules 5, 6 and 8 hold of the answer before it's rounded. A rounded tax needn't be just its rate times
+  the rounded purchases.
+- In a rounded table, a payment that's all but whole, such as a fixed one of 99.9999999, is only
+  rounded the far way if the table can't balance otherwise.

@@ -1,0 +1,105 @@
+// Rounds a table of payments to whole numbers, so that its accounts still balance. Statisticians
+// call this controlled rounding.
+//
+// With every payment at its nearest, some accounts have a surplus and others a shortfall. Rounding
+// a payment the far way instead carries one unit between its two accounts. So the payments to round
+// that way are the cheapest flow from the surpluses to the shortfalls.
+import big { Integer }
+import graph { Network }
+
+// Distances are counted in millionths of a unit, so that the solver's noise doesn't settle a tie.
+const millionths = 1e6
+
+// cells[payee][payer] is a payment. Returns none if the table can't be made to balance.
+pub fn round_table(cells: [List<F64>]) -> List<List<F64>>? {
+  nearest = cells.map(row => row.map(amount => amount.round()))
+  is_far = try payments_to_round_far(cells, surpluses(nearest))
+  List.filled_by(cells.size, payee => List.filled_by(cells.size, payer => {
+    round_payment(cells[payee][payer], is_far[payee][payer])
+  }))
+}
+
+fn round_payment(amount: F64, is_far: Bool) -> F64 {
+  if goes_up(amount) != is_far { amount.ceil() } else { amount.floor() }
+}
+
+// Whether the nearest whole number is above it.
+fn goes_up(amount: F64) -> Bool { amount.round() > amount }
+
+// How much farther a payment moves if it's rounded the far way. One that's all but whole never is,
+// since it may be a fixed amount, or a tax that has all but ended.
+fn cost_of_far(amount: F64) -> u32? {
+  to_nearest = ((amount - amount.round()).abs() * millionths).round()
+  if to_nearest == 0.0 { return none }
+
+  // The 1 keeps even a half from being moved for nothing.
+  u32((1.0 + millionths - 2.0 * to_nearest).to_int() else panic("a payment is finite"))
+}
+
+// The number that a whole amount is printed as. Above 2^53 that's the float's first digits and then
+// zeros, which is what a reader would add up.
+fn as_printed(whole: F64) -> Integer {
+  Integer.parse_decimal(whole.without_exponent()) else panic("the amount is whole")
+}
+
+// What each account receives, less what it pays.
+fn surpluses(wholes: [List<F64>]) -> List<Integer> {
+  var found = List.filled(wholes.size, Integer.from_int(0))
+  for payee, row in wholes {
+    for payer, whole in row {
+      amount = as_printed(whole)
+      found[payee] = found[payee].add(amount)
+      found[payer] = found[payer].sub(amount)
+    }
+  }
+
+  found
+}
+
+// The ways that units can be carried from one account to another.
+type Routes { ends: List<(Int, Int)> = [], capacities: List<u32> = [], costs: List<u32> = [] }
+
+fn Routes.add(edit self, from: Int, to: Int, capacity: Int, cost: u32 = 0) {
+  @ends.push((from, to))
+  @capacities.push(u32(capacity))
+  @costs.push(cost)
+}
+
+// Returns a table that's true for each payment to round the far way.
+fn payments_to_round_far(cells: [List<F64>], surplus: [Integer]) -> List<List<Bool>>? {
+  var routes = Routes {}, movable = List<(Int, Int)>()
+  for payee, row in cells {
+    for payer, amount in row {
+      if payee == payer { continue }
+      cost = cost_of_far(amount) else continue
+      (from, to) = if goes_up(amount) { (payee, payer) } else { (payer, payee) }
+      routes.add(from, to, 1, cost)
+      movable.push((payee, payer))
+    }
+  }
+
+  carried = try cheapest_flow(routes, surplus.map(units => capped(units, 2 * cells.size)))
+  var is_far = List.filled(cells.size, List.filled(cells.size, false))
+  for route, (payee, payer) in movable { is_far[payee][payer] = carried[route] > 0 }
+
+  is_far
+}
+
+// An account's row and column can't carry as many as `reach` units, so more is just the same.
+fn capped(units: Integer, reach: Int) -> Int {
+  (units.to_int() else (units.sign() * reach)).clamp(-reach, reach)
+}
+
+// Returns what each route carries, if every surplus can be moved and every shortfall met.
+fn cheapest_flow(take routes: Routes, surplus: [Int]) -> List<u32>? {
+  (source, sink) = (surplus.size, surplus.size + 1)
+  for at, units in surplus {
+    if units > 0 { routes.add(source, at, units) }
+    if units < 0 { routes.add(at, sink, -units) }
+  }
+
+  network = Network.from_edges(surplus.size + 2, routes.ends) else panic("routes join accounts")
+  needed = max(surplus.sum(units => max(units, 0)), surplus.sum(units => max(-units, 0)))
+  flow = network.min_cost_flow(source, sink, routes.capacities, routes.costs, needed)
+  if flow.total == needed { flow.edge_flows } else { none }
+}

@@ -10,10 +10,14 @@ import graph { Network }
 // Distances are counted in millionths of a unit, so that the solver's noise doesn't settle a tie.
 const millionths = 1e6
 
-// cells[payee][payer] is a payment. Returns none if the table can't be made to balance.
+// cells[payee][payer] is a payment. Every account balances exactly if it can. But from about 15
+// digits on, the payments themselves are out by whole units, and an account is then allowed the one
+// part in a billion that it has in any answer. Returns none if even that can't be done.
 pub fn round_table(cells: [List<F64>]) -> List<List<F64>>? {
-  nearest = cells.map(row => row.map(amount => amount.round()))
-  is_far = try payments_to_round_far(cells, surpluses(nearest))
+  surplus = surpluses(cells.map(row => row.map(amount => amount.round())))
+  is_far = try (payments_to_round_far(cells, surplus, List.filled(cells.size, Integer.from_int(0)))
+    else payments_to_round_far(cells, surplus, allowances(cells)))
+
   List.filled_by(cells.size, payee => List.filled_by(cells.size, payer => {
     round_payment(cells[payee][payer], is_far[payee][payer])
   }))
@@ -56,6 +60,24 @@ fn surpluses(wholes: [List<F64>]) -> List<Integer> {
   found
 }
 
+// A billionth of each account's receipts or its payments, whichever are larger with their signs
+// ignored. Fractions are left out, so that it's allowed whichever way they're rounded.
+fn allowances(cells: [List<F64>]) -> List<Integer> {
+  var received = List.filled(cells.size, Integer.from_int(0)), paid = copy received
+  for payee, row in cells {
+    for payer, amount in row {
+      least = as_printed(amount.abs().floor())
+      received[payee] = received[payee].add(least)
+      paid[payer] = paid[payer].add(least)
+    }
+  }
+
+  List.filled_by(cells.size, at => {
+    size = if received[at].compare(paid[at]) > 0 { received[at] } else { paid[at] }
+    size.div_rounded(Integer.from_int(1_000_000_000), :floor) else panic("a billion isn't zero")
+  })
+}
+
 // The ways that units can be carried from one account to another.
 type Routes { ends: List<(Int, Int)> = [], capacities: List<u32> = [], costs: List<u32> = [] }
 
@@ -65,8 +87,13 @@ fn Routes.add(edit self, from: Int, to: Int, capacity: Int, cost: u32 = 0) {
   @costs.push(cost)
 }
 
-// Returns a table that's true for each payment to round the far way.
-fn payments_to_round_far(cells: [List<F64>], surplus: [Integer]) -> List<List<Bool>>? {
+// Returns a table that's true for each payment to round the far way, so that no account is out by
+// more than it's `allowed`.
+fn payments_to_round_far(
+  cells: [List<F64>],
+  surplus: [Integer],
+  allowed: [Integer],
+) -> List<List<Bool>>? {
   var routes = Routes {}, movable = List<(Int, Int)>()
   for payee, row in cells {
     for payer, amount in row {
@@ -78,7 +105,20 @@ fn payments_to_round_far(cells: [List<F64>], surplus: [Integer]) -> List<List<Bo
     }
   }
 
-  carried = try cheapest_flow(routes, surplus.map(units => capped(units, 2 * cells.size)))
+  // An account has to pass on the part of its surplus that it isn't allowed. Through a pool, at no
+  // cost, it can pass on more than that or less.
+  (pool, reach) = (cells.size, 2 * cells.size)
+  var to_pass_on = List<Int>()
+  for at, units in surplus {
+    (least, most) = (capped(units.sub(allowed[at]), reach), capped(units.add(allowed[at]), reach))
+    excess = min(max(least, 0), most)
+    routes.add(pool, at, most - excess)
+    routes.add(at, pool, excess - least)
+    to_pass_on.push(excess)
+  }
+
+  to_pass_on.push(-to_pass_on.sum())
+  carried = try cheapest_flow(routes, to_pass_on)
   var is_far = List.filled(cells.size, List.filled(cells.size, false))
   for route, (payee, payer) in movable { is_far[payee][payer] = carried[route] > 0 }
 
@@ -90,7 +130,8 @@ fn capped(units: Integer, reach: Int) -> Int {
   (units.to_int() else (units.sign() * reach)).clamp(-reach, reach)
 }
 
-// Returns what each route carries, if every surplus can be moved and every shortfall met.
+// Returns what each route carries, if every surplus can be moved to a shortfall. They add up to
+// zero.
 fn cheapest_flow(take routes: Routes, surplus: [Int]) -> List<u32>? {
   (source, sink) = (surplus.size, surplus.size + 1)
   for at, units in surplus {
@@ -99,7 +140,7 @@ fn cheapest_flow(take routes: Routes, surplus: [Int]) -> List<u32>? {
   }
 
   network = Network.from_edges(surplus.size + 2, routes.ends) else panic("routes join accounts")
-  needed = max(surplus.sum(units => max(units, 0)), surplus.sum(units => max(-units, 0)))
+  needed = surplus.sum(units => max(units, 0))
   flow = network.min_cost_flow(source, sink, routes.capacities, routes.costs, needed)
   if flow.total == needed { flow.edge_flows } else { none }
 }

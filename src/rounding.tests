@@ -39,6 +39,39 @@ test "a table that no rounding balances has none" {
   expect round_table([[0.0, 3.5], [5.5, 0.0]]) is none
 }
 
+test "a large table balances exactly if it can, though it's allowed not to" {
+  expect rounded(split([1e12 + 0.45, 2e12 + 0.3])) == split([1e12 + 1.0, 2e12])
+}
+
+// The same table with one more account, which trades with the first and is left `gap` short.
+fn with_giant(take cells: List<List<F64>>, amount: F64, gap: F64) -> List<List<F64>> {
+  last = cells.size
+  var found = with_empty_account(cells, last)
+  (found[0][last], found[last][0]) = (amount + gap, amount)
+  found
+}
+
+test "where giant accounts can't balance exactly, small ones still do" {
+  amount = each(1e12, 1e19, 1e300)
+  gap = (amount * each(1e-10, -1e-10)).round()
+  expect rounded(with_giant(split([10.45, 20.3]), amount, gap))
+    == with_giant(split([11.0, 20.0]), amount, gap)
+}
+
+test "an account may be out by one part in a billion, and no more" {
+  expect round_table([[0.0, 3e9], [3e9 - 3.0, 0.0]]) is not none
+  expect round_table([[0.0, 3e9], [3e9 - 4.0, 0.0]]) is none
+  expect rounded([[0.0, 3e9], [3e9 - 3.9, 0.0]]) == [[0.0, 3e9], [3e9 - 3.0, 0.0]]
+}
+
+test "payments are added up as they're printed" {
+  // As floats these are out by millions. As printed they balance, so the fractions have to.
+  var cells = with_empty_account(with_empty_account(split([10.45, 20.3]), 4), 4)
+  (cells[4][0], cells[0][4], cells[5][4], cells[0][5]) = (3e23, 1e23, 2e23, 2e23)
+  expect surpluses(rounded(cells)).all(units => units.is_zero())
+  expect rounded(cells)[2][1] == 11.0
+}
+
 // Money goes round a few circles, in eighths, so the table balances exactly and has many ties.
 fn in_eighths(seed: u32, size: Size) -> List<List<F64>> {
   var rng = random.new(seed), cells = List.filled(size, List.filled(size, 0.0))

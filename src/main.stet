@@ -9,22 +9,24 @@ import ./newton { Steps }
 import ./refusal { Refusal }
 import ./report
 import ./results
+import ./rounding
 import ./scenario
 import ./stability { is_unstable, warning }
 import ./table_file
 
 // Fits a model of a small economy to a table of payments, and works out what a shock does to it.
 type Command =
-  | check(payments: cli.File, accounts: cli.File)  // fit the model to the table
+  | check(payments: cli.File, accounts: cli.File)       // fit the model to the table
   | quantities(payments: cli.File, accounts: cli.File)  // list what a scenario can name
-  | run(payments: cli.File, accounts: cli.File, scenario: cli.File, RunOptions)  // apply a shock
+  // apply a shock, and --show report, csv, payments or rounded
+  | run(payments: cli.File, accounts: cli.File, scenario: cli.File, RunOptions)
 
 data RunOptions {
   steps: Steps = 10,     // apply the shock in at least this many steps
-  show: Show = :report,  // a report, its figures as CSV, or the new table of payments
+  show: Show = :report,  // a report, its figures as CSV, or the new table, as it is or rounded
 }
 
-type Show = report | csv | payments
+type Show = report | csv | payments | rounded
 
 Command is cli.Cli
 RunOptions is cli.Cli { show as "--show" }
@@ -137,6 +139,15 @@ fn run_scenario(fitted: Calibrated, file: cli.File, options: RunOptions) -> Text
     :payments => {
       model = experiment.fitted.model
       report.payments_as_csv(model.economy.payments.names, model.ledger(solution.levels).cells)
+    }
+    :rounded => {
+      model = experiment.fitted.model
+      wholes = rounding.round_table(model.ledger(solution.levels).cells) else fail Failure {
+        exit: :no_answer,
+        message: "{file}: the new table can't be rounded so that it balances. Use --show payments",
+      }
+
+      report.rounded_as_csv(model.economy.payments.names, wholes)
     }
   }
 }

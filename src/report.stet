@@ -97,6 +97,15 @@ pub fn as_csv(sections: [Section]) -> Text {
 
 // A table of payments, laid out like the one that was read.
 pub fn payments_as_csv(names: [Text], cells: [List<F64>]) -> Text {
+  table_as_csv(names, cells, amount => "{amount}")
+}
+
+// The same for a table of whole numbers, which are in plain digits however large they are.
+pub fn rounded_as_csv(names: [Text], wholes: [List<F64>]) -> Text {
+  table_as_csv(names, wholes, whole => whole.without_exponent())
+}
+
+fn table_as_csv(names: [Text], cells: [List<F64>], text_of: fn(F64) -> Text) -> Text {
   var out = csv.Writer.for_people(',', line_ending: :lf)
   out.write_cell("")
   for name in names { out.write_cell(name) }
@@ -105,7 +114,7 @@ pub fn payments_as_csv(names: [Text], cells: [List<F64>]) -> Text {
   for payee, row in cells {
     out.write_cell(names[payee])
     for amount in row {
-      out.write_cell(if amount == 0.0 { "" } else { "{amount}" })
+      out.write_cell(if amount == 0.0 { "" } else { text_of(amount) })
     }
 
     out.end_row()

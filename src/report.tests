@@ -53,3 +53,9 @@ test "payments are laid out like the table" {
   expect csv.rows(payments_as_csv(["A", "B"], [[0.0, 2.5], [-1.0, 0.0]]), ',')
     == [["", "A", "B"], ["A", "", "2.5"], ["B", "-1", ""]]
 }
+
+test "whole numbers are in plain digits, and a zero of either sign is blank" {
+  expect csv.rows(rounded_as_csv(["A", "B"], [[-0.0, 1.5e22], [-1234567.0, 0.0]]), ',')
+    == [["", "A", "B"], ["A", "", "15000000000000000000000"], ["B", "-1234567", ""]]
+  expect csv.rows(rounded_as_csv(["A"], [[-1e300]]), ',')[1][1] == "-1{"0".repeat(300)}"
+}

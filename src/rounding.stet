@@ -141,6 +141,8 @@ fn cheapest_flow(take routes: Routes, surplus: [Int]) -> List<u32>? {
 
   network = Network.from_edges(surplus.size + 2, routes.ends) else panic("routes join accounts")
   needed = surplus.sum(units => max(units, 0))
-  flow = network.min_cost_flow(source, sink, routes.capacities, routes.costs, needed)
-  if flow.total == needed { flow.edge_flows } else { none }
+
+  // This is far quicker than finding the cheapest flow, only to learn that it falls short.
+  if network.max_flow(source, sink, routes.capacities).total < needed { return none }
+  network.min_cost_flow(source, sink, routes.capacities, routes.costs, needed).edge_flows
 }

@@ -1,8 +1,8 @@
 #!/usr/bin/env python3
 """Runs the built program on a large economy, whose industries differ a millionfold in size.
 
-Every industry buys from every other. It's run without duty and VAT, and then with them. To try
-another number of industries, pass it.
+Every industry buys from every other. It's run without duty and VAT, and then with them, and each
+new table is rounded too. To try another number of industries, pass it.
 """
 import csv, math, os, pathlib, random, subprocess, sys
 
@@ -33,6 +33,20 @@ for at, name in enumerate(industries):
     send_round(size[name], name, "Government")
 
 
+def shown(choice):
+    command = [os.environ["PROGRAM"], "run", "table.csv", "accounts.csv", "scenario.txt", "--show", choice]
+    _, *rows = csv.reader(subprocess.check_output(command, text=True).splitlines())
+    return rows
+
+
+def check_rounded(after):
+    wholes = [[int(cell or 0) for cell in row[1:]] for row in shown("rounded")]
+    assert len(wholes) == len(after)
+    for at, name in enumerate(kinds):
+        assert sum(wholes[at]) == sum(row[at] for row in wholes), name
+        assert all(abs(whole - amount) < 1 for whole, amount in zip(wholes[at], after[at])), name
+
+
 def receipts_after(scenario):
     with open("table.csv", "w") as file:
         csv.writer(file).writerows([["", *kinds]] + [[name, *row.values()] for name, row in cells.items()])
@@ -42,12 +56,12 @@ def receipts_after(scenario):
             file.write(f"{name},{kind},{rng.uniform(0.2, 1.5)},{rng.random()},{rng.uniform(0, 4)},{rng.uniform(2, 8)}\n")
     pathlib.Path("scenario.txt").write_text(scenario)
 
-    command = [os.environ["PROGRAM"], "run", "table.csv", "accounts.csv", "scenario.txt", "--show", "payments"]
-    _, *rows = csv.reader(subprocess.check_output(command, text=True).splitlines())
+    rows = shown("payments")
     after = [[float(cell or 0) for cell in row[1:]] for row in rows]
     assert len(after) == len(kinds)
     for at, row in enumerate(after):
         assert math.isclose(sum(row), sum(each[at] for each in after), rel_tol=1e-9), rows[at][0]
+    check_rounded(after)
     return dict(zip(kinds, map(sum, after)))
 
 

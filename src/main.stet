@@ -53,6 +53,16 @@ claim before report.payments_as_csv(_, cells) {
   }
 }
 
+claim before rounding.round_table(cells) {
+  any equilibrium.solve(solved, _) returned solution {
+    identical(cells, solved.fitted.model.ledger(solution.levels).cells)
+  }
+}
+
+claim before report.rounded_as_csv(_, wholes) {
+  any rounding.round_table(_) returned some(found) { identical(wholes, found) }
+}
+
 // Passes the file's text to `parse`, and blames that file for any refusal.
 fn load<T: Owned>(file: cli.File, parse: fn(Str) -> T fails Refusal) -> T {
   text = io.read_text(file.path()) catch e {

@@ -14,13 +14,51 @@ const millionths = 1e6
 // digits on, the payments themselves are out by whole units, and an account is then allowed the one
 // part in a billion that it has in any answer. Returns none if even that can't be done.
 pub fn round_table(cells: [List<F64>]) -> List<List<F64>>? {
+  claim if result is some(found) { is_rounding_of(cells, found) and is_in_balance(found) }
+
   surplus = surpluses(cells.map(row => row.map(amount => amount.round())))
   is_far = try (payments_to_round_far(cells, surplus, List.filled(cells.size, Integer.from_int(0)))
     else payments_to_round_far(cells, surplus, allowances(cells)))
 
-  List.filled_by(cells.size, payee => List.filled_by(cells.size, payer => {
+  wholes = List.filled_by(cells.size, payee => List.filled_by(cells[payee].size, payer => {
     round_payment(cells[payee][payer], is_far[payee][payer])
   }))
+
+  if is_in_balance(wholes) { wholes } else { none }
+}
+
+// Each cell is the whole number at or just below its payment, or the one at or just above.
+spec fn is_rounding_of(cells: [List<F64>], wholes: [List<F64>]) -> Bool {
+  wholes.size == cells.size and every payee, row in cells {
+    wholes[payee].size == row.size and every payer, amount in row {
+      identical(wholes[payee][payer], amount.floor())
+        or identical(wholes[payee][payer], amount.ceil())
+    }
+  }
+}
+
+// Whether every account balances to one part in a billion. It adds the table up afresh, so that a
+// slip in the search can't get past it too.
+fn is_in_balance(wholes: [List<F64>]) -> Bool {
+  for at, row in wholes {
+    (received, gross_received) = net_and_gross(row)
+    (paid, gross_paid) = net_and_gross(wholes.map(other => other[at]))
+    magnified = received.sub(paid).abs().mul_int(1_000_000_000)
+    if magnified.compare(gross_received) > 0 and magnified.compare(gross_paid) > 0 { return false }
+  }
+
+  true
+}
+
+// The total, and the total with signs ignored.
+fn net_and_gross(wholes: [F64]) -> (Integer, Integer) {
+  var net = Integer.from_int(0), gross = Integer.from_int(0)
+  for whole in wholes {
+    amount = as_printed(whole)
+    (net, gross) = (net.add(amount), gross.add(amount.abs()))
+  }
+
+  (net, gross)
 }
 
 fn round_payment(amount: F64, is_far: Bool) -> F64 {

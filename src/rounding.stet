@@ -14,7 +14,9 @@ const millionths = 1e6
 // digits on, the payments themselves are out by whole units, and an account is then allowed the one
 // part in a billion that it has in any answer. Returns none if even that can't be done.
 pub fn round_table(cells: [List<F64>]) -> List<List<F64>>? {
-  claim if result is some(found) { is_rounding_of(cells, found) and is_in_balance(found) }
+  claim if result is some(found) {
+    is_rounding_of(cells, found) and is_in_balance(table_as_printed(found))
+  }
 
   surplus = surpluses(cells.map(row => row.map(amount => amount.round())))
   is_far = try (payments_to_round_far(cells, surplus, List.filled(cells.size, Integer.from_int(0)))
@@ -24,7 +26,7 @@ pub fn round_table(cells: [List<F64>]) -> List<List<F64>>? {
     round_payment(cells[payee][payer], is_far[payee][payer])
   }))
 
-  if is_in_balance(wholes) { wholes } else { none }
+  if is_in_balance(table_as_printed(wholes)) { wholes } else { none }
 }
 
 // Each cell is the whole number at or just below its payment, or the one at or just above.
@@ -37,28 +39,55 @@ spec fn is_rounding_of(cells: [List<F64>], wholes: [List<F64>]) -> Bool {
   }
 }
 
-// Whether every account balances to one part in a billion. It adds the table up afresh, so that a
-// slip in the search can't get past it too.
-fn is_in_balance(wholes: [List<F64>]) -> Bool {
-  for at, row in wholes {
-    (received, gross_received) = net_and_gross(row)
-    (paid, gross_paid) = net_and_gross(wholes.map(other => other[at]))
-    magnified = received.sub(paid).abs().mul_int(1_000_000_000)
-    if magnified.compare(gross_received) > 0 and magnified.compare(gross_paid) > 0 { return false }
+// An account's receipts and payments differ by at most a billionth of the larger, with signs
+// ignored.
+spec fn balances(numbers: [List<Integer>], account: Int) -> Bool {
+  if not 0 <= account < numbers.size { return false }
+
+  receipts = numbers[account]
+  received = receipts.sum(number => number.value())
+  paid = numbers.sum(row => value_at(row, account))
+  gross_received = receipts.sum(number => number.value().abs())
+  gross_paid = numbers.sum(row => value_at(row, account).abs())
+  (received - paid).abs() * 1_000_000_000 <= max(gross_received, gross_paid)
+}
+
+spec fn value_at(row: [Integer], at: Int) -> Int {
+  if 0 <= at < row.size { row[at].value() } else { 0 }
+}
+
+// This adds the table up afresh, so that a slip in the search can't get past it too.
+fn is_in_balance(numbers: [List<Integer>]) -> Bool {
+  claim result == every account in 0..numbers.size { balances(numbers, account) }
+
+  for account in 0..numbers.size {
+    if not is_account_in_balance(numbers, account) { return false }
   }
 
   true
 }
 
-// The total, and the total with signs ignored.
-fn net_and_gross(wholes: [F64]) -> (Integer, Integer) {
-  var net = Integer.from_int(0), gross = Integer.from_int(0)
-  for whole in wholes {
-    amount = as_printed(whole)
-    (net, gross) = (net.add(amount), gross.add(amount.abs()))
+fn is_account_in_balance(numbers: [List<Integer>], account: Size) -> Bool {
+  claim result == balances(numbers, account)
+
+  var received = Integer.from_int(0), gross_received = Integer.from_int(0)
+  for at, number in numbers[account] {
+    invariant received.value() == numbers[account][..at].sum(each => each.value())
+    invariant gross_received.value() == numbers[account][..at].sum(each => each.value().abs())
+
+    (received, gross_received) = (received.add(number), gross_received.add(number.abs()))
   }
 
-  (net, gross)
+  var paid = Integer.from_int(0), gross_paid = Integer.from_int(0)
+  for at, row in numbers {
+    invariant paid.value() == numbers[..at].sum(each => value_at(each, account))
+    invariant gross_paid.value() == numbers[..at].sum(each => value_at(each, account).abs())
+
+    (paid, gross_paid) = (paid.add(row[account]), gross_paid.add(row[account].abs()))
+  }
+
+  magnified = received.sub(paid).abs().mul_int(1_000_000_000)
+  magnified.compare(gross_received) <= 0 or magnified.compare(gross_paid) <= 0
 }
 
 fn round_payment(amount: F64, is_far: Bool) -> F64 {
@@ -82,6 +111,10 @@ fn cost_of_far(amount: F64) -> u32? {
 // zeros, which is what a reader would add up.
 fn as_printed(whole: F64) -> Integer {
   Integer.parse_decimal(whole.without_exponent()) else panic("the amount is whole")
+}
+
+fn table_as_printed(wholes: [List<F64>]) -> List<List<Integer>> {
+  wholes.map(row => row.map(whole => as_printed(whole)))
 }
 
 // What each account receives, less what it pays.

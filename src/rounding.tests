@@ -64,14 +64,16 @@ test "an account may be out by one part in a billion, and no more" {
   expect rounded([[0.0, 3e9], [3e9 - 3.9, 0.0]]) == [[0.0, 3e9], [3e9 - 3.0, 0.0]]
 }
 
+fn passes_check(wholes: List<List<F64>>) -> Bool { is_in_balance(table_as_printed(wholes)) }
+
 test "the last check refuses an account that's out, however small it is beside the rest" {
-  expect is_in_balance([[0.0, 3e9], [3e9 - 3.0, 0.0]])
-  expect not is_in_balance([[0.0, 3e9], [3e9 - each(4.0, -4.0), 0.0]])
+  expect passes_check([[0.0, 3e9], [3e9 - 3.0, 0.0]])
+  expect not passes_check([[0.0, 3e9], [3e9 - each(4.0, -4.0), 0.0]])
 
   var cells = with_giant(split([11.0, 20.0]), 1e19, 0.0)
-  expect is_in_balance(cells)
+  expect passes_check(cells)
   cells[0][3] += each(1.0, -1.0)
-  expect not is_in_balance(cells)
+  expect not passes_check(cells)
 }
 
 test "payments are added up as they're printed" {

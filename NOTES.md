@@ -3,8 +3,8 @@
 ## Open questions
 - Rounding each payment to the nearest whole number leaves most tables out of balance, against rule 4.
   So `--show rounded` rounds a few the other way. Is that what "the nearest by preference" allows?
-- If no rounding within rule 10 kept rule 4, rule 11 would clash with it. Rule 4 then wins, and the run
-  exits with 4. That takes an answer whose accounts are together out by a whole unit before rounding,
+- If an answer can't be rounded within both rule 4 and rule 10, rule 11 gives way: no table is shown,
+  and the run exits with 4. That takes accounts that are together out by a whole unit before rounding,
   and no run is known to do it. Would an unbalanced table be better than none?
 
 ## Rules that must always hold
@@ -71,5 +71,5 @@
   trillionth of those totals is shown as zero.
 - Rules 5, 6 and 8 hold of the answer before it's rounded. A rounded tax needn't be just its rate times
   the rounded purchases.
-- In a rounded table, a payment that's all but whole, such as a fixed one of 99.9999999, is only
-  rounded the far way if the table can't balance otherwise.
+- In a rounded table, a payment within half a millionth of a whole number always goes to that number.
+  So a fixed 100 that's computed as 99.9999999 is never shown as 99.

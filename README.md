@@ -23,6 +23,7 @@ The example is shaped like Fiji, but its numbers are made up. This is part of it
       Unskilled  235,000  235,000   0.00%  -5.20%     -2.33%
 
 `--show csv` prints the report's figures unrounded, and `--show payments` the table after the shock.
+`--show rounded` prints that table [in whole numbers](#the-new-table-in-whole-numbers).
 `--steps N` applies the shock in N steps and not 10. A step that fails is halved. After each step,
 the same share of every change in the scenario has been applied.
 
@@ -114,7 +115,7 @@ report begin with this line:
 
     Warning: this economy is unstable, so prices may move the wrong way. Check export_demand and local_or_imported.
 
-It goes to standard error with `--show csv` or `--show payments`, and if no equilibrium is found.
+It goes to standard error with `--show csv`, `payments` or `rounded`, and if no equilibrium is found.
 `quantities`, and a command that's refused, give no warning.
 
 An economy is **unstable** if, starting from the table and with the default choice of what's fixed, a
@@ -161,6 +162,20 @@ Each quantity is either fixed or solved for, and the model needs an exact number
 
 A household's purchasing power is its income after tax, divided by its own cost of living.
 
+## The new table in whole numbers
+`--show rounded` prints the same table as `--show payments`, with each payment rounded up or down to a
+whole number. Numbers are in plain digits, and one that comes to zero is blank.
+
+The rounded table still balances. Each payment goes to its nearest whole number if every account then
+receives just what it pays. Usually some don't, so a few payments go the other way, as 10.45 might to
+11. They're chosen to keep the table as near as it can be to the unrounded one. If two choices are all
+but equally near, `--steps` can tip which is made.
+
+Payments are only worked out to about 15 digits. With longer ones, the unrounded table may be out by
+more than rounding can mend. Each account then balances to one part in a billion, as in any answer, so
+one whose payments come to less than a billion is still exact. If even that couldn't be done, the run
+would print no table and exit with 4. No run is known to.
+
 ## How far to trust it
 **Proved:**
 - A table is accepted as balanced if, and only if, each account's receipts exactly equal its
@@ -174,6 +189,8 @@ A household's purchasing power is its income after tax, divided by its own cost 
   economy is judged unstable. On the same condition, it's written to standard error for any other
   answer, and for a run that finds no equilibrium. The judging is only tested, and so is printing the
   report once it's made.
+- Each cell of a rounded table is its payment rounded up or rounded down, so it's less than a unit
+  away. Writing out its digits is only tested.
 
 **Checked on every run,** with a proof that the check is made, to these figures, and can't be skipped:
 - Before any shock, the model gives back every payment in the table, to one part in a trillion.
@@ -182,7 +199,8 @@ A household's purchasing power is its income after tax, divided by its own cost 
   a billion of that account's own payments, however small they are.
 - In an answer, each buyer's duty and VAT are the rate charged times what's taxable, and each tax
   account pays what it receives to the government alone, to one part in a billion.
-- The report and the new table are made from the answer that was checked.
+- In a rounded table, every account pays what it receives, to one part in a billion.
+- The report and the new table, rounded or not, are made from the answer that was checked.
 
 Those proofs take as given the model's payments, its reading of which accounts are hired and for how
 much, and the rate that it finds each buyer is charged. They don't say that the other payments follow
@@ -198,6 +216,8 @@ the rules above, or that any answer is found.
 - That a tax account with no payments changes no figure, until a scenario charges that tax.
 - Whether an economy is unstable. That's compared with economies worked out by hand, and with small
   shocks that are run on the generated ones.
+- That every answer has a rounded table, that it balances exactly where it can, and that no balanced
+  rounding is nearer. The last is compared with trying every rounding of small tables.
 - That a scenario's lines become the right targets.
 - That a shock is answered if it shrinks or ends duty, VAT, or the payments of a government or a world
   that neither buys nor sells.
@@ -221,4 +241,4 @@ If the solver calls a quantity undetermined under the default choice, there's no
 
 On four cores, 120 industries that all trade with each other take under a second, and 700 take
 about 45 seconds. Half of that goes on judging stability, which `check` does too. Finding that there's
-no equilibrium can take some 15 times as long.
+no equilibrium can take some 15 times as long. Rounding the larger table adds about a second.

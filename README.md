@@ -179,18 +179,17 @@ would print no table and exit with 4. No run is known to.
 ## How far to trust it
 **Proved:**
 - A table is accepted as balanced if, and only if, each account's receipts exactly equal its
-  payments. Reading the numbers from the file is only tested.
-- The solver is only given a scenario that leaves as many unknowns as the model has equations, less
-  those that follow from the rest. Any other is rejected with the number that it fixes and the number
-  needed. Reading the scenario, listing the equations, that the rest are independent, and the
-  message's wording are only tested.
-- In an answer, each fixed quantity is exactly at the target that the solver was given.
-- The warning is put at the top of a report, or of what `check` has to say, if and only if the
-  economy is judged unstable. On the same condition, it's written to standard error for any other
-  answer, and for a run that finds no equilibrium. The judging is only tested, and so is printing the
-  report once it's made.
+  payments.
+- A scenario is only solved if it fixes as many quantities as the model's list of equations needs. Any
+  other is rejected with the number that it fixes and the number needed. That the equations are
+  independent is only tested.
+- In an answer, each fixed quantity is exactly at its target.
+- The warning begins a report, or what `check` says, if and only if the economy is judged unstable. On
+  the same condition, it goes to standard error with the other choices of `--show`, and when no
+  equilibrium is found. The judging is only tested.
 - Each cell of a rounded table is its payment rounded up or rounded down, so it's less than a unit
-  away. Writing out its digits is only tested.
+  away.
+- The report and the new table, rounded or not, are made from an answer that passed the checks below.
 
 **Checked on every run,** with a proof that the check is made, to these figures, and can't be skipped:
 - Before any shock, the model gives back every payment in the table, to one part in a trillion.
@@ -199,12 +198,14 @@ would print no table and exit with 4. No run is known to.
   a billion of that account's own payments, however small they are.
 - In an answer, each buyer's duty and VAT are the rate charged times what's taxable, and each tax
   account pays what it receives to the government alone, to one part in a billion.
-- In a rounded table, every account pays what it receives, to one part in a billion.
-- The report and the new table, rounded or not, are made from the answer that was checked.
+- In a rounded table, every account pays what it receives, to one part in a billion. The check adds up
+  an exact copy of the table. That the copy has the same numbers as are printed is only tested.
 
-Those proofs take as given the model's payments, its reading of which accounts are hired and for how
-much, and the rate that it finds each buyer is charged. They don't say that the other payments follow
-the rules above, or that any answer is found.
+**What the proofs leave out.** They start once the files have been read, and stop before anything is
+printed. So reading the files is only tested, and so are the digits, the names beside them, the layout
+and the wording of messages. The checks rely on the model to say what each payment is, which accounts
+are hired and for how much, and what rate each buyer is charged. Apart from duty and VAT, they don't
+show that a payment follows the rules in this guide. Nothing proves that an answer will be found.
 
 **Only tested:**
 - The payments' rules, the equations for exports, incomes and consumer prices, and the report's

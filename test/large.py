@@ -2,9 +2,10 @@
 """Runs the built program on a large economy, whose industries differ a millionfold in size.
 
 Every industry buys from every other. It's run without duty and VAT, and then with them, and each
-new table is rounded too. To try another number of industries, pass it.
+new table is rounded too. Last, it's timed with high elasticities. To try another number of
+industries, pass it.
 """
-import csv, math, os, pathlib, random, subprocess, sys
+import csv, math, os, pathlib, random, resource, subprocess, sys
 
 count = int(sys.argv[1]) if len(sys.argv) > 1 else 120
 rng = random.Random(1)
@@ -78,3 +79,25 @@ for name in households:
 
 receipts = receipts_after("set duty_scale to 0\nfix saving(Government)\nfree vat_scale\n")
 assert receipts["Duty"] == 0 and receipts["VAT"] > cells["Government"]["VAT"], "VAT should replace duty"
+
+
+def figures_with(elasticity):
+    """Returns the whole economy's changes as imports get dearer, and the processor time they took."""
+    with open("accounts.csv") as file:
+        header, *rows = csv.reader(file)
+    with open("accounts.csv", "w") as file:
+        csv.writer(file).writerows([header] + [row[:4] + [elasticity, elasticity] for row in rows])
+    pathlib.Path("scenario.txt").write_text("change import_price(*) by 10%\n")
+
+    start = resource.getrusage(resource.RUSAGE_CHILDREN).ru_utime
+    changes = {row[1]: float(row[5] or 0) for row in shown("csv") if row[0] == "Whole economy"}
+    return changes, resource.getrusage(resource.RUSAGE_CHILDREN).ru_utime - start
+
+
+if count == 120:
+    for elasticity, gdp, exports in [(30, -0.7405569998, -71.0320568186), (100, -1.0350418923, -98.8835840608)]:
+        changes, seconds = figures_with(elasticity)
+        assert math.isclose(changes["Real GDP"], gdp) and math.isclose(changes["Exports"], exports), changes
+
+        # The limit is five seconds on four cores. A clock would also count a busy machine's other work.
+        assert seconds < 5 * 4, f"elasticities of {elasticity} took {seconds:.0f} s of processor time"

@@ -1,3 +1,4 @@
+import ./accounts { Choice }
 import ./calibration { calibrate }
 import ./economy { Economy }
 import ./samples
@@ -134,4 +135,23 @@ test "an island that sends money abroad can grow tenfold" {
 
   text = "change jobs(H) by 900%\nchange demand(T) by 900%\nchange inflow(H) by 900%"
   expect has_level(outcome(economy, text), "purchases(H)", 400.0)
+}
+
+// A run's time goes by its steps.
+test "whichever elasticities are high, an ordinary shock takes only a few more steps" {
+  choices: List<List<Choice>> = Choice.all.map(choice => [choice]) + [copy Choice.all]
+  (elasticity, most_steps) = each((100.0, 50), (1000.0, 150))
+  accounts_text =
+    samples.with_elasticity(samples.fiji_accounts.utf8_lossy(), each(choices), elasticity)
+  fitted = calibrate(samples.economy_of(samples.fiji_table.utf8_lossy(), accounts_text))
+  for change in [
+    "import_price(*) by 10%",
+    "demand(*) by -20%",
+    "productivity(Farming) by -10%",
+    "productivity(Hotels) by 10%",
+    "jobs(Skilled) by 10%",
+    "purchases(Government) by 10%",
+  ] {
+    expect solve(scenario.read("change {change}", fitted), 10).steps <= most_steps
+  }
 }

@@ -103,6 +103,22 @@ test "such a coordinate takes only a few steps for each doubling, whether it ris
   expect end.steps <= 5 * 30  // It doubles 30 times.
 }
 
+test "a coordinate that magnifies another's error takes no more steps, however much it does so" {
+  (gain, steps) = (each(1.0, 30.0, 1e3, 1e4), each(1, 10))
+  end = follow(
+    2,
+    steps,
+    (_, _) => true,
+    (share, point) => {
+      error = point[0] - share * share / gain
+      [gap(error), Gap { difference: point[1] - gain * (1.0 + share) * error, size: gain }]
+    },
+  )
+
+  expect end.steps <= steps + 3
+  expect end.point[0].is_near(1.0 / gain, 1e-15) and end.point[1].is_near(0.0, 1e-12)
+}
+
 test "a coordinate's first move has the sign of its slope, however steep or slight that is" {
   (sign, wanted) = each((1.0, Direction.up), (-1.0, Direction.down))
   slope = sign * each(1e-10, 1e-5, 1.0, 1e6)

@@ -1,6 +1,6 @@
 // Economies for the tests of several modules.
 import csv
-import ./accounts
+import ./accounts { Choice }
 import ./economy { Economy }
 import ./table_file
 
@@ -24,6 +24,17 @@ pub fn short_run_accounts() -> Text {
 }
 
 pub fn short_run_fiji() -> Economy { economy_of(fiji_table.utf8_lossy(), short_run_accounts()) }
+
+// These accounts, with each of those columns set to `elasticity` in every row.
+pub fn with_elasticity(accounts_text: Str, choices: [Choice], elasticity: F64) -> Text {
+  var rows = csv.rows(accounts_text, ',')
+  for choice in choices {
+    column = rows[0].find(choice.name) else panic("the accounts have that column")
+    for edit row in rows[1..] { row[column] = "{elasticity}" }
+  }
+
+  rows.map(row => row.join(",")).join("\n")
+}
 
 // A small island with duty and VAT.
 pub const taxed_table = """

@@ -148,22 +148,26 @@ fn polish(point: [F64], slopes: Factors, gaps_at: pure fn([F64]) -> List<Gap>) -
 // A point, and its largest gap.
 type Corrected { point: List<F64>, gap: F64 }
 
-// Newton's method with fixed slopes, which returns the best point that it saw. Each move has to be
-// under half the one before. That ends the loop, and only happens where the slopes still hold.
+// Newton's method with fixed slopes, which returns the best point that it saw. The moves have to
+// keep halving. That ends the loop, and only happens where the slopes still hold.
+//
+// They're judged two at a time. With a high elasticity, the move that mends a price throws an
+// amount off, and the next has to be about as long to bring it back.
 fn correct(
   guess: [F64],
   goal: F64,
   slopes: Factors,
   gaps_at: pure fn([F64]) -> List<Gap>,
 ) -> Corrected {
-  var point = copy guess, gaps = gaps_at(guess), limit = longest_move
+  var point = copy guess, gaps = gaps_at(guess)
+  var limit = longest_move, next_limit = longest_move
   var best = Corrected { point, gap: largest(gaps) }
   while best.gap > goal and largest(gaps).is_finite() {
     move = slopes.solve(gaps.map(gap => -gap.relative()))
     length = length_of(move, guess)
     if not (length < limit) { break }
 
-    limit = length / 2.0
+    (limit, next_limit) = (next_limit, length / 4.0)
     for at, change in move { point[at] += change }
     gaps = gaps_at(point)
     if largest(gaps) < best.gap { best = Corrected { point, gap: largest(gaps) } }

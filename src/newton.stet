@@ -33,6 +33,11 @@ const longest_move = 0.5
 const nudge = 1e-6
 const slope_noise = 1e-7
 
+// Rough slopes are nudged only one way, which takes half the time but loses half the digits. That's
+// nothing beside how far the slopes change over a long step. Where it matters, steps get short.
+type Slopes = stale | rough | fine
+const long_step = 1e-3
+
 // A step is done once its gaps are this small. The last one goes on until rounding stops it.
 const near_enough = 1e-10
 
@@ -51,7 +56,7 @@ pub fn follow(
   var trend = List.filled(size, 0.0), stride = parts_of_a_step
 
   // Slopes cost far more than a step, so they're kept for as long as they work.
-  var are_slopes_fresh = true
+  var held = Slopes.fine
   var slopes = slopes_at(now.point, point => gaps_at(0.0, point), slope_noise) catch singular {
     fail Failure.undetermined(singular.column)
   }
@@ -69,15 +74,18 @@ pub fn follow(
       if found.gap <= near_enough and is_passable(now, reached) {
         trend = List.filled_by(size, at => (found.point[at] - now.point[at]) / distance)
         now = reached
-        are_slopes_fresh = false
+        held = :stale
         done = next
         stride = min(stride * 2, parts_of_a_step)
-      } else if not are_slopes_fresh {
-        slopes = slopes_at(now.point, point => gaps_at(now.share, point)) catch _ {
+      } else if held == :stale or (held == :rough and distance < long_step) {
+        held = if distance < long_step { :fine } else { :rough }
+        slopes = slopes_at(
+          now.point,
+          point => gaps_at(now.share, point),
+          is_rough: held == :rough,
+        ) catch _ {
           fail Failure.stuck(now)
         }
-
-        are_slopes_fresh = true
       } else {
         stride = (next - done) / 2
         if stride == 0 or distance / 2.0 < shortest_step * now.share { fail Failure.stuck(now) }
@@ -197,22 +205,26 @@ fn largest(gaps: [Gap]) -> F64 {
   found
 }
 
-// The factored Jacobian of the relative gaps, by central differences. A slope no larger than
-// `noise` counts as zero.
-fn slopes_at(point: [F64], gaps_at: pure fn([F64]) -> List<Gap>, noise: F64 = 0.0) -> Factors {
+// The factored Jacobian of the relative gaps, by central differences unless it `is_rough`. A slope
+// no larger than `noise` counts as zero.
+fn slopes_at(
+  point: [F64],
+  gaps_at: pure fn([F64]) -> List<Gap>,
+  noise: F64 = 0.0,
+  is_rough: Bool = false,
+) -> Factors {
+  gaps = gaps_at(point)
   var columns = List.filled(point.size, List<F64>())
   columns.parallel_chunks(1, (at, edit column) => {
     var nudged = copy point
     nudged[at] = point[at] + nudge
     above = gaps_at(nudged)
     nudged[at] = point[at] - nudge
-    below = gaps_at(nudged)
-    column[0] = List.filled_by(above.size, row => {
-      (above[row].difference - below[row].difference) / (2.0 * nudge)
-    })
+    (below, span) = if is_rough { (copy gaps, nudge) } else { (gaps_at(nudged), 2.0 * nudge) }
+    column[0] =
+      List.filled_by(above.size, row => (above[row].difference - below[row].difference) / span)
   })
 
-  gaps = gaps_at(point)
   rows = List.filled_by(gaps.size, row => columns.map(column => column[row] / gaps[row].size))
   linear.factor(rows, point.size, noise)
 }

@@ -119,6 +119,20 @@ test "a coordinate that magnifies another's error takes no more steps, however m
   expect end.point[0].is_near(1.0 / gain, 1e-15) and end.point[1].is_near(0.0, 1e-12)
 }
 
+test "it follows equations that are too nearly the same for rough slopes to tell apart" {
+  end = follow(
+    2,
+    each(1, 10),
+    (_, _) => true,
+    (share, point) => {
+      apart = point[0] - point[1]
+      [gap((9.0 * apart).expm1() / 9.0), gap(apart + 1e-6 * (point[0].expm1() - 20.0 * share))]
+    },
+  )
+
+  expect end.point[0].is_near((21.0).ln(), 1e-8) and end.steps < 100
+}
+
 test "a coordinate's first move has the sign of its slope, however steep or slight that is" {
   (sign, wanted) = each((1.0, Direction.up), (-1.0, Direction.down))
   slope = sign * each(1e-10, 1e-5, 1.0, 1e6)

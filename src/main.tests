@@ -847,3 +847,58 @@ test "the help names the rounded table" with scenarios {
     expect run_command(each("--help", "run --help")).stdout.contains("rounded")
   })
 }
+
+fn with_second_example(scene: fn()) {
+  with_tool(() => {
+    write_file("table.csv", samples.taxed_fiji_table)
+    write_file("accounts.csv", samples.taxed_fiji_accounts)
+    scene()
+  })
+}
+
+// On the way, VAT is a subsidy. At -50% that takes investment to zero.
+test "a shock whose equilibrium ends partway has no answer, even in one step" with scenarios {
+  with_second_example(() => {
+    for steps in [1, 2, 3, 10, 100] {
+      command = "run table.csv accounts.csv s --steps {steps}"
+      write_file("s", "set vat_rate(*) to -50%\nset vat_scale to 0\n")
+      stuck = run_command(command)
+      expect stuck.exit_code == 4 and stuck.stdout == ""
+      expect stuck.stderr.contains("no equilibrium was found beyond 34% of the shock")
+
+      write_file("s", "set vat_rate(*) to -40%\nset vat_scale to 0\n")
+      expect run_command(command).exit_code == 0
+    }
+  })
+}
+
+test "one whose subsidy on the way can be paid for is answered in one step" with scenarios {
+  with_tool(() => {
+    write_file(
+      "table.csv",
+      """
+        ,Farms,Work,Homes,Gov,Savings,VAT
+        Farms,,,700,100,200,
+        Work,1000,,,,,
+        Homes,,1000,,,,
+        Gov,,,80,,,70
+        Savings,,,150,50,,
+        VAT,,,70,,,
+        """,
+    )
+    write_file(
+      "accounts.csv",
+      "account,kind\nFarms,industry\nWork,labour\nHomes,household\nGov,government\nSavings,savings\nVAT,vat\n",
+    )
+    shock = "set vat_rate(Homes) to -20%\nset vat_scale to 0\nset tax_rate(Homes) to 20%\n"
+    expect run_rounded(shock, " --steps 1") == printed("""
+      ,Farms,Work,Homes,Gov,Savings,VAT
+      Farms,,,737,110,253,
+      Work,1100,,,,,
+      Homes,,1100,,,,
+      Gov,,,220,,,
+      Savings,,,143,110,,
+      VAT,,,,,,
+      """)
+  })
+}

@@ -6,6 +6,8 @@ import ./table_file
 
 pub const fiji_table: [u8] = embed "../example/table.csv"
 pub const fiji_accounts: [u8] = embed "../example/accounts.csv"
+pub const taxed_fiji_table: [u8] = embed "../example/taxed-table.csv"
+pub const taxed_fiji_accounts: [u8] = embed "../example/taxed-accounts.csv"
 
 pub fn economy_of(table_text: Str, accounts_text: Str) -> Economy {
   payments = table_file.read(table_text)

@@ -1,5 +1,6 @@
 // Large shocks, and unusual choices of what's fixed. There may then be no equilibrium, or several.
 // The answer is the one that the economy reaches as the shock grows, if it reaches any.
+import random
 import ./calibration { calibrate }
 import ./economy { Economy }
 import ./equilibrium { NoAnswer }
@@ -87,6 +88,47 @@ test "a shock that's a little smaller than the share it got to has an answer, an
   :stuck(share) = ending_of(whole, 2) else return
   expect ending_of(part_of(whole, share * 0.99), 2) is :answer(_)
   expect ending_of(part_of(whole, min(share + 0.01, 1.0)), 2) is :stuck(_)
+}
+
+// The rate charged goes out and comes back. A large change beside it crowds that into a few steps.
+fn there_and_back(seed: u32) -> Text {
+  var rng = random.new(u64(seed) + (4 << 32))
+  tax = made_up.pick(edit rng, ["duty", "vat"])
+  beside = made_up.pick(edit rng, [1.0, 1.0, 1e-6, 1e3, 1e9])
+  """
+    set {tax}_rate(*) to {rng.between(-300, 600)}%
+    set {tax}_scale to {made_up.pick(edit rng, [0.0, 0.05, -0.1])}
+    set exchange_rate to {beside}
+    """
+}
+
+test "a shock is only answered if each part of it is, though its effect goes out and comes back" (
+  seed: u32,
+) {
+  economy = made_up.sketch(seed).taxed(seed).economy()
+  text = there_and_back(seed)
+  whole = scenario.read(text, calibrate(economy)) catch _ { return }  // It may lack the tax.
+  if only_ending(economy, text) is not :answer(_) { return }
+  for share in [0.25, 0.5, 0.75] { expect ending_of(part_of(whole, share), 1) is :answer(_) }
+}
+
+// Investment only just reaches zero at about -40.6%.
+test "no step jumps a short stretch with no equilibrium, however the shock is paced" {
+  economy = samples.economy_of(
+    samples.taxed_fiji_table.utf8_lossy(),
+    samples.taxed_fiji_accounts.utf8_lossy(),
+  )
+
+  beside = each(
+    "",
+    "set exchange_rate to 1000",
+    "set exchange_rate to 1e12",
+    "set import_price(Tourism) to 1e-9",
+  )
+  expect only_ending(economy, "{beside}\nset vat_scale to 0\nset vat_rate(*) to -40.5%")
+    is :answer(_)
+  expect only_ending(economy, "{beside}\nset vat_scale to 0\nset vat_rate(*) to -40.7%")
+    is :stuck(_)
 }
 
 test "an economy can grow or shrink by any factor, and every payment follows" (seed: u32) {

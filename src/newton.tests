@@ -70,6 +70,27 @@ test "it stops where the solution ceases to exist" {
   expect false
 }
 
+test "it stops at a stretch with no solution, wherever that is and however short" {
+  (middle, reach) = (each(0.2, 0.45, 0.5, 0.77), each(0.15, 0.01, 0.001))
+  (steps, is_fold) = (each(1, 2, 3, 10), each(false, true))
+  _ = follow(
+    1,
+    steps,
+    (_, _) => true,
+    (share, point) => {
+      // This is 1 at the start, and below zero within reach of the middle.
+      room = ((share - middle).powi(2) - reach.powi(2)) / (middle.powi(2) - reach.powi(2))
+      level = if is_fold { (point[0] + 1.0).powi(2) } else { point[0].exp() }
+      [gap(level - room)]
+    },
+  ) catch e {
+    expect e is :stuck(last) and last.share.is_near(middle - reach, 1e-4)
+    return
+  }
+
+  expect false
+}
+
 test "a gap that isn't a number is never taken for a solution" {
   expect follow(
     1,

@@ -86,7 +86,7 @@ fn follow(experiment: Experiment, passing: [PassThrough], spacing: Pace, steps: 
   unknowns = unknowns_of(experiment)
   newton.follow(
     unknowns.size,
-    steps,
+    max(steps, spacing.fewest_steps()),
     (from, to) => keeps_rates_in_range(experiment, spacing, from, to),
     (progress, point) => {
       levels = levels_at(experiment, spacing.portion_at(progress), point)

@@ -7,6 +7,9 @@
 // The equations may have other solutions. To stay on the one that it started from, however long the
 // steps, it only takes slopes at points that it has reached, and only takes a step that those
 // slopes can correct. Slopes that were taken at a guess could lead to any solution that's near it.
+//
+// The solution may also end partway through a step, and be back by the step's end. So the same
+// slopes have to find it in the middle too.
 import ./linear { Factors }
 
 // How far apart an equation's two sides are, and the size of its terms.
@@ -44,8 +47,8 @@ const near_enough = 1e-10
 // A gap this small may be only rounding, which new slopes wouldn't mend.
 const rounding = 1e-13
 
-// `is_passable(from, to)` is false if a step between two solutions would jump a stretch that has
-// none.
+// `is_passable(from, to)` is false if a step between two solutions would jump a stretch that's
+// ruled out, though the gaps may not show it.
 pub fn follow(
   size: Size,
   steps: Steps,
@@ -71,7 +74,10 @@ pub fn follow(
       found = correct(guess, near_enough, slopes, point => gaps_at(share, point))
       reached = Progress { share, point: found.point, steps: now.steps + 1 }
 
-      if found.gap <= near_enough and is_passable(now, reached) {
+      is_taken = found.gap <= near_enough
+        and is_solved_midway(now, reached, slopes, gaps_at)
+        and is_passable(now, reached)
+      if is_taken {
         trend = List.filled_by(size, at => (found.point[at] - now.point[at]) / distance)
         now = reached
         held = :stale
@@ -94,6 +100,20 @@ pub fn follow(
   }
 
   Progress { ..now, point: polish(now.point, slopes, point => gaps_at(1.0, point)) }
+}
+
+// Slopes only correct a point at which they're out by less than half. As a solution nears its end,
+// some slope shrinks to nothing. If that followed a parabola, it couldn't do so within a step whose
+// start, middle and end all pass.
+fn is_solved_midway(
+  from: Progress,
+  to: Progress,
+  slopes: Factors,
+  gaps_at: pure fn(F64, [F64]) -> List<Gap>,
+) -> Bool {
+  share = (from.share + to.share) / 2.0
+  guess = List.filled_by(from.point.size, at => (from.point[at] + to.point[at]) / 2.0)
+  correct(guess, near_enough, slopes, point => gaps_at(share, point)).gap <= near_enough
 }
 
 // It's `still` if it moves by no more than rounding.

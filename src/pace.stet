@@ -35,6 +35,12 @@ pub fn Pace.portion_at(self, progress: F64) -> Portion {
   Portion { applied: applied / (applied + left), left: left / (applied + left) }
 }
 
+// With fewer, nearly all of a step's share could come in one half of it. The solver looks at the
+// middle of each step for what the ends hide, and would then learn nothing there.
+pub fn Pace.fewest_steps(self) -> Int {
+  (@rise + @fall).ceil().to_int() else panic("a float's logarithm is small")
+}
+
 // The level of a quantity that the whole shock takes from `base` to `target`.
 pub fn Portion.level(self, base: F64, target: F64) -> F64 {
   claim if @left == 0.0 { identical(result, target) }

@@ -16,3 +16,14 @@ test "changes that go together have the same share applied" {
   expect (portion.level(1.0, 100.0) / portion.level(1.0, 0.01)).is_near(100.0, 1e-10)
   expect portion.level(-3.0, 5.0).is_near(-3.0 + 8.0 * portion.applied, 1e-14)
 }
+
+test "in its fewest steps, the middle of each has about half of that step's share applied" {
+  var pace = Pace.new()
+  pace.allow_for(1.0, each(1.5, 20.0, 1e12))
+  pace.allow_for(1.0, each(1.0, 0.1, 1e-3))
+  steps = pace.fewest_steps()
+  for step in 0..steps {
+    applied = [0.0, 0.5, 1.0].map(part => pace.portion_at((F64(step) + part) / F64(steps)).applied)
+    expect ((applied[1] - applied[0]) / (applied[2] - applied[0])).is_near(0.5, 0.125)
+  }
+}

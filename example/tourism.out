@@ -1,5 +1,6 @@
 The model reproduces the table. Every market clears after the shock, which took 10 steps.
 Amounts are at the table's prices, except income after tax and the trade balance.
+Income after tax is in local money, and the trade balance is in foreign money.
 
 Scenario                   before    after   change
   demand(Tourism), moved  3,000.0  2,400.0  -20.00%

@@ -207,8 +207,8 @@ fn Sketch.send_round(edit self, circle: Str, stops: [Int], amount: Int) {
   }
 }
 
-// Reads it from text, as the program does, in a unit of money that's `scale` times smaller.
-pub fn Sketch.economy(self, scale: Int = 1) -> Economy {
+// The text of its table, in a unit of money that's `scale` times smaller, and of its accounts.
+pub fn Sketch.files(self, scale: Int = 1) -> (Text, Text) {
   var table_text = ",{@members.map(member => member.name).join(",")}\n"
   var accounts_text = "account,kind,workers,{Choice.all.map(choice => choice.name).join(",")}\n"
   for at, member in @members {
@@ -218,6 +218,12 @@ pub fn Sketch.economy(self, scale: Int = 1) -> Economy {
     accounts_text.add("{member.name},{member.kind.name},{workers},{elasticities.join(",")}\n")
   }
 
+  (table_text, accounts_text)
+}
+
+// Reads it from text, as the program does.
+pub fn Sketch.economy(self, scale: Int = 1) -> Economy {
+  (table_text, accounts_text) = @files(scale)
   samples.economy_of(table_text, accounts_text)
 }
 

@@ -1,6 +1,7 @@
 // These tests run the real main on a simulated machine.
 import csv
 import server/scenarios { CommandResult, run_command, write_file }
+import ./made_up
 import ./samples
 
 const tourism: [u8] = embed "../example/tourism.txt"
@@ -1089,5 +1090,29 @@ test "the report on dearer imports, where they're close substitutes" with scenar
       """
     expect run_command("run table.csv accounts.csv s --steps 200")
       == CommandResult { stdout: wanted }
+  })
+}
+
+test "of any economy, a report names its money just if it has a trade balance, and CSV never does"
+    with scenarios {
+  with_tool(() => {
+    var seen = Set<Bool>()
+    for seed in 0..30 {
+      (table_text, accounts_text) = made_up.sketch(u32(seed)).files()
+      write_file("table.csv", table_text)
+      write_file("accounts.csv", accounts_text)
+      text = run_text("").stdout
+      has_balance = text.contains("\n  Trade balance ")
+      seen.add(has_balance)
+
+      lines = text.lines()
+      amounts =
+        lines.find_where(line => line.starts_with("Amounts are")) else panic("it's a report")
+      money = "Income after tax is in local money, and the trade balance is in foreign money."
+      expect lines[amounts + 1] == if has_balance { money } else { "" }
+      expect not run_command("run table.csv accounts.csv s --show csv").stdout.contains("money")
+    }
+
+    expect seen.size == 2
   })
 }

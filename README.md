@@ -22,6 +22,10 @@ The example is shaped like Fiji, but its numbers are made up. This is part of it
     Jobs          before    after  change    wage  real wage
       Unskilled  235,000  235,000   0.00%  -5.20%     -2.33%
 
+Amounts are at the table's prices, with two exceptions. Income after tax is in local money, and the
+trade balance is in foreign money, as any report that has a trade balance says. The new table is all in
+local money. So after a devaluation, the report's deficit can shrink while the new table's grows.
+
 `--show csv` prints the report's figures unrounded, and `--show payments` the table after the shock.
 `--show rounded` prints that table [in whole numbers](#the-new-table-in-whole-numbers).
 `--steps N` applies the shock in N steps and not 10. A step that fails is halved. After each step,

@@ -142,7 +142,7 @@ fn run_scenario(fitted: Calibrated, file: cli.File, options: RunOptions) -> Text
   match options.show {
     :report => with_warning(
       fitted,
-      results.introduction(solution.steps)
+      results.introduction(fitted.model.economy, solution.steps)
         + report.as_text(results.sections(experiment, solution.levels)),
     )
     :csv => report.as_csv(results.sections(experiment, solution.levels))

@@ -1101,7 +1101,9 @@ test "of any economy, a report names its money just if it has a trade balance, a
       (table_text, accounts_text) = made_up.sketch(u32(seed)).files()
       write_file("table.csv", table_text)
       write_file("accounts.csv", accounts_text)
-      text = run_text("").stdout
+      result = run_text("")
+      if result.stderr.contains("don't determine") { continue }  // So it has no report.
+      text = result.stdout
       has_balance = text.contains("\n  Trade balance ")
       seen.add(has_balance)
 

@@ -16,7 +16,7 @@ fn figures(made: Sketch, text: Str) -> Text {
   solution = equilibrium.solve(experiment, 3) catch NoAnswer(reason) { return reason.describe() }
   var sections = results.sections(experiment, solution.levels)
   sections[0].rows.retain(row => not row.name.ends_with("_scale, moved"))
-  results.introduction(solution.steps)
+  results.introduction(experiment.fitted.model.economy, solution.steps)
     + report.as_csv(sections.filter(section => section.title != "Revenue"))
 }
 

@@ -1,6 +1,6 @@
 // Chooses the figures that a report shows.
 import unicode
-import ./economy { Actor }
+import ./economy { Actor, Economy }
 import ./experiment { Experiment }
 import ./model { Model }
 import ./quantities { Measure, Quantity }
@@ -9,13 +9,17 @@ import ./volumes { Volumes }
 
 type Comparison { model: read Model, before: Volumes, after: Volumes }
 
-pub fn introduction(steps: Int) -> Text {
-  """
+pub fn introduction(economy: Economy, steps: Int) -> Text {
+  var text = """
     The model reproduces the table. Every market clears after the shock, which took {steps.with_noun("step", "steps")}.
     Amounts are at the table's prices, except income after tax and the trade balance.
 
-
     """
+  if economy.find_kind(:world) is not none {
+    text.add("Income after tax is in local money, and the trade balance is in foreign money.\n")
+  }
+
+  "{text}\n"
 }
 
 // A section with nothing in it is left out.

@@ -1118,3 +1118,20 @@ test "of any economy, a report names its money just if it has a trade balance, a
     expect seen.size == 2
   })
 }
+
+// The ticket's words are written out here, apart from the program's.
+const elasticity_line = "  An elasticity above 1,000 may be the cause. Try 1,000 or less.\n"
+
+test "with world prices taken as given, a run with no answer points to the elasticity"
+    with scenarios {
+  with_tool(() => {
+    usual = samples.fiji_accounts.utf8_lossy()
+    write_file("accounts.csv", samples.with_elasticity(usual, [:export_demand], 10000.0))
+    stuck = run_text("change productivity(Farming) by -10%")
+    expect stuck.exit_code == 4 and stuck.stdout == ""
+    expect stuck.stderr.ends_with(".\n{elasticity_line}")
+
+    write_file("accounts.csv", samples.with_elasticity(usual, [:export_demand], 1000.0))
+    expect run_text("change productivity(Farming) by -10%").exit_code == 0
+  })
+}

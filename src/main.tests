@@ -1,6 +1,7 @@
 // These tests run the real main on a simulated machine.
 import csv
 import server/scenarios { CommandResult, run_command, write_file }
+import ./accounts { Choice }
 import ./made_up
 import ./samples
 
@@ -1133,5 +1134,34 @@ test "with world prices taken as given, a run with no answer points to the elast
 
     write_file("accounts.csv", samples.with_elasticity(usual, [:export_demand], 1000.0))
     expect run_text("change productivity(Farming) by -10%").exit_code == 0
+  })
+}
+
+// The world's own elasticities are never used, but they're in the file.
+test "just when there's no equilibrium, any elasticity above 1,000 is pointed to" with scenarios {
+  (account, choice) = (each("Hotels", "World"), each(Choice.all))
+  with_second_example(() => {
+    for (elasticity, ending) in [
+      ("1000", ""),
+      ("1000.5", elasticity_line),
+      ("1001", elasticity_line),
+    ] {
+      var rows = csv.rows(samples.taxed_fiji_accounts.utf8_lossy(), ',')
+      column = rows[0].find(choice.name) else panic("the example has every column")
+      for edit row in rows {
+        if row[0] == account { row[column] = elasticity }
+      }
+
+      write_file("accounts.csv", rows.map(row => row.join(",")).join("\n"))
+
+      stuck = run_text("set vat_rate(*) to -50%\nset vat_scale to 0\n")
+      expect stuck.exit_code == 4 and stuck.stdout == ""
+      expect stuck.stderr.cut_text("had moved the most") is (_, some(rest))
+        and rest.cut('\n').1 == ending
+
+      expect run_text("").stderr == ""
+      open = run_text("fix output(Tourism)\nfix exports(Tourism)\nfree jobs(*)")
+      expect open.exit_code == 1 and not open.stderr.contains("1,000")
+    }
   })
 }

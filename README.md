@@ -33,7 +33,8 @@ the same share of every change in the scenario has been applied.
 
 The exit code is 1 if a file is refused, 2 for a wrong command or a file that can't be read, 3 if
 output was lost, and 4 if no equilibrium was found. In that case it says how far it got: "beyond
-16% of the shock", for a rise of 500%, means that it found one up to a rise of 80%.
+16% of the shock", for a rise of 500%, means that it found one up to a rise of 80%. If any
+elasticity in the accounts is above 1,000, it adds that this may be the cause.
 
 ## The table
 This is a CSV file whose first row and first column name the same accounts. Each cell is a whole
@@ -234,7 +235,7 @@ show that a payment follows the rules in this guide. Nothing proves that an answ
   for others or warn of them.
 
 **Limits.** The solver may find no answer though there is one, or call a quantity undetermined, if:
-- an elasticity is above about 100,000
+- an elasticity is above 1,000
 - the shock leaves an amount ten million times larger or smaller than the payments around it
 - the main parts of the economy are linked only by payments a million times smaller than they are
 - a rate charged is within a ten-millionth of -100%

@@ -1,6 +1,7 @@
 // Finds the prices and quantities that clear every market after an experiment's shock.
 import ./calibration { is_equilibrium }
 import ./clearing { balances, breaks_even, is_collected, is_fully_hired, sells_its_output }
+import ./economy { Economy }
 import ./experiment { Experiment }
 import ./newton { Progress, Steps }
 import ./pace { Pace, Portion }
@@ -193,7 +194,7 @@ fn level_after(quantity: Quantity, start: F64, move: F64) -> F64 {
 }
 
 // A share that's just short of the whole can round to 1, but is still shown as 99%.
-pub fn NoAnswer.describe(self) -> Text {
+pub fn NoAnswer.describe(self, economy: Economy) -> Text {
   match self {
     :undetermined(name) => """
       the scenario fixes the right number of quantities, but they don't determine {name}
@@ -201,7 +202,16 @@ pub fn NoAnswer.describe(self) -> Text {
       """
     :stuck(share, farthest, level) => """
       no equilibrium was found beyond {min((share * 100.0).floor(), 99.0)}% of the shock
-        By then {farthest.name} had moved the most, from {farthest.base.to_fixed(3).with_commas()} to {level.to_fixed(3).with_commas()}.
+        By then {farthest.name} had moved the most, from {farthest.base.to_fixed(3).with_commas()} to {level.to_fixed(3).with_commas()}.{elasticity_hint(economy)}
       """
+  }
+}
+
+// With a higher one, a modest change in a price can leave an amount too small for a float.
+fn elasticity_hint(economy: Economy) -> Str {
+  if economy.actors.any(actor => actor.account.elasticities.any((_, value) => value > 1000.0)) {
+    "\n  An elasticity above 1,000 may be the cause. Try 1,000 or less."
+  } else {
+    ""
   }
 }

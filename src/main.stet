@@ -135,7 +135,7 @@ fn run_scenario(fitted: Calibrated, file: cli.File, options: RunOptions) -> Text
     }
 
     if exit == :no_answer { warn_on_stderr(fitted) }
-    fail Failure { exit, message: "{file}: {reason.describe()}" }
+    fail Failure { exit, message: "{file}: {reason.describe(fitted.model.economy)}" }
   }
 
   if options.show != :report { warn_on_stderr(fitted) }

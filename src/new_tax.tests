@@ -13,7 +13,10 @@ import ./stability { is_unstable }
 // Every figure but the revenue and the scales, to its last digit, or else why there are none.
 fn figures(made: Sketch, text: Str) -> Text {
   experiment = scenario.read(text, calibrate(made.economy()))
-  solution = equilibrium.solve(experiment, 3) catch NoAnswer(reason) { return reason.describe() }
+  solution = equilibrium.solve(experiment, 3) catch NoAnswer(reason) {
+    return reason.describe(experiment.fitted.model.economy)
+  }
+
   var sections = results.sections(experiment, solution.levels)
   sections[0].rows.retain(row => not row.name.ends_with("_scale, moved"))
   results.introduction(experiment.fitted.model.economy, solution.steps)

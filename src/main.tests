@@ -1165,3 +1165,81 @@ test "just when there's no equilibrium, any elasticity above 1,000 is pointed to
     }
   })
 }
+
+test "the example's rounded table is read back, though a name in it is marked" with scenarios {
+  with_tool(() => {
+    rename = "+65 households"
+    write_file("table.csv", samples.fiji_table.utf8_lossy().replace("Urban poor", rename))
+    write_file("accounts.csv", samples.fiji_accounts.utf8_lossy().replace("Urban poor", rename))
+    new_table = run_rounded("change demand(Tourism) by -20%").stdout
+    expect new_table.count("'+65 households") == 2
+
+    write_file("table.csv", new_table)
+    expect run_command("check table.csv accounts.csv").stdout.starts_with("All 17 accounts balance")
+    expect run_command("quantities table.csv accounts.csv").stdout
+      .contains("income(+65 households)")
+    expect run_rounded("fix tax_rate(+65 households)") == CommandResult { stdout: new_table }
+  })
+}
+
+test "a table with marked names is checked and reported on without the marks" with scenarios {
+  with_tool(() => {
+    write_file(
+      "table.csv",
+      """
+        ,Farms,Shops,Work,"'+65 households","'-65 households"
+        Farms,,100,,130,270
+        Shops,,,,170,430
+        Work,500,500,,,
+        "'+65 households",,,200,,100
+        "'-65 households",,,800,,
+        """,
+    )
+    write_file(
+      "accounts.csv",
+      """
+        account,kind,between_goods
+        Farms,industry,
+        Shops,industry,
+        Work,labour,
+        +65 households,household,0.5
+        -65 households,household,0.8
+        """,
+    )
+    expect run_command("check table.csv accounts.csv") == printed("""
+      All 5 accounts balance, and the model reproduces the table.
+      It has 15 quantities, of which a scenario has to fix 4.
+      """)
+
+    wanted = """
+      The model reproduces the table. Every market clears after the shock, which took 10 steps.
+      Amounts are at the table's prices, except income after tax and the trade balance.
+
+      Scenario                      before  after   change
+        productivity(Farms), moved   1.000  0.850  -15.00%
+
+      Whole economy             before    after  change
+        Real GDP               1,000.0    921.7  -7.83%
+        Household consumption  1,000.0    921.7  -7.83%
+        Consumer prices          1.000    1.000   0.00%
+        Jobs                   1,000.0  1,000.0   0.00%
+
+      Output   before  after   change   price
+        Farms   500.0  443.6  -11.28%  +8.27%
+        Shops   600.0  573.7   -4.38%  -5.26%
+
+      Jobs     before    after  change    wage  real wage
+        Work  1,000.0  1,000.0   0.00%  -7.97%     -7.97%
+
+      Jobs by employer  before  after  change
+        Farms            500.0  521.9  +4.38%
+        Shops            500.0  478.1  -4.38%
+
+      Purchasing power  before  after  change  income after tax  cost of living
+        +65 households   300.0  274.7  -8.42%            -7.97%          +0.49%
+        -65 households   800.0  737.8  -7.77%            -7.97%          -0.21%
+
+      """
+    expect run_text("change productivity(Farms) by -15%\n") == CommandResult { stdout: wanted }
+  })
+}

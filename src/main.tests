@@ -1,5 +1,6 @@
 // These tests run the real main on a simulated machine.
 import csv
+import random
 import server/scenarios { CommandResult, run_command, write_file }
 import ./accounts { Choice }
 import ./made_up
@@ -1241,5 +1242,81 @@ test "a table with marked names is checked and reported on without the marks" wi
 
       """
     expect run_text("change productivity(Farms) by -15%\n") == CommandResult { stdout: wanted }
+  })
+}
+
+// What a spreadsheet would run or convert, what marks it, and what might pass for a separator.
+const name_pieces: List<Text> = [
+  "+",
+  "-",
+  "=",
+  "@",
+  "'",
+  "'",
+  "\"",
+  ",",
+  ";",
+  "|",
+  " ",
+  "a",
+  "1",
+  "007",
+  "true",
+  "sep=",
+  "\u{ff1d}",
+]
+
+// Each name is new, or an earlier one with a mark of its own. They may all have the same ending.
+fn odd_names(seed: u32, count: Int) -> List<Text> {
+  var rng = random.new(seed), names = List<Text>()
+  ending = made_up.pick(edit rng, ["", "", ";a;1", "|a|1", "1"])
+  while names.size < count {
+    name = if rng.chance(0.3) and rng.choice(names) is some(earlier) {
+      "'{earlier}"
+    } else {
+      List.filled_by(rng.between(1, 4), _ => made_up.pick(edit rng, name_pieces)).join("") + ending
+    }
+
+    if name == name.trim() { names.push_unique(name) }
+  }
+
+  names
+}
+
+// Every cell is in quotes, so that no name can be taken for anything else.
+fn quoted_lines(rows: [List<Text>]) -> Text {
+  rows.map(row => row.map(cell => "\"{cell.replace("\"", "\"\"")}\"").join("\t")).join("\n")
+}
+
+test "whatever the accounts are called, a new table is read as the one that it was printed from" (
+  seed: u32,
+) with scenarios {
+  [a, b, work, homes] = odd_names(seed, 4) else panic("there are four")
+  with_tool(() => {
+    write_file("table.csv", quoted_lines([
+      ["", a, b, work, homes],
+      [a, "", "", "", "10"],
+      [b, "", "", "", "20"],
+      [work, "10", "20", "", ""],
+      [homes, "", "", "30", ""],
+    ]))
+    write_file("accounts.csv", quoted_lines([
+      ["account", "kind", "between_goods"],
+      [homes, "household", "2"],
+      [work, "labour", ""],
+      [b, "industry", ""],
+      [a, "industry", ""],
+    ]))
+    write_file("s", "change productivity({a}) by 0%")
+
+    commands = ["check table.csv accounts.csv", "quantities table.csv accounts.csv"].map(
+      each => copy each
+    ) + Show.all.map(show => "run table.csv accounts.csv s --show {show.name}")
+    original = commands.map(command => run_command(command))
+    expect original.all(result => result.exit_code == 0)
+    expect original[1].stdout.contains("price({a})") and original[1].stdout.contains("wage({work})")
+
+    write_file("table.csv", run_command("run table.csv accounts.csv s --show rounded").stdout)
+    expect commands.map(command => run_command(command)) == original
   })
 }

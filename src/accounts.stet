@@ -1,4 +1,5 @@
 // What each account in the table is, and how readily it substitutes when it buys.
+import csv
 import ./refusal { Refusal }
 import ./sheet { Row }
 
@@ -55,10 +56,11 @@ pub fn Account.refusal(self, predicate: Str) -> Refusal {
   Refusal { line: @line, message: "{@name} {predicate}" }
 }
 
-// Returns an Account for each of the table's `names`, in that order.
-pub fn read(text: Str, names: [Text]) -> List<Account> {
+// Returns an Account for each of the table's `headings`, in that order.
+pub fn read(text: Str, headings: [Text]) -> List<Account> {
   file = sheet.read(text)
   check_header(file.header)
+  names = without_marks(headings, file.rows.filter_map(row => cell(file.header, row, "account")))
 
   var found = List<Account>()
   for row in file.rows {
@@ -72,6 +74,19 @@ pub fn read(text: Str, names: [Text]) -> List<Account> {
     copy found.first_where(account => account.name == name)
       else fail Refusal { message: "{name} is in the table, but has no row here" }
   })
+}
+
+// A table that the program printed may have apostrophes in its names, to protect a spreadsheet. But
+// an account's own name may have them too, so only the `listed` names can tell which are marks.
+// Shorter headings choose first: beside +a, '+a is itself, but beside ''+a alone it stands for +a.
+fn without_marks(headings: [Text], listed: [Str]) -> List<Text> {
+  var names = copy headings
+  for at in List.filled_by(names.size, at => at).sorted_by(at => headings[at].size) {
+    plain = csv.unescape_formula(headings[at])
+    if listed.has(plain) and not names.has(plain) { names[at] = plain }
+  }
+
+  names
 }
 
 fn check_header(header: Row) {

@@ -33,7 +33,7 @@ pub fn calibrate(economy: Economy) -> Calibrated {
 fn certify(model: Model) -> Calibrated {
   equations = equations_of(model)
   if first_miss(model) is some(miss) {
-    names = model.economy.payments.names
+    names = model.economy.names()
     fail not_reproduced("it has {names[miss.payer]} pay {names[miss.payee]} {miss.amount}")
   }
 

@@ -148,7 +148,7 @@ fn run_scenario(fitted: Calibrated, file: cli.File, options: RunOptions) -> Text
     :csv => report.as_csv(results.sections(experiment, solution.levels))
     :payments => {
       model = experiment.fitted.model
-      report.payments_as_csv(model.economy.payments.names, model.ledger(solution.levels).cells)
+      report.payments_as_csv(model.economy.names(), model.ledger(solution.levels).cells)
     }
     :rounded => {
       model = experiment.fitted.model
@@ -157,7 +157,7 @@ fn run_scenario(fitted: Calibrated, file: cli.File, options: RunOptions) -> Text
         message: "{file}: the new table can't be rounded so that it balances. Use --show payments",
       }
 
-      report.rounded_as_csv(model.economy.payments.names, wholes)
+      report.rounded_as_csv(model.economy.names(), wholes)
     }
   }
 }

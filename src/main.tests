@@ -1266,15 +1266,16 @@ const name_pieces: List<Text> = [
   "\u{ff1d}",
 ]
 
-// Each name is new, or an earlier one with a mark of its own. They may all have the same ending.
+// Each name is new, or an earlier one with a mark of its own. They may all be codes with parts.
 fn odd_names(seed: u32, count: Int) -> List<Text> {
   var rng = random.new(seed), names = List<Text>()
   ending = made_up.pick(edit rng, ["", "", ";a;1", "|a|1", "1"])
+  pieces = made_up.pick(edit rng, [name_pieces, name_pieces, ["a", "1", "|"], ["a", "1", ";"]])
   while names.size < count {
     name = if rng.chance(0.3) and rng.choice(names) is some(earlier) {
       "'{earlier}"
     } else {
-      List.filled_by(rng.between(1, 4), _ => made_up.pick(edit rng, name_pieces)).join("") + ending
+      List.filled_by(rng.between(1, 4), _ => made_up.pick(edit rng, pieces)).join("") + ending
     }
 
     if name == name.trim() { names.push_unique(name) }

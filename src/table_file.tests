@@ -13,6 +13,15 @@ test "a spreadsheet's marks, semicolons, spaces and empty rows are read" {
   expect read("\u{feff}to/from; A ;B\r\nA;-1; 7\r\n;;\r\nB;7;\r\n").cells == [[-1, 7], [7, 0]]
 }
 
+test "a table laid out as the program prints it has commas, whatever is in its names" {
+  (a, b) = each(("01|Farms|rural", "02|Homes|rural"), ("01;Farms;rural", "02;Homes;rural"))
+  expect read(",{a},{b}\n{a},,7\n{b},7,\n").names == [a, b]
+}
+
+test "a corner that only begins with a comma doesn't decide the separator" {
+  expect read(", F$;A;B\nA;;7\nB;7;\n").names == ["A", "B"]
+}
+
 test "a gap of one is refused, however large the payments" {
   expect refusal_of(",A,B\nA,,9007199254740993\nB,9007199254740992,\n") == """
     t: the table doesn't balance

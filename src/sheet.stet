@@ -26,13 +26,28 @@ pub fn read(text: Str) -> Sheet {
 }
 
 fn read_rows(text: Str) -> List<Row> {
-  var reader = csv.reader(text, csv.guess_separator(text)), rows = List<Row>()
+  var reader = csv.reader(text, separator_of(text)), rows = List<Row>()
   while reader.next() {
     cells: List<Text> = reader.row.map(cell => copy cell.trim())
     if cells.any(cell => not cell.is_empty()) { rows.push(Row { line: reader.line, cells }) }
   }
 
   rows
+}
+
+// A table that the program printed has commas and a blank corner. A guess could be misled by the
+// bars or semicolons in its names.
+fn separator_of(text: Str) -> csv.Separator {
+  if text.starts_with(",") and is_square_with_commas(text) {
+    ','
+  } else {
+    csv.guess_separator(text)
+  }
+}
+
+fn is_square_with_commas(text: Str) -> Bool {
+  rows = csv.rows(text, ',') catch _ { return false }
+  rows.all(row => row.size == rows.size)
 }
 
 pub fn Row.refusal(self, message: Str) -> Refusal { Refusal { line: @line, message } }

@@ -1,11 +1,7 @@
 # Notes
 
 ## Open questions
-- Rounding each payment to the nearest whole number leaves most tables out of balance, against rule 4.
-  So `--show rounded` rounds a few the other way. Is that what "the nearest by preference" allows?
-- If an answer can't be rounded within both rule 4 and rule 10, rule 11 gives way: no table is shown,
-  and the run exits with 4. That takes accounts that are together out by a whole unit before rounding,
-  and no run is known to do it. Would an unbalanced table be better than none?
+None.
 
 ## Rules that must always hold
 1. A table is refused unless each account's whole-number receipts exactly equal its payments.
@@ -23,7 +19,9 @@
    taxable, and all of it reaches the government.
 9. Adding a tax account with no payments changes no figure, until a scenario charges that tax.
 10. No cell of `--show rounded` is a whole unit or more from the payment that `--show payments` gives.
-11. Whenever `--show payments` gives a table, so does `--show rounded`.
+11. Whenever `--show payments` gives a table, so does `--show rounded`, unless it can't be rounded
+    within rules 4 and 10. No table is better than an unbalanced one.
+12. Whatever my accounts are called, a new table's names are read back as the same accounts.
 
 ## Other rules
 - By default wages move and total jobs don't. A scenario can fix a wage and free the jobs instead.
@@ -31,6 +29,8 @@
   back, or in `exports`, whatever the price. A scenario can say either.
 - A CSV file may use commas, semicolons, tabs or bars. Rows may come in any order. Names are trimmed,
   and their case matters. No account may be called `*`.
+- An apostrophe in a table's name is only taken for a mark if the accounts file lists the name without
+  it, and no other column has that name. A mistake in the table itself is told in the table's spelling.
 - Lines end with LF or CR LF. A scenario with another kind of line break is refused.
 - A payment has to fit in 64 bits. An account with no payments at all is refused, unless it's for
   duty or VAT.
@@ -44,6 +44,8 @@
   is taken to earn the same.
 - With no world account, consumer prices are fixed in place of the exchange rate. With no savings
   account, the government's purchases adjust to its budget, or else its largest transfer does.
+- An elasticity above 1,000 is pointed to even if its account never uses it. A scenario that's refused
+  for leaving a quantity undetermined doesn't get that line.
 - A scenario with the right count is still refused if it fixes no price, or if what it fixes leaves
   some quantity undetermined.
 - Prices and amounts stay above zero, and a scenario can't set a `tax_rate` or a `saving_rate` to 100%

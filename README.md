@@ -28,8 +28,9 @@ local money. So after a devaluation, the report's deficit can shrink while the n
 
 `--show csv` prints the report's figures unrounded, and `--show payments` the table after the shock.
 `--show rounded` prints that table [in whole numbers](#the-new-table-in-whole-numbers).
-`--steps N` applies the shock in N steps and not 10. A step that fails is halved. After each step,
-the same share of every change in the scenario has been applied.
+`--steps N` applies the shock in at least N steps and not 10. A step that fails is halved, and a change
+by a large factor takes more. After each step, the same share of every change in the scenario has been
+applied.
 
 The exit code is 1 if a file is refused, 2 for a wrong command or a file that can't be read, 3 if
 output was lost, and 4 if no equilibrium was found. In that case it says how far it got: "beyond
@@ -39,6 +40,11 @@ elasticity in the accounts is above 1,000, it adds that this may be the cause.
 ## The table
 This is a CSV file whose first row and first column name the same accounts. Each cell is a whole
 number that its column pays to its row, and a blank is zero. Leave out totals.
+
+In a table that the program prints, a name that a spreadsheet could take for a formula is marked with
+an apostrophe, so `+65 households` becomes `'+65 households`. That can happen to a name that starts with
+`+`, `-`, `=`, `@` or an apostrophe of its own. Every command reads such a table as having the accounts
+that it was printed from. The accounts file, the scenario and the report use the name without the mark.
 
 ## The accounts
 This is a CSV file with a row for each account, whose `kind` is one of these.
@@ -66,7 +72,7 @@ account has that choice. Factors and goods are used in fixed proportion to each 
 | `between_goods` | How readily it substitutes among local goods |
 | `local_or_imported` | How readily it substitutes between local goods and imports |
 | `export_demand` | The percentage by which its exports fall when its price abroad rises by 1% |
-| `workers` | Optional: the people in a labour account. Without it, jobs are measured by the wages paid for them in the table |
+| `workers` | Optional: the people in a labour account who work for local employers. Without it, jobs are measured by the wages paid for them in the table |
 
 ## Import duty and VAT
 Industries, households, the government and savings may pay a `duty` account and a `vat` account.
@@ -228,6 +234,9 @@ show that a payment follows the rules in this guide. Nothing proves that an answ
 - That a shock is answered if it shrinks or ends duty, VAT, or the payments of a government or a world
   that neither buys nor sells.
 - That a run with no equilibrium says truly how far it got.
+- That there's no answer if the equilibrium ends partway, even if it's back by the end of the shock.
+  The solver looks at the middle of each step as well as its end.
+- That a new table is read back as the same accounts, on generated names.
 - That neither the unit of money nor the number of steps changes the answer, or whether there is
   one, outside the limits below. This is tried on the same economies, with shocks from -99% to +900%,
   and with exports, wages and other quantities fixed in place of the usual ones. There can then be
@@ -248,3 +257,20 @@ If the solver calls a quantity undetermined under the default choice, there's no
 On four cores, 120 industries that all trade with each other take under a second, and 700 take
 about 45 seconds. Half of that goes on judging stability, which `check` does too. Finding that there's
 no equilibrium can take some 15 times as long. Rounding the larger table adds about a second.
+
+High elasticities take longer, and nothing is printed meanwhile. These times are for test/large.py's 120
+industries, with duty and VAT. The hardest shocks tried include a devaluation with fixed wages, and a
+rise in one industry's productivity.
+
+| Elasticities, for every account | Shock | Seconds |
+|-|-|-|
+| as they are, up to 8 | `change import_price(*) by 10%` | 0.2 |
+| `local_or_imported` and `export_demand` 30 | the same | 0.4 |
+| those two 100 | the same | 0.7 |
+| those two 1,000 | the same | 1 |
+| all four 100 | the hardest tried | 3 |
+| `between_goods` 1,000 | `change demand(*) by -20%` | 0.6 |
+| `between_goods` 10,000 | the same | 17 |
+| all four 1,000 | the hardest tried | 13 |
+
+With 700 industries, the third of those takes over four minutes.

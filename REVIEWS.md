@@ -1,5 +1,8 @@
 # Reviews
 
+Both bugs below have since been fixed. The owner has also settled the trade balance's label, huge
+elasticities, workers abroad and marked names. README.md says what holds now.
+
 ## 2027-01-09, at e14cf8a
 
 This one looked where the review below didn't. One bug, of speed. No wrong figure or panic was found.

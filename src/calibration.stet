@@ -80,3 +80,8 @@ pub fn is_equilibrium(
 pub fn Calibrated.needed_fixed(self) -> Int {
   @model.quantities.all.size - (@equations.count(equation => not equation.is_implied()) - 1)
 }
+
+// Where the account's balance comes in the equations.
+pub fn Calibrated.balance_position(self, account: Size) -> Size {
+  @equations.find(:balance(account)) else panic("every account but a tax's has a balance")
+}

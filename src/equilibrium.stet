@@ -5,8 +5,9 @@ import ./economy { Economy }
 import ./experiment { Experiment }
 import ./newton { Progress, Steps }
 import ./pace { Pace, Portion }
-import ./pass_through { PassThrough }
 import ./quantities { Quantity }
+import ./shrinking
+import ./steering { Steering }
 import ./tax_check { are_taxes_collected }
 
 // No answer has a wider gap than this in any equation, as a share of that equation's terms.
@@ -51,9 +52,10 @@ pub fn solve(experiment: Experiment, steps: Steps) -> Solution {
   }
 
   fitted = experiment.fitted
-  passing = pass_through.accounts_of(experiment)
-  (end, spacing) = follow_to_end(experiment, passing, steps)
-  levels = pass_through.settle(experiment, passing, levels_at(experiment, pace.whole, end.point))
+  steering = Steering.new(experiment)
+  (end, spacing) = follow_to_end(experiment, steering, steps)
+  levels =
+    shrinking.settle(experiment, steering.shrinkable, levels_at(experiment, pace.whole, end.point))
 
   // The solver can get to the end with an account that's too small for it, and can't be settled.
   if not is_equilibrium(fitted.model, fitted.equations, levels, tolerance) {
@@ -69,12 +71,12 @@ pub fn solve(experiment: Experiment, steps: Steps) -> Solution {
 
 // A tax is best followed by equal differences. But if it shrinks to almost nothing, and takes
 // something else with it, the last of the way can only be followed by equal ratios.
-fn follow_to_end(experiment: Experiment, passing: [PassThrough], steps: Steps) -> (Progress, Pace) {
+fn follow_to_end(experiment: Experiment, steering: Steering, steps: Steps) -> (Progress, Pace) {
   usual = pace_of(experiment)
-  end = follow(experiment, passing, usual, steps) catch NoAnswer(reason) {
+  end = follow(experiment, steering, usual, steps) catch NoAnswer(reason) {
     finer = with_shrinking_taxes(usual, experiment)
     if finer != usual and reason is :stuck(share, _, _) and share > 0.999 {
-      return (follow(experiment, passing, finer, steps), finer)
+      return (follow(experiment, steering, finer, steps), finer)
     }
 
     fail reason
@@ -83,7 +85,7 @@ fn follow_to_end(experiment: Experiment, passing: [PassThrough], steps: Steps) -
   (end, usual)
 }
 
-fn follow(experiment: Experiment, passing: [PassThrough], spacing: Pace, steps: Steps) -> Progress {
+fn follow(experiment: Experiment, steering: Steering, spacing: Pace, steps: Steps) -> Progress {
   unknowns = unknowns_of(experiment)
   newton.follow(
     unknowns.size,
@@ -91,7 +93,7 @@ fn follow(experiment: Experiment, passing: [PassThrough], spacing: Pace, steps: 
     (from, to) => keeps_rates_in_range(experiment, spacing, from, to),
     (progress, point) => {
       levels = levels_at(experiment, spacing.portion_at(progress), point)
-      pass_through.steering_gaps(experiment, passing, levels)
+      steering.gaps_at(experiment, levels)
     },
   ) catch failure {
     match failure {

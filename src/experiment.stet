@@ -2,7 +2,7 @@
 // the closure.
 import ./accounts { Tax }
 import ./calibration { Calibrated }
-import ./quantities { Quantities }
+import ./quantities { Charge, Quantities }
 
 // `targets` has an item for each quantity, which is none if it's to be solved for.
 pub type Experiment {
@@ -36,6 +36,11 @@ pub fn Experiment.new(fitted: Calibrated, targets: [F64?]) -> Experiment {
   needed = fitted.needed_fixed()
   if fixed != needed { fail WrongCount { fixed, needed } }
   Experiment { fitted, targets: copy targets, starts: starts_of(fitted.model.quantities, targets) }
+}
+
+// Whether the whole shock leaves this tax at zero, whatever is solved for.
+pub fn Experiment.ends_charge(self, charge: Charge) -> Bool {
+  @targets[charge.rate] == 0.0 or @targets[charge.scale] == 0.0
 }
 
 // These are the table's levels. But nothing determines the free scale of a tax that nobody pays

@@ -1,9 +1,10 @@
 // Checks the program's answers, and the figures in its report, against the plain model.
 import ./calibration { calibrate }
 import ./economy { Economy }
-import ./equilibrium { NoAnswer }
+import ./equilibrium
 import ./made_up { Member, Shock, Sketch }
 import ./model { Model }
+import ./no_answer { NoAnswer }
 import ./plain_model { Plain }
 import ./plain_report
 import ./refusal { Refusal }

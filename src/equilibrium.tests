@@ -78,9 +78,9 @@ test "a shock that no prices can absorb says how far it got" {
     resort(2.0),
     "set inflow(H) to -200\nchange import_price(H) by 10%",
   ) catch NoAnswer(failure) {
-    expect failure is :stuck(share, farthest, _)
-      and share.is_near(0.5, 0.001)
-      and farthest.name == "purchases(H)"
+    expect failure is :stuck(stuck)
+      and stuck.applied.is_near(0.5, 0.001)
+      and stuck.farthest.name == "purchases(H)"
     return
   }
 
@@ -100,7 +100,7 @@ test "with a huge elasticity of demand, an exporter takes the world's price" {
 }
 
 test "a target near zero isn't mistaken for a bad choice of what to fix" {
-  expect outcome(samples.fiji(), "set demand(Transport) to 1e-322") fails :stuck(_, _, _)
+  expect outcome(samples.fiji(), "set demand(Transport) to 1e-322") fails :stuck(_)
 }
 
 test "a buyer with a huge elasticity gives up imports that have got dearer" {
@@ -118,9 +118,9 @@ test "a buyer with a huge elasticity gives up imports that have got dearer" {
 test "how far it got is a share of the shock as it was written" {
   // Investment runs out when the government buys about 80% more.
   expect outcome(samples.fiji(), "change purchases(Government) by 79%") succeeds
-  expect outcome(samples.fiji(), "change purchases(Government) by 81%") fails :stuck(_, _, _)
+  expect outcome(samples.fiji(), "change purchases(Government) by 81%") fails :stuck(_)
   _ = outcome(samples.fiji(), "change purchases(Government) by 500%") catch NoAnswer(failure) {
-    expect failure is :stuck(share, _, _) and 79.0 < share * 500.0 < 81.0
+    expect failure is :stuck(stuck) and 79.0 < stuck.applied * 500.0 < 81.0
     return
   }
 

@@ -3,9 +3,10 @@
 import random
 import ./calibration { calibrate }
 import ./economy { Economy }
-import ./equilibrium { NoAnswer }
+import ./equilibrium
 import ./experiment { Experiment }
 import ./made_up
+import ./no_answer { NoAnswer }
 import ./samples
 import ./scenario
 
@@ -18,7 +19,7 @@ fn ending(economy: Economy, text: Str, steps: Int, scale: F64 = 1.0) -> Ending {
 
 fn ending_of(experiment: Experiment, steps: Int, scale: F64 = 1.0) -> Ending {
   solution = equilibrium.solve(experiment, steps) catch NoAnswer(reason) {
-    return if reason is :stuck(share, _, _) { :stuck(share) } else { :undetermined }
+    return if reason is :stuck(stuck) { :stuck(stuck.applied) } else { :undetermined }
   }
 
   cells = experiment.fitted.model.ledger(solution.levels).cells

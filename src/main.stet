@@ -131,11 +131,11 @@ fn run_scenario(fitted: Calibrated, file: cli.File, options: RunOptions) -> Text
   solution = equilibrium.solve(experiment, options.steps) catch reason {
     exit: Exit = match reason {
       :undetermined(_) => :refused
-      :stuck(_, _, _) => :no_answer
+      :stuck(_) => :no_answer
     }
 
     if exit == :no_answer { warn_on_stderr(fitted) }
-    fail Failure { exit, message: "{file}: {reason.describe(fitted.model.economy)}" }
+    fail Failure { exit, message: "{file}: {reason.describe()}" }
   }
 
   if options.show != :report { warn_on_stderr(fitted) }

@@ -2,8 +2,9 @@
 import random
 import ./accounts { Kind }
 import ./calibration { calibrate }
-import ./equilibrium { NoAnswer }
+import ./equilibrium
 import ./made_up { Sketch }
+import ./no_answer { NoAnswer }
 import ./report
 import ./results
 import ./samples
@@ -13,9 +14,7 @@ import ./stability { is_unstable }
 // Every figure but the revenue and the scales, to its last digit, or else why there are none.
 fn figures(made: Sketch, text: Str) -> Text {
   experiment = scenario.read(text, calibrate(made.economy()))
-  solution = equilibrium.solve(experiment, 3) catch NoAnswer(reason) {
-    return reason.describe(experiment.fitted.model.economy)
-  }
+  solution = equilibrium.solve(experiment, 3) catch NoAnswer(reason) { return reason.describe() }
 
   var sections = results.sections(experiment, solution.levels)
   sections[0].rows.retain(row => not row.name.ends_with("_scale, moved"))

@@ -3,6 +3,7 @@
 // At every point, the same share of each change has been applied. So a scenario that's partly
 // applied is just a smaller one of the same kind. But the steps aren't equal shares: a price or an
 // amount that moves a thousandfold is far easier to follow by equal ratios.
+import ./experiment { Experiment }
 
 // The share of the shock that's been applied, and the share that's left. They add up to 1, but
 // either may be too small to work out from the other.
@@ -13,9 +14,33 @@ pub const whole = Portion { applied: 1.0, left: 0.0 }
 // The logarithms of the largest factors by which any price or amount rises and falls.
 pub type Pace { rise: F64 = 0.0, fall: F64 = 0.0 }
 
-pub fn Pace.new() -> Pace { Pace {} }
+fn Pace.new() -> Pace { Pace {} }
 
-pub fn Pace.allow_for(edit self, base: F64, target: F64) {
+// Allows for each price and amount that the experiment fixes.
+pub fn Pace.of(experiment: Experiment) -> Pace {
+  var found = Pace.new()
+  for at, quantity in experiment.fitted.model.quantities.all {
+    if quantity.key.measure.form == :positive and experiment.targets[at] is some(target) {
+      found.allow_for(quantity.base, target)
+    }
+  }
+
+  found
+}
+
+// Also allows for each rate or scale of a tax that the experiment shrinks, but doesn't end.
+pub fn Pace.with_shrinking_taxes(self, experiment: Experiment) -> Pace {
+  var found = self
+  listed = experiment.fitted.model.quantities
+  for at in listed.charges.flat_map(charge => [charge.rate, charge.scale]) {
+    (base, target) = (listed.all[at].base.abs(), (experiment.targets[at] else continue).abs())
+    if 0.0 < target < base { found.allow_for(base, target) }
+  }
+
+  found
+}
+
+fn Pace.allow_for(edit self, base: F64, target: F64) {
   require base > 0.0, target > 0.0
 
   log_ratio = target.ln() - base.ln()

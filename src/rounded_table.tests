@@ -4,8 +4,9 @@ import big { Integer }
 import csv
 import ./calibration { calibrate }
 import ./economy { Economy }
-import ./equilibrium { NoAnswer }
+import ./equilibrium
 import ./made_up
+import ./no_answer { NoAnswer }
 import ./refusal { Refusal }
 import ./report
 import ./rounding

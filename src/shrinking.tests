@@ -1,9 +1,10 @@
 // Shocks that shrink or end all the payments of a government and a world that only pass money on.
 import random
 import ./calibration { Calibrated, calibrate }
-import ./equilibrium { NoAnswer }
+import ./equilibrium
 import ./experiment { Experiment }
 import ./made_up
+import ./no_answer { NoAnswer }
 import ./quantities { Quantity }
 import ./samples
 import ./scenario
@@ -233,5 +234,5 @@ test "purchases shrink as far as the tax that pays for them, but can't end with 
     expect_one_balanced_answer(spender("set vat_rate(H) to {factor}%"))
   }
 
-  expect payments_after(spender("set vat_scale to 0"), 10) fails :stuck(_, _, _)
+  expect payments_after(spender("set vat_scale to 0"), 10) fails :stuck(_)
 }

@@ -1,10 +1,10 @@
 // Judges whether an economy's prices move the wrong way, by README.md's one rule.
 import ./calibration { Calibrated }
 import ./equations { gaps }
-import ./equilibrium { levels_at, unknowns_of }
 import ./newton
 import ./pace { Portion }
 import ./scenario
+import ./unknowns { levels_at, unknowns_of }
 
 pub const warning = "Warning: this economy is unstable, so prices may move the wrong way. Check export_demand and local_or_imported."
 

@@ -1,7 +1,8 @@
 import ./calibration { calibrate }
 import ./economy { Economy }
-import ./equilibrium { NoAnswer }
+import ./equilibrium
 import ./made_up { Sketch }
+import ./no_answer { NoAnswer }
 import ./samples
 
 const header = "account,kind,between_goods,local_or_imported,export_demand"

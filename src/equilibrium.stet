@@ -2,7 +2,7 @@
 import ./calibration { is_equilibrium }
 import ./clearing { balances, breaks_even, is_collected, is_fully_hired, sells_its_output }
 import ./experiment { Experiment }
-import ./newton { Progress, Steps }
+import ./newton { Steps, Waypoint }
 import ./no_answer { NoAnswer, stuck_at }
 import ./pace { Pace, whole }
 import ./shrinking
@@ -10,7 +10,7 @@ import ./steering { Steering }
 import ./tax_check { are_taxes_collected }
 import ./unknowns { levels_at, unknowns_of }
 
-// No answer has a wider gap than this in any equation, as a share of that equation's terms.
+// No answer has a wider gap than this in any equation, as a fraction of that equation's terms.
 const tolerance = 1e-9
 
 // A solver that's stuck with more than this share of the shock applied may only need another pace.
@@ -72,7 +72,7 @@ pub fn solve(experiment: Experiment, steps: Steps) -> Solution {
 
 // A tax is best followed by equal differences. But if it shrinks to almost nothing, and takes
 // something else with it, the last of the way can only be followed by equal ratios.
-fn follow_to_end(experiment: Experiment, steering: Steering, steps: Steps) -> Progress {
+fn follow_to_end(experiment: Experiment, steering: Steering, steps: Steps) -> Waypoint {
   pace = Pace.of(experiment)
   follow(experiment, steering, pace, steps) catch NoAnswer(reason) {
     tax_pace = pace.with_shrinking_taxes(experiment)
@@ -82,7 +82,7 @@ fn follow_to_end(experiment: Experiment, steering: Steering, steps: Steps) -> Pr
   }
 }
 
-fn follow(experiment: Experiment, steering: Steering, pace: Pace, steps: Steps) -> Progress {
+fn follow(experiment: Experiment, steering: Steering, pace: Pace, steps: Steps) -> Waypoint {
   unknowns = unknowns_of(experiment)
   newton.follow(
     unknowns.size,
@@ -95,24 +95,24 @@ fn follow(experiment: Experiment, steering: Steering, pace: Pace, steps: Steps) 
   ) catch failure {
     match failure {
       :undetermined(coordinate) => fail NoAnswer.undetermined(unknowns[coordinate].name)
-      :stuck(last) => fail stuck_at(experiment, pace.portion_at(last.share), last.point)
+      :stuck(last) => fail stuck_at(experiment, pace.portion_at(last.progress), last.point)
     }
   }
 }
 
 // If a rate and its scale both move, the rate charged may dip to -100% and come back within a step.
-fn keeps_rates_in_range(experiment: Experiment, pace: Pace, from: Progress, to: Progress) -> Bool {
+fn keeps_rates_in_range(experiment: Experiment, pace: Pace, from: Waypoint, to: Waypoint) -> Bool {
   charges = experiment.fitted.model.quantities.charges
   if charges.is_empty() { return true }
 
-  first = levels_at(experiment, pace.portion_at(from.share), from.point)
-  last = levels_at(experiment, pace.portion_at(to.share), to.point)
+  first = levels_at(experiment, pace.portion_at(from.progress), from.point)
+  last = levels_at(experiment, pace.portion_at(to.progress), to.point)
   charges.all(charge => {
     (rate, rate_move) = (first[charge.rate], last[charge.rate] - first[charge.rate])
     (scale, scale_move) = (first[charge.scale], last[charge.scale] - first[charge.scale])
     if rate_move * scale_move <= 0.0 { return true }
 
-    lowest = -(rate / rate_move + scale / scale_move) / 2.0  // As a share of the step.
+    lowest = -(rate / rate_move + scale / scale_move) / 2.0  // As a fraction of the step.
     not (0.0 < lowest < 1.0) or (rate + rate_move * lowest) * (scale + scale_move * lowest) > -1.0
   })
 }

@@ -1,8 +1,9 @@
 // Follows the solution of nonlinear equations while a shock is applied a little at a time.
 //
-// `gaps_at(share, point)` gives the equations' gaps with that share of the shock applied. With no
-// shock, the solution is a point of zeros. A difference of 1 in any coordinate should be a large
-// one.
+// `gaps_at(progress, point)` gives the equations' gaps as `progress` goes from 0, where there's no
+// shock, to 1, where it's whole. The caller chooses how much of the shock is applied in between.
+// With no shock, the solution is a point of zeros. A difference of 1 in any coordinate should be a
+// large one.
 //
 // The equations may have other solutions. To stay on the one that it started from, however long the
 // steps, it only takes slopes at points that it has reached, and only takes a step that those
@@ -19,12 +20,12 @@ pub fn Gap.relative(self) -> F64 { @difference / @size }
 
 pub type Steps = Int where it >= 1
 
-// A solution with `share` of the shock applied, and how many steps it took to get there.
-pub data Progress { share: F64, point: List<F64>, steps: Int }
+// The solution at some progress, and how many steps it took to get there.
+pub data Waypoint { progress: F64, point: List<F64>, steps: Int }
 
-pub type Failure = undetermined(coordinate: Size) | stuck(Progress)
+pub type Failure = undetermined(coordinate: Size) | stuck(Waypoint)
 
-// A step that fails is halved, down to this fraction of the share that's been applied, however many
+// A step that fails is halved, down to this fraction of the progress so far, however many
 // steps there are. So the first can be very short, as it must be if a shock dwarfs some account.
 const shortest_step = 1e-7
 const parts_of_a_step = 1 << 52  // A float can't hold a finer fraction of a step.
@@ -52,10 +53,10 @@ const rounding = 1e-13
 pub fn follow(
   size: Size,
   steps: Steps,
-  is_passable: fn(Progress, Progress) -> Bool,
+  is_passable: fn(Waypoint, Waypoint) -> Bool,
   gaps_at: pure fn(F64, [F64]) -> List<Gap>,
-) -> Progress {
-  var now = Progress { share: 0.0, point: List.filled(size, 0.0), steps: 0 }
+) -> Waypoint {
+  var now = Waypoint { progress: 0.0, point: List.filled(size, 0.0), steps: 0 }
   var trend = List.filled(size, 0.0), stride = parts_of_a_step
 
   // Slopes cost far more than a step, so they're kept for as long as they work.
@@ -68,11 +69,11 @@ pub fn follow(
     var done = 0
     while done < parts_of_a_step {
       next = min(done + stride, parts_of_a_step)
-      share = (F64(step) + F64(next) / F64(parts_of_a_step)) / F64(steps)
-      distance = share - now.share
+      progress = (F64(step) + F64(next) / F64(parts_of_a_step)) / F64(steps)
+      distance = progress - now.progress
       guess = List.filled_by(size, at => now.point[at] + trend[at] * distance)
-      found = correct(guess, near_enough, slopes, point => gaps_at(share, point))
-      reached = Progress { share, point: found.point, steps: now.steps + 1 }
+      found = correct(guess, near_enough, slopes, point => gaps_at(progress, point))
+      reached = Waypoint { progress, point: found.point, steps: now.steps + 1 }
 
       is_taken = found.gap <= near_enough
         and is_solved_midway(now, reached, slopes, gaps_at)
@@ -87,42 +88,42 @@ pub fn follow(
         held = if distance < long_step { :fine } else { :rough }
         slopes = slopes_at(
           now.point,
-          point => gaps_at(now.share, point),
+          point => gaps_at(now.progress, point),
           is_rough: held == :rough,
         ) catch _ {
           fail Failure.stuck(now)
         }
       } else {
         stride = (next - done) / 2
-        if stride == 0 or distance / 2.0 < shortest_step * now.share { fail Failure.stuck(now) }
+        if stride == 0 or distance / 2.0 < shortest_step * now.progress { fail Failure.stuck(now) }
       }
     }
   }
 
-  Progress { ..now, point: polish(now.point, slopes, point => gaps_at(1.0, point)) }
+  Waypoint { ..now, point: polish(now.point, slopes, point => gaps_at(1.0, point)) }
 }
 
 // Slopes only correct a point at which they're out by less than half. As a solution nears its end,
 // some slope shrinks to nothing. If that followed a parabola, it couldn't do so within a step whose
 // start, middle and end all pass.
 fn is_solved_midway(
-  from: Progress,
-  to: Progress,
+  from: Waypoint,
+  to: Waypoint,
   slopes: Factors,
   gaps_at: pure fn(F64, [F64]) -> List<Gap>,
 ) -> Bool {
-  share = (from.share + to.share) / 2.0
+  progress = (from.progress + to.progress) / 2.0
   guess = List.filled_by(from.point.size, at => (from.point[at] + to.point[at]) / 2.0)
-  correct(guess, near_enough, slopes, point => gaps_at(share, point)).gap <= near_enough
+  correct(guess, near_enough, slopes, point => gaps_at(progress, point)).gap <= near_enough
 }
 
 // It's `still` if it moves by no more than rounding.
 pub type Direction = up | down | still | undetermined
 
-// Which way a coordinate of the solution moves under a vanishingly small share of the shock.
+// Which way a coordinate of the solution moves with vanishingly little progress.
 //
 // The slopes alone can't say, since their own error may be all that they show. So this tries ever
-// larger shares, until the move stands out from rounding and grows in proportion to the share.
+// more progress, until the move stands out from rounding and grows in proportion to it.
 pub fn first_move(
   size: Size,
   coordinate: Size,
@@ -141,11 +142,11 @@ pub fn first_move(
   weights = slopes.weights(coordinate)
   noise = rounding * weights.sum(weight => weight.abs())
   speed = max(length_of(trend, start), 1.0)
-  var share = rounding / speed, last_move = 0.0
-  while share * speed < longest_move {
+  var progress = rounding / speed, last_move = 0.0
+  while progress * speed < longest_move {
     // This is the trend's guess, with one of Newton's corrections. Taking it both ways cancels the
-    // part of the move that goes by the square of the share.
-    both_ways = [share, -share].map(signed => {
+    // part of the move that goes by the square of the progress.
+    both_ways = [progress, -progress].map(signed => {
       guess = trend.map(slope => slope * signed)
       var corrected = guess[coordinate]
       for row, gap in gaps_at(signed, guess) { corrected -= weights[row] * gap.relative() }
@@ -158,7 +159,7 @@ pub fn first_move(
     }
 
     last_move = move
-    share *= 4.0
+    progress *= 4.0
   }
 
   :still

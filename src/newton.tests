@@ -6,16 +6,24 @@ test "it solves curved equations to the last digits, in any number of steps" {
     2,
     steps,
     (_, _) => true,
-    (share, point) => [gap(point[0].exp() - 1.0 - share), gap(point[1] - point[0] * point[0])],
+    (progress, point) => [
+      gap(point[0].exp() - 1.0 - progress),
+      gap(point[1] - point[0] * point[0]),
+    ],
   )
 
-  expect end.share == 1.0 and end.steps >= steps
+  expect end.progress == 1.0 and end.steps >= steps
   expect end.point[0].is_near((2.0).ln(), 1e-15)
   expect end.point[1].is_near((2.0).ln().powi(2), 1e-15)
 }
 
 test "a step that's too long is halved" {
-  end = follow(1, 1, (_, _) => true, (share, point) => [gap((point[0] - 20.0 * share).atan())])
+  end = follow(
+    1,
+    1,
+    (_, _) => true,
+    (progress, point) => [gap((point[0] - 20.0 * progress).atan())],
+  )
   expect end.steps > 1 and end.point[0].is_near(20.0, 1e-13)
 }
 
@@ -26,7 +34,7 @@ test "it stays on the solution that it started from, though others come nearer t
     1,
     steps,
     (_, _) => true,
-    (share, point) => [gap((point[0] - 5.0 * share * share).sin())],
+    (progress, point) => [gap((point[0] - 5.0 * progress * progress).sin())],
   )
   expect end.point[0].is_near(5.0, 1e-13)
 }
@@ -36,7 +44,7 @@ test "it finds the last digits even if its slopes have gone stale" {
     1,
     1,
     (_, _) => true,
-    (share, point) => [gap((point[0] - share * 1e-12) * (1.0 + 9.0 * share))],
+    (progress, point) => [gap((point[0] - progress * 1e-12) * (1.0 + 9.0 * progress))],
   )
   expect end.point[0].is_near(1e-12, 1e-15)
 }
@@ -46,8 +54,8 @@ test "it follows a coordinate that grows a billionfold, as an amount that moves 
     1,
     each(1, 10),
     (_, _) => true,
-    (share, point) => {
-      wanted = (21.0 * share).exp()
+    (progress, point) => {
+      wanted = (21.0 * progress).exp()
       [Gap { difference: 1.0 + point[0] - wanted, size: wanted }]
     },
   )
@@ -56,14 +64,14 @@ test "it follows a coordinate that grows a billionfold, as an amount that moves 
 }
 
 test "it stops where the solution ceases to exist" {
-  // (x + 1)^2 = 1 - 2.5 share has no solution past 0.4.
+  // (x + 1)^2 = 1 - 2.5 progress has no solution past 0.4.
   _ = follow(
     1,
     7,
     (_, _) => true,
-    (share, point) => [gap((point[0] + 1.0).powi(2) - 1.0 + 2.5 * share)],
+    (progress, point) => [gap((point[0] + 1.0).powi(2) - 1.0 + 2.5 * progress)],
   ) catch e {
-    expect e is :stuck(last) and last.share.is_near(0.4, 0.001)
+    expect e is :stuck(last) and last.progress.is_near(0.4, 0.001)
     return
   }
 
@@ -77,14 +85,14 @@ test "it stops at a stretch with no solution, wherever that is and however short
     1,
     steps,
     (_, _) => true,
-    (share, point) => {
+    (progress, point) => {
       // This is 1 at the start, and below zero within reach of the middle.
-      room = ((share - middle).powi(2) - reach.powi(2)) / (middle.powi(2) - reach.powi(2))
+      room = ((progress - middle).powi(2) - reach.powi(2)) / (middle.powi(2) - reach.powi(2))
       level = if is_fold { (point[0] + 1.0).powi(2) } else { point[0].exp() }
       [gap(level - room)]
     },
   ) catch e {
-    expect e is :stuck(last) and last.share.is_near(middle - reach, 1e-4)
+    expect e is :stuck(last) and last.progress.is_near(middle - reach, 1e-4)
     return
   }
 
@@ -96,7 +104,7 @@ test "a gap that isn't a number is never taken for a solution" {
     1,
     2,
     (_, _) => true,
-    (share, point) => [gap(if share > 0.6 { F64.nan() } else { point[0] })],
+    (progress, point) => [gap(if progress > 0.6 { F64.nan() } else { point[0] })],
   ) fails :stuck(_)
 }
 
@@ -105,7 +113,7 @@ test "it names a coordinate that the equations leave open" {
     2,
     1,
     (_, _) => true,
-    (share, point) => [gap(point[0] - share), gap(2.0 * (point[0] - share))],
+    (progress, point) => [gap(point[0] - progress), gap(2.0 * (point[0] - progress))],
   ) fails :undetermined(1)
 }
 
@@ -115,8 +123,8 @@ test "such a coordinate takes only a few steps for each doubling, whether it ris
     1,
     1,
     (_, _) => true,
-    (share, point) => {
-      wanted = (21.0 * share).exp()
+    (progress, point) => {
+      wanted = (21.0 * progress).exp()
       [Gap { difference: 1.0 + sign * point[0] - wanted, size: wanted }]
     },
   )
@@ -130,9 +138,9 @@ test "a coordinate that magnifies another's error takes no more steps, however m
     2,
     steps,
     (_, _) => true,
-    (share, point) => {
-      error = point[0] - share * share / gain
-      [gap(error), Gap { difference: point[1] - gain * (1.0 + share) * error, size: gain }]
+    (progress, point) => {
+      error = point[0] - progress * progress / gain
+      [gap(error), Gap { difference: point[1] - gain * (1.0 + progress) * error, size: gain }]
     },
   )
 
@@ -145,9 +153,9 @@ test "it follows equations that are too nearly the same for rough slopes to tell
     2,
     each(1, 10),
     (_, _) => true,
-    (share, point) => {
+    (progress, point) => {
       apart = point[0] - point[1]
-      [gap((9.0 * apart).expm1() / 9.0), gap(apart + 1e-6 * (point[0].expm1() - 20.0 * share))]
+      [gap((9.0 * apart).expm1() / 9.0), gap(apart + 1e-6 * (point[0].expm1() - 20.0 * progress))]
     },
   )
 
@@ -157,29 +165,30 @@ test "it follows equations that are too nearly the same for rough slopes to tell
 test "a coordinate's first move has the sign of its slope, however steep or slight that is" {
   (sign, wanted) = each((1.0, Direction.up), (-1.0, Direction.down))
   slope = sign * each(1e-10, 1e-5, 1.0, 1e6)
-  expect first_move(2, 1, (share, point) => [
-    gap(point[0].exp() - 1.0 - share),
+  expect first_move(2, 1, (progress, point) => [
+    gap(point[0].exp() - 1.0 - progress),
     gap(point[1].exp() - 1.0 - slope * point[0]),
   ]) == wanted
 }
 
 test "it's the first move that counts, even if the coordinate soon turns back" {
-  expect first_move(1, 0, (share, point) => [
-    gap(point[0] + share - 1e6 * share.powi(2) - 1e12 * share.powi(3)),
+  expect first_move(1, 0, (progress, point) => [
+    gap(point[0] + progress - 1e6 * progress.powi(2) - 1e12 * progress.powi(3)),
   ]) == :down
 }
 
 test "a coordinate with no slope is still, though it's rounded or moves later" {
   power = each(2, 3)
-  expect first_move(1, 0, (share, point) => [gap(point[0] + share.powi(power))]) == :still
+  expect first_move(1, 0, (progress, point) => [gap(point[0] + progress.powi(power))]) == :still
 
   weight = each(1.0, -1.0, 1e6, -1e6)
-  expect first_move(2, 1, (share, point) => [
-    gap(point[0].exp() - 1.0 - share),
-    gap(point[1] / weight + (0.7 * point[0].exp() - 0.7 * share - 0.7)),
+  expect first_move(2, 1, (progress, point) => [
+    gap(point[0].exp() - 1.0 - progress),
+    gap(point[1] / weight + (0.7 * point[0].exp() - 0.7 * progress - 0.7)),
   ]) == :still
 }
 
 test "there's no first move if the equations leave any coordinate open" {
-  expect first_move(2, 0, (share, point) => [gap(point[0] + share), gap(0.0)]) == :undetermined
+  expect first_move(2, 0, (progress, point) => [gap(point[0] + progress), gap(0.0)])
+    == :undetermined
 }

@@ -48,8 +48,8 @@ fn Pace.allow_for(edit self, base: F64, target: F64) {
   @fall = max(@fall, -log_ratio)
 }
 
-// As `progress` goes from 0 to 1, the quantities that rise and fall the most move apart by equal
-// ratios.
+// As the solver's `progress` goes from 0 to 1, the quantities that rise and fall the most move
+// apart by equal ratios.
 pub fn Pace.portion_at(self, progress: F64) -> Portion {
   if progress == 1.0 { return whole }
   spread = @rise + @fall

@@ -19,8 +19,9 @@ pub fn is_unstable(fitted: Calibrated) -> Bool {
   prices = unknowns.find_where(each => each.key.measure == :consumer_prices)
     else panic("consumer prices are free by default if there's a world")
 
-  direction = newton.first_move(unknowns.size, prices, (share, point) => {
-    levels = levels_at(experiment, Portion { applied: share, left: 1.0 - share }, point)
+  // At an even pace, the solver's progress is the share of the shock that's applied.
+  direction = newton.first_move(unknowns.size, prices, (applied, point) => {
+    levels = levels_at(experiment, Portion { applied, left: 1.0 - applied }, point)
     gaps(fitted.model, fitted.equations, levels)
   })
 

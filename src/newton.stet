@@ -25,8 +25,8 @@ pub data Waypoint { progress: F64, point: List<F64>, steps: Int }
 
 pub type Failure = undetermined(coordinate: Size) | stuck(Waypoint)
 
-// A step that fails is halved, down to this fraction of the progress so far, however many
-// steps there are. So the first can be very short, as it must be if a shock dwarfs some account.
+// A step that fails is halved, down to this fraction of the progress so far, however many steps
+// there are. So the first can be very short, as it must be if a shock dwarfs some account.
 const shortest_step = 1e-7
 const parts_of_a_step = 1 << 52  // A float can't hold a finer fraction of a step.
 
@@ -39,7 +39,7 @@ const slope_noise = 1e-7
 
 // Rough slopes are nudged only one way, which takes half the time but loses half the digits. That's
 // nothing beside how far the slopes change over a long step. Where it matters, steps get short.
-type Slopes = stale | rough | fine
+type Quality = stale | rough | fine
 const long_step = 1e-3
 
 // A step is done once its gaps are this small. The last one goes on until rounding stops it.
@@ -47,6 +47,18 @@ const near_enough = 1e-10
 
 // A gap this small may be only rounding, which new slopes wouldn't mend.
 const rounding = 1e-13
+
+// Slopes cost far more than a step, so they're kept for as long as they work. They're stale once
+// the solver has left the point where they were taken.
+type Slopes { factors: Factors, quality: Quality }
+
+// What the solver carries from one step to the next.
+type Walk {
+  now: Waypoint,
+  trend: List<F64>,  // How fast each coordinate moved over the last step.
+  slopes: Slopes,
+  stride: Int,  // How many parts of a step to try next.
+}
 
 // `is_passable(from, to)` is false if a step between two solutions would jump a stretch that's
 // ruled out, though the gaps may not show it.
@@ -56,51 +68,95 @@ pub fn follow(
   is_passable: fn(Waypoint, Waypoint) -> Bool,
   gaps_at: pure fn(F64, [F64]) -> List<Gap>,
 ) -> Waypoint {
-  var now = Waypoint { progress: 0.0, point: List.filled(size, 0.0), steps: 0 }
-  var trend = List.filled(size, 0.0), stride = parts_of_a_step
+  var walk = Walk.start(size, gaps_at)
+  for step in 0..steps { walk.cover(step, steps, is_passable, gaps_at) }
 
-  // Slopes cost far more than a step, so they're kept for as long as they work.
-  var held = Slopes.fine
-  var slopes = slopes_at(now.point, point => gaps_at(0.0, point), slope_noise) catch singular {
+  point = polish(walk.now.point, walk.slopes.factors, point => gaps_at(1.0, point))
+  Waypoint { ..walk.now, point }
+}
+
+fn Walk.start(size: Size, gaps_at: pure fn(F64, [F64]) -> List<Gap>) -> Walk {
+  zeros = List.filled(size, 0.0)
+  factors = slopes_at(zeros, point => gaps_at(0.0, point), slope_noise) catch singular {
     fail Failure.undetermined(singular.column)
   }
 
-  for step in 0..steps {
-    var done = 0
-    while done < parts_of_a_step {
-      next = min(done + stride, parts_of_a_step)
-      progress = (F64(step) + F64(next) / F64(parts_of_a_step)) / F64(steps)
-      distance = progress - now.progress
-      guess = List.filled_by(size, at => now.point[at] + trend[at] * distance)
-      found = correct(guess, near_enough, slopes, point => gaps_at(progress, point))
-      reached = Waypoint { progress, point: found.point, steps: now.steps + 1 }
+  Walk {
+    now: Waypoint { progress: 0.0, point: zeros, steps: 0 },
+    trend: zeros,
+    slopes: Slopes { factors, quality: :fine },
+    stride: parts_of_a_step,
+  }
+}
 
-      is_taken = found.gap <= near_enough
-        and is_solved_midway(now, reached, slopes, gaps_at)
-        and is_passable(now, reached)
-      if is_taken {
-        trend = List.filled_by(size, at => (found.point[at] - now.point[at]) / distance)
-        now = reached
-        held = :stale
-        done = next
-        stride = min(stride * 2, parts_of_a_step)
-      } else if held == :stale or (held == :rough and distance < long_step) {
-        held = if distance < long_step { :fine } else { :rough }
-        slopes = slopes_at(
-          now.point,
-          point => gaps_at(now.progress, point),
-          is_rough: held == :rough,
-        ) catch _ {
-          fail Failure.stuck(now)
-        }
-      } else {
-        stride = (next - done) / 2
-        if stride == 0 or distance / 2.0 < shortest_step * now.progress { fail Failure.stuck(now) }
-      }
+// Gets to the end of one of the `steps` that were asked for, in shorter ones if it has to.
+fn Walk.cover(
+  edit self,
+  step: Int,
+  steps: Steps,
+  is_passable: fn(Waypoint, Waypoint) -> Bool,
+  gaps_at: pure fn(F64, [F64]) -> List<Gap>,
+) {
+  var done = 0
+  while done < parts_of_a_step {
+    parts = min(@stride, parts_of_a_step - done)
+    progress = (F64(step) + F64(done + parts) / F64(parts_of_a_step)) / F64(steps)
+    distance = progress - @now.progress
+    if @solve_at(progress, gaps_at) is some(reached) and is_passable(@now, reached) {
+      @move_to(reached)
+      done += parts
+    } else if @slopes.could_be_better(distance) {
+      @renew_slopes(distance, gaps_at)
+    } else {
+      @halve_stride(parts, distance)
     }
   }
+}
 
-  Waypoint { ..now, point: polish(now.point, slopes, point => gaps_at(1.0, point)) }
+// Returns none unless the slopes that it has can find the solution there, and halfway there too.
+fn Walk.solve_at(self, progress: F64, gaps_at: pure fn(F64, [F64]) -> List<Gap>) -> Waypoint? {
+  distance = progress - @now.progress
+  guess = List.filled_by(@trend.size, at => @now.point[at] + @trend[at] * distance)
+  found = correct(guess, near_enough, @slopes.factors, point => gaps_at(progress, point))
+  reached = Waypoint { progress, point: found.point, steps: @now.steps + 1 }
+  is_solved = found.gap <= near_enough and is_solved_midway(@now, reached, @slopes.factors, gaps_at)
+  if is_solved { reached } else { none }
+}
+
+fn Walk.move_to(edit self, take reached: Waypoint) {
+  distance = reached.progress - @now.progress
+  @trend = List.filled_by(@trend.size, at => (reached.point[at] - @now.point[at]) / distance)
+  @now = reached
+  @slopes.quality = :stale
+  @stride = min(@stride * 2, parts_of_a_step)
+}
+
+// Whether taking them again might help with a step of this distance.
+fn Slopes.could_be_better(self, distance: F64) -> Bool {
+  match @quality {
+    :stale => true
+    :rough => distance < long_step
+    :fine => false
+  }
+}
+
+fn Walk.renew_slopes(edit self, distance: F64, gaps_at: pure fn(F64, [F64]) -> List<Gap>) {
+  quality: Quality = if distance < long_step { :fine } else { :rough }
+  factors = slopes_at(
+    @now.point,
+    point => gaps_at(@now.progress, point),
+    is_rough: quality == :rough,
+  ) catch _ {
+    fail Failure.stuck(@now)
+  }
+
+  @slopes = Slopes { factors, quality }
+}
+
+// This follows a step that failed, which had so many `parts` and covered that `distance`.
+fn Walk.halve_stride(edit self, parts: Int, distance: F64) {
+  @stride = parts / 2
+  if @stride == 0 or distance / 2.0 < shortest_step * @now.progress { fail Failure.stuck(@now) }
 }
 
 // Slopes only correct a point at which they're out by less than half. As a solution nears its end,

@@ -4,8 +4,10 @@ import io
 import ./accounts
 import ./calibration { Calibrated, calibrate }
 import ./economy { Economy }
-import ./equilibrium
+import ./equilibrium { Solution }
+import ./experiment { Experiment }
 import ./newton { Steps }
+import ./no_answer { NoAnswer }
 import ./refusal { Refusal }
 import ./report
 import ./results
@@ -112,6 +114,7 @@ fn summary(fitted: Calibrated) -> Text {
     """)
 }
 
+// Returns the run's output, and sends any warning where it belongs.
 fn run_scenario(fitted: Calibrated, file: cli.File, options: RunOptions) -> Text {
   claim if succeeds and options.show == :report {
     any with_warning(judged, _) returned text { identical(judged, fitted) and text == result }
@@ -127,36 +130,44 @@ fn run_scenario(fitted: Calibrated, file: cli.File, options: RunOptions) -> Text
   claim (io.print_error called) == (is_aside and is_unstable(fitted))
   claim before io.print_error(line) { line == warning }
 
-  experiment = load(file, text => scenario.read(text, fitted))
-  solution = equilibrium.solve(experiment, options.steps) catch reason {
-    exit: Exit = match reason {
-      :undetermined(_) => :refused
-      :stuck(_) => :no_answer
-    }
-
-    if exit == :no_answer { warn_on_stderr(fitted) }
-    fail Failure { exit, message: "{file}: {reason.describe()}" }
+  output = solve_and_lay_out(fitted, file, options) catch failure {
+    if failure.exit == :no_answer { warn_on_stderr(fitted) }
+    fail failure
   }
 
-  if options.show != :report { warn_on_stderr(fitted) }
-  match options.show {
-    :report => with_warning(
-      fitted,
-      results.introduction(fitted.model.economy, solution.steps)
-        + report.as_text(results.sections(experiment, solution.levels)),
-    )
-    :csv => report.as_csv(results.sections(experiment, solution.levels))
-    :payments => {
-      model = experiment.fitted.model
-      report.payments_as_csv(model.economy.names(), model.ledger(solution.levels).cells)
-    }
-    :rounded => {
-      model = experiment.fitted.model
-      wholes = rounding.round_table(model.ledger(solution.levels).cells) else fail Failure {
-        exit: :no_answer,
-        message: "{file}: the new table can't be rounded so that it balances. Use --show payments",
-      }
+  if options.show == :report { return with_warning(fitted, output) }
+  warn_on_stderr(fitted)
+  output
+}
 
+fn solve_and_lay_out(fitted: Calibrated, file: cli.File, options: RunOptions) -> Text {
+  experiment = load(file, text => scenario.read(text, fitted))
+  solution = equilibrium.solve(experiment, options.steps) catch reason {
+    fail Failure { exit: exit_for(reason), message: "{file}: {reason.describe()}" }
+  }
+
+  lay_out(experiment, solution, options.show) else fail Failure {
+    exit: :no_answer,
+    message: "{file}: the new table can't be rounded so that it balances. Use --show payments",
+  }
+}
+
+// Leaving a quantity undetermined is a mistake in the scenario.
+table exit_for(reason: NoAnswer) -> Exit {
+  :undetermined(_) => :refused
+  :stuck(_)        => :no_answer
+}
+
+// Returns none if the table is to be rounded, and can't be.
+fn lay_out(experiment: Experiment, solution: Solution, show: Show) -> Text? {
+  model = experiment.fitted.model
+  match show {
+    :report => results.introduction(model.economy, solution.steps)
+      + report.as_text(results.sections(experiment, solution.levels))
+    :csv => report.as_csv(results.sections(experiment, solution.levels))
+    :payments => report.payments_as_csv(model.economy.names(), model.ledger(solution.levels).cells)
+    :rounded => {
+      wholes = try rounding.round_table(model.ledger(solution.levels).cells)
       report.rounded_as_csv(model.economy.names(), wholes)
     }
   }

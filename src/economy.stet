@@ -88,7 +88,7 @@ pub fn Actor.paid(self, rule: Rule) -> F64 {
 // which shows when little is left.
 pub fn Actor.after_tax(self) -> F64 { @total * (1.0 - @paid(:income_tax) / @total) }
 
-// The table's own spelling of these may have marks for a spreadsheet.
+// These are as the accounts file has them, without the marks that the table's headings may have.
 pub fn Economy.names(self) -> List<Text> { @actors.map(actor => actor.account.name) }
 
 pub fn Economy.find_kind(self, kind: Kind) -> Size? {

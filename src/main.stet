@@ -78,7 +78,9 @@ fn load<T: Owned>(file: cli.File, parse: fn(Str) -> T fails Refusal) -> T {
 
 fn load_model(table_name: cli.File, accounts_name: cli.File) -> Calibrated {
   payments = load(table_name, table_file.read)
-  load(accounts_name, text => calibrate(Economy.new(payments, accounts.read(text, payments.names))))
+  load(accounts_name, text => {
+    calibrate(Economy.new(payments, accounts.read(text, payments.headings)))
+  })
 }
 
 fn answer(command: Command) -> Text {

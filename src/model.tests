@@ -5,9 +5,9 @@ fn payment(payer: Str, payee: Str, changed: Str, factor: F64) -> F64 {
   fiji = Model.new(samples.fiji())
   levels =
     fiji.quantities.all.map(each => each.base * if each.name == changed { factor } else { 1.0 })
-  position = fiji.economy.payments.names
-  row = fiji.ledger(levels).cells[position.find(payee) else panic("it's an account")]
-  row[position.find(payer) else panic("it's an account")]
+  names = fiji.economy.names()
+  row = fiji.ledger(levels).cells[names.find(payee) else panic("it's an account")]
+  row[names.find(payer) else panic("it's an account")]
 }
 
 test "each payment follows its rule" {

@@ -2,9 +2,13 @@
 
 // cells[payee][payer] is a payment, so an account's row is its receipts and its column is what it
 // pays.
-pub type Table { pub readonly names: List<Text>, pub readonly cells: List<List<Int>> }
-  claim is_square(@cells, @names.size)
-  claim every account in 0..@names.size { is_balanced(@cells, account) }
+//
+// The headings are as the file spells them, so they may have a spreadsheet's marks. They're only
+// for finding each account's row in the accounts file, and for mistakes in the table. To print an
+// account's name, use `Economy.names`.
+pub type Table { pub readonly headings: List<Text>, pub readonly cells: List<List<Int>> }
+  claim is_square(@cells, @headings.size)
+  claim every account in 0..@headings.size { is_balanced(@cells, account) }
 
 pub data Imbalance { account: Size, receipts: i128, payments: i128 }
 pub data Unbalanced { accounts: List<Imbalance> }
@@ -64,18 +68,18 @@ spec fn is_true_imbalance(cells: [List<Int>], gap: Imbalance) -> Bool {
     and gap.receipts != gap.payments
 }
 
-pub fn Table.new(names: [Text], cells: [List<Int>]) -> Table {
-  require cells.size == names.size, every row in cells { row.size == names.size }
+pub fn Table.new(headings: [Text], cells: [List<Int>]) -> Table {
+  require cells.size == headings.size, every row in cells { row.size == headings.size }
 
-  claim succeeds == every account in 0..names.size { is_balanced(cells, account) }
-  claim if succeeds { result.names == names and result.cells == cells }
+  claim succeeds == every account in 0..headings.size { is_balanced(cells, account) }
+  claim if succeeds { result.headings == headings and result.cells == cells }
 
   accounts = imbalances(cells)
   if not accounts.is_empty() { fail Unbalanced { accounts } }
-  Table { names: copy names, cells: copy cells }
+  Table { headings: copy headings, cells: copy cells }
 }
 
-pub fn Table.size(self) -> Size { @names.size }
+pub fn Table.size(self) -> Size { @headings.size }
 
 // What the account receives, which is also what it pays.
 pub fn Table.total(self, account: Size) -> i128 { total_receipts(@cells, account) }
@@ -85,9 +89,9 @@ pub fn Table.gross(self, account: Size) -> F64 {
   max(@cells[account].sum(cell => F64(cell).abs()), @cells.sum(row => F64(row[account]).abs()))
 }
 
-pub fn Imbalance.describe(self, names: [Text]) -> Text {
+pub fn Imbalance.describe(self, headings: [Text]) -> Text {
   receipts = "{@receipts}".with_commas()
   payments = "{@payments}".with_commas()
   gap = "{(@receipts - @payments).abs()}".with_commas()
-  "{names[@account]} receives {receipts} but pays {payments}, a gap of {gap}"
+  "{headings[@account]} receives {receipts} but pays {payments}, a gap of {gap}"
 }

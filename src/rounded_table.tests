@@ -55,8 +55,8 @@ fn check_rounded(economy: Economy, scenario_text: Str) -> Bool {
   cells = experiment.fitted.model.ledger(solution.levels).cells
   wholes = rounding.round_table(cells) else panic("every answer has a rounded table")
 
-  payments = csv.rows(report.payments_as_csv(economy.payments.names, cells), ',')
-  rounded = csv.rows(report.rounded_as_csv(economy.payments.names, wholes), ',')
+  payments = csv.rows(report.payments_as_csv(economy.names(), cells), ',')
+  rounded = csv.rows(report.rounded_as_csv(economy.names(), wholes), ',')
   expect rounded[0] == payments[0] and rounded.map(row => row[0]) == payments.map(row => row[0])
   for payee in 1..payments.size {
     for payer in 1..payments.size {

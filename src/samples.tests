@@ -11,7 +11,7 @@ pub const taxed_fiji_accounts: [u8] = embed "../example/taxed-accounts.csv"
 
 pub fn economy_of(table_text: Str, accounts_text: Str) -> Economy {
   payments = table_file.read(table_text)
-  Economy.new(payments, accounts.read(accounts_text, payments.names))
+  Economy.new(payments, accounts.read(accounts_text, payments.headings))
 }
 
 pub fn fiji() -> Economy {

@@ -6,21 +6,21 @@ import ./sheet { Row }
 
 pub fn read(text: Str) -> Table {
   file = sheet.read(text)
-  names = read_names(file.header)
-  cells = read_cells(file.rows, names)
-  Table.new(names, cells) catch unbalanced {
-    lines = unbalanced.accounts.map(gap => "\n  {gap.describe(names)}").join("")
+  headings = read_headings(file.header)
+  cells = read_cells(file.rows, headings)
+  Table.new(headings, cells) catch unbalanced {
+    lines = unbalanced.accounts.map(gap => "\n  {gap.describe(headings)}").join("")
     fail Refusal { message: "the table doesn't balance{lines}" }
   }
 }
 
-fn read_names(header: Row) -> List<Text> {
-  names = header.cells[1..]
-  if names.is_empty() {
+fn read_headings(header: Row) -> List<Text> {
+  headings = header.cells[1..]
+  if headings.is_empty() {
     fail header.refusal("the first row has to name the accounts")
   }
 
-  for at, name in names {
+  for at, name in headings {
     if name.is_empty() { fail header.refusal("column {at + 2} has no name") }
     if name.chars.any(c => c.is_unsafe_to_print()) {
       fail header.refusal("the name of column {at + 2} has a line break or a control character")
@@ -30,24 +30,24 @@ fn read_names(header: Row) -> List<Text> {
       fail header.refusal("column {at + 2} is called *, which in a scenario means every account")
     }
 
-    if names[..at].has(name) { fail header.refusal("{name} has two columns") }
+    if headings[..at].has(name) { fail header.refusal("{name} has two columns") }
   }
 
-  copy names
+  copy headings
 }
 
 // The rows may come in any order, and are returned in the order of the columns.
-fn read_cells(rows: [Row], names: [Text]) -> List<List<Int>> {
-  var cells = List.filled(names.size, List<Int>())
+fn read_cells(rows: [Row], headings: [Text]) -> List<List<Int>> {
+  var cells = List.filled(headings.size, List<Int>())
   for row in rows {
     name = row.cells[0]
     if name.is_empty() { fail row.refusal("this row has no name") }
-    payee = names.find(name) else fail row.refusal("{name} has a row but no column")
+    payee = headings.find(name) else fail row.refusal("{name} has a row but no column")
     if not cells[payee].is_empty() { fail row.refusal("{name} has two rows") }
 
     for payer, cell in row.cells[1..] {
       amount = read_amount(cell) else fail row.refusal(
-        "the payment from {names[payer]} to {name} is \"{cell}\", which {fault_of(cell)}"
+        "the payment from {headings[payer]} to {name} is \"{cell}\", which {fault_of(cell)}"
       )
 
       cells[payee].push(amount)
@@ -55,7 +55,7 @@ fn read_cells(rows: [Row], names: [Text]) -> List<List<Int>> {
   }
 
   if cells.find_where(row => row.is_empty()) is some(missing) {
-    fail Refusal { message: "{names[missing]} has a column but no row" }
+    fail Refusal { message: "{headings[missing]} has a column but no row" }
   }
 
   cells

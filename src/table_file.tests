@@ -5,7 +5,7 @@ fn refusal_of(text: Str) -> Text {
 
 test "rows are receipts and columns are payments, and rows may come in any order" {
   found = read(",A,B,C\nC,,5,\nA,,,5\nB,5,,\n")
-  expect found.names == ["A", "B", "C"]
+  expect found.headings == ["A", "B", "C"]
   expect found.cells == [[0, 0, 5], [5, 0, 0], [0, 5, 0]]
 }
 
@@ -15,11 +15,11 @@ test "a spreadsheet's marks, semicolons, spaces and empty rows are read" {
 
 test "a table laid out as the program prints it has commas, whatever is in its names" {
   (a, b) = each(("01|Farms|rural", "02|Homes|rural"), ("01;Farms;rural", "02;Homes;rural"))
-  expect read(",{a},{b}\n{a},,7\n{b},7,\n").names == [a, b]
+  expect read(",{a},{b}\n{a},,7\n{b},7,\n").headings == [a, b]
 }
 
 test "a corner that only begins with a comma doesn't decide the separator" {
-  expect read(", F$;A;B\nA;;7\nB;7;\n").names == ["A", "B"]
+  expect read(", F$;A;B\nA;;7\nB;7;\n").headings == ["A", "B"]
 }
 
 test "a gap of one is refused, however large the payments" {

@@ -141,9 +141,8 @@ test "an island that sends money abroad can grow tenfold" {
 test "whichever elasticities are high, an ordinary shock takes only a few more steps" {
   choices: List<List<Choice>> = Choice.all.map(choice => [choice]) + [copy Choice.all]
   (elasticity, most_steps) = each((100.0, 50), (1000.0, 150))
-  accounts_text =
-    samples.with_elasticity(samples.fiji_accounts.utf8_lossy(), each(choices), elasticity)
-  fitted = calibrate(samples.economy_of(samples.fiji_table.utf8_lossy(), accounts_text))
+  accounts_text = samples.with_elasticity(samples.fiji_accounts, each(choices), elasticity)
+  fitted = calibrate(samples.economy_of(samples.fiji_table, accounts_text))
   for change in [
     "import_price(*) by 10%",
     "demand(*) by -20%",

@@ -115,11 +115,7 @@ test "a shock is only answered if each part of it is, though its effect goes out
 
 // Investment only just reaches zero at about -40.6%.
 test "no step jumps a short stretch with no equilibrium, however the shock is paced" {
-  economy = samples.economy_of(
-    samples.taxed_fiji_table.utf8_lossy(),
-    samples.taxed_fiji_accounts.utf8_lossy(),
-  )
-
+  economy = samples.taxed_fiji()
   beside = each(
     "",
     "set exchange_rate to 1000",
@@ -405,20 +401,23 @@ test "a government that ends with all its payments fixed leaves one answer, in a
 test "there's no equilibrium if solving would take a rate charged to -100%" {
   // The government pays its VAT to itself, so nothing but the limit stands in the way.
   text = "set duty_scale to 0\nfix saving(Gov)\nfree vat_scale\nset vat_rate(Gov) to"
-  expect only_ending(samples.taxed(), "{text} -37%") is :answer(_)  // The scale ends at 2.666.
-  expect only_ending(samples.taxed(), "{text} -38%") is :stuck(_)
-  expect only_ending(samples.taxed(), "set saving(Gov) to 0\nfree duty_rate(Farm)") is :stuck(_)
+
+  // The scale ends at 2.666.
+  expect only_ending(samples.small_taxed(), "{text} -37%") is :answer(_)
+  expect only_ending(samples.small_taxed(), "{text} -38%") is :stuck(_)
+  expect only_ending(samples.small_taxed(), "set saving(Gov) to 0\nfree duty_rate(Farm)")
+    is :stuck(_)
 }
 
 test "no step jumps a part of the shock at which a rate charged is -100% or lower" {
   // (0.1 - 5.1 * share) * (1 - 0.98 * share) is first -1 when the share is 0.2956.
   both_moved = "set vat_rate(Gov) to -500%\nset vat_scale to 0.02"
   for steps in [1, 2, 10] {
-    expect ending(samples.taxed(), both_moved, steps) is :stuck(share)
+    expect ending(samples.small_taxed(), both_moved, steps) is :stuck(share)
       and share.is_near(0.2956, 1e-4)
   }
 
   one_free = "set saving(Gov) to 140\nfree vat_scale\nset vat_rate(Gov) to"
-  expect only_ending(samples.taxed(), "{one_free} -500%") is :stuck(_)
-  expect only_ending(samples.taxed(), "{one_free} -300%") is :answer(_)
+  expect only_ending(samples.small_taxed(), "{one_free} -500%") is :stuck(_)
+  expect only_ending(samples.small_taxed(), "{one_free} -300%") is :answer(_)
 }

@@ -357,8 +357,8 @@ test "quantities, and a command that's refused, give no warning" with scenarios 
 
 fn with_taxes(scene: fn()) {
   with_tool(() => {
-    write_file("table.csv", samples.taxed_table)
-    write_file("accounts.csv", samples.taxed_accounts)
+    write_file("table.csv", samples.small_taxed_table)
+    write_file("accounts.csv", samples.small_taxed_accounts)
     scene()
   })
 }
@@ -420,7 +420,7 @@ test "the quantities of duty and VAT come last" with scenarios {
 
 test "a tax that can't be charged is refused, naming its payer" with scenarios {
   with_taxes(() => {
-    from_world = samples.taxed_table
+    from_world = samples.small_taxed_table
       .replace("166,141", "166,151")
       .replace("230,,20", "240,,10")
       .replace("120,6,,", "120,6,,10")
@@ -431,7 +431,7 @@ test "a tax that can't be charged is refused, naming its payer" with scenarios {
 
     write_file(
       "table.csv",
-      samples.taxed_table.replace("166", "171").replace("100,,10,", "100,5,10,"),
+      samples.small_taxed_table.replace("166", "171").replace("100,,10,", "100,5,10,"),
     )
     expect run_command("check table.csv accounts.csv")
       == refused("accounts.csv:6: Gov pays 5 in duty, but buys nothing to charge it on")
@@ -734,7 +734,7 @@ test "with no shock the rounded table is the original, in the order of its colum
         Farm,0,100,0,500,60,140,200,0,0
         """,
     )
-    expect run_rounded("# No shock.\n") == printed(samples.taxed_table)
+    expect run_rounded("# No shock.\n") == printed(samples.small_taxed_table)
   })
 }
 
@@ -999,7 +999,7 @@ test "the report on a devaluation says what money its trade balance is in" with 
 
 test "the report on dearer imports, where they're close substitutes" with scenarios {
   with_tool(() => {
-    usual = samples.fiji_accounts.utf8_lossy()
+    usual = samples.fiji_accounts
     write_file(
       "accounts.csv",
       samples.with_elasticity(usual, [:local_or_imported, :export_demand], 100.0),
@@ -1127,7 +1127,7 @@ const elasticity_line = "  An elasticity above 1,000 may be the cause. Try 1,000
 test "with world prices taken as given, a run with no answer points to the elasticity"
     with scenarios {
   with_tool(() => {
-    usual = samples.fiji_accounts.utf8_lossy()
+    usual = samples.fiji_accounts
     write_file("accounts.csv", samples.with_elasticity(usual, [:export_demand], 10000.0))
     stuck = run_text("change productivity(Farming) by -10%")
     expect stuck.exit_code == 4 and stuck.stdout == ""
@@ -1143,17 +1143,14 @@ test "just when there's no equilibrium, any elasticity above 1,000 is pointed to
   (account, choice) = (each("Hotels", "World"), each(Choice.all))
   with_second_example(() => {
     for (elasticity, ending) in [
-      ("1000", ""),
-      ("1000.5", elasticity_line),
-      ("1001", elasticity_line),
+      (1000.0, ""),
+      (1000.5, elasticity_line),
+      (1001.0, elasticity_line),
     ] {
-      var rows = csv.rows(samples.taxed_fiji_accounts.utf8_lossy(), ',')
-      column = rows[0].find(choice.name) else panic("the example has every column")
-      for edit row in rows {
-        if row[0] == account { row[column] = elasticity }
-      }
-
-      write_file("accounts.csv", rows.map(row => row.join(",")).join("\n"))
+      write_file(
+        "accounts.csv",
+        samples.with_elasticity(samples.taxed_fiji_accounts, [choice], elasticity, account),
+      )
 
       stuck = run_text("set vat_rate(*) to -50%\nset vat_scale to 0\n")
       expect stuck.exit_code == 4 and stuck.stdout == ""
@@ -1170,8 +1167,8 @@ test "just when there's no equilibrium, any elasticity above 1,000 is pointed to
 test "the example's rounded table is read back, though a name in it is marked" with scenarios {
   with_tool(() => {
     rename = "+65 households"
-    write_file("table.csv", samples.fiji_table.utf8_lossy().replace("Urban poor", rename))
-    write_file("accounts.csv", samples.fiji_accounts.utf8_lossy().replace("Urban poor", rename))
+    write_file("table.csv", samples.fiji_table.replace("Urban poor", rename))
+    write_file("accounts.csv", samples.fiji_accounts.replace("Urban poor", rename))
     new_table = run_rounded("change demand(Tourism) by -20%").stdout
     expect new_table.count("'+65 households") == 2
 

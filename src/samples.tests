@@ -4,42 +4,47 @@ import ./accounts { Choice }
 import ./economy { Economy }
 import ./table_file
 
-pub const fiji_table: [u8] = embed "../example/table.csv"
-pub const fiji_accounts: [u8] = embed "../example/accounts.csv"
-pub const taxed_fiji_table: [u8] = embed "../example/taxed-table.csv"
-pub const taxed_fiji_accounts: [u8] = embed "../example/taxed-accounts.csv"
+// These are the two examples in example/. The second is the first with duty and VAT.
+pub const fiji_table: Str = embed "../example/table.csv"
+pub const fiji_accounts: Str = embed "../example/accounts.csv"
+pub const taxed_fiji_table: Str = embed "../example/taxed-table.csv"
+pub const taxed_fiji_accounts: Str = embed "../example/taxed-accounts.csv"
 
 pub fn economy_of(table_text: Str, accounts_text: Str) -> Economy {
   payments = table_file.read(table_text)
   Economy.new(payments, accounts.read(accounts_text, payments.headings))
 }
 
-pub fn fiji() -> Economy {
-  economy_of(fiji_table.utf8_lossy(), fiji_accounts.utf8_lossy())
-}
+pub fn fiji() -> Economy { economy_of(fiji_table, fiji_accounts) }
+pub fn taxed_fiji() -> Economy { economy_of(taxed_fiji_table, taxed_fiji_accounts) }
 
-// The example's accounts, with every export_demand at 0.5 and every local_or_imported at 0.
+// With these elasticities, the first example is unstable.
 pub fn short_run_accounts() -> Text {
-  var rows = csv.rows(fiji_accounts.utf8_lossy(), ',')
-  for edit row in rows[1..] { (row[4], row[5]) = ("0", "0.5") }
-  rows.map(row => row.join(",")).join("\n")
+  with_elasticity(with_elasticity(fiji_accounts, [:local_or_imported], 0.0), [:export_demand], 0.5)
 }
 
-pub fn short_run_fiji() -> Economy { economy_of(fiji_table.utf8_lossy(), short_run_accounts()) }
+pub fn short_run_fiji() -> Economy { economy_of(fiji_table, short_run_accounts()) }
 
-// These accounts, with each of those columns set to `elasticity` in every row.
-pub fn with_elasticity(accounts_text: Str, choices: [Choice], elasticity: F64) -> Text {
+// These accounts, with each of those columns set to `elasticity` for one account, or else for all.
+pub fn with_elasticity(
+  accounts_text: Str,
+  choices: [Choice],
+  elasticity: F64,
+  account: Str? = none,
+) -> Text {
   var rows = csv.rows(accounts_text, ',')
   for choice in choices {
     column = rows[0].find(choice.name) else panic("the accounts have that column")
-    for edit row in rows[1..] { row[column] = "{elasticity}" }
+    for edit row in rows[1..] {
+      if account is none or account == row[0] { row[column] = "{elasticity}" }
+    }
   }
 
   rows.map(row => row.join(",")).join("\n")
 }
 
-// A small island with duty and VAT.
-pub const taxed_table = """
+// An island with duty and VAT that's small enough to write its reports out.
+pub const small_taxed_table = """
   ,Farm,Hotel,Work,Homes,Gov,Saving,World,Duty,VAT
   Farm,,100,,500,60,140,200,,
   Hotel,,,,100,,,700,,
@@ -52,7 +57,7 @@ pub const taxed_table = """
   VAT,,15,,120,6,,,,
   """
 
-pub const taxed_accounts = """
+pub const small_taxed_accounts = """
   account,kind,between_goods,local_or_imported,export_demand,workers
   Farm,industry,,,4,
   Hotel,industry,,1.5,2,
@@ -65,4 +70,4 @@ pub const taxed_accounts = """
   VAT,vat,,,,
   """
 
-pub fn taxed() -> Economy { economy_of(taxed_table, taxed_accounts) }
+pub fn small_taxed() -> Economy { economy_of(small_taxed_table, small_taxed_accounts) }

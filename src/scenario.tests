@@ -147,7 +147,7 @@ test "a wildcard covers every account, whatever the accounts are called" {
 }
 
 test "duty and VAT may be at any rate and scale, so long as the rate charged is above -100%" {
-  taxed = calibrate(samples.taxed())
+  taxed = calibrate(samples.small_taxed())
   for text in [
     "set duty_rate(Homes) to 100%\nchange vat_rate(*) by 900 points",
     "set vat_scale to -9.99\nset duty_rate(Farm) to -99.999%",

@@ -4,7 +4,7 @@ const homes = 3
 const government = 4
 
 test "the check passes the table, but not a tax that's overpaid, kept back or sent elsewhere" {
-  model = Model.new(samples.taxed())
+  model = Model.new(samples.small_taxed())
   levels = model.quantities.base_levels()
   account = model.economy.find_kind(each(Kind.duty, Kind.vat)) else panic("it has both")
   expect are_taxes_collected(model, levels, model.ledger(levels))

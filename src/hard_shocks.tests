@@ -1,6 +1,5 @@
 // Large shocks, and unusual choices of what's fixed. There may then be no equilibrium, or several.
 // The answer is the one that the economy reaches as the shock grows, if it reaches any.
-import random
 import ./calibration { calibrate }
 import ./economy { Economy }
 import ./equilibrium
@@ -93,7 +92,7 @@ test "a shock that's a little smaller than the share it got to has an answer, an
 
 // The rate charged goes out and comes back. A large change beside it crowds that into a few steps.
 fn there_and_back(seed: u32) -> Text {
-  var rng = random.new(u64(seed) + (4 << 32))
+  var rng = made_up.rng_for(seed, :variation)
   tax = made_up.pick(edit rng, ["duty", "vat"])
   beside = made_up.pick(edit rng, [1.0, 1.0, 1e-6, 1e3, 1e9])
   """

@@ -1,56 +1,11 @@
 // Laws that any answer has to obey, tried on made-up economies.
-import random
 import ./calibration { calibrate }
 import ./economy { Economy }
 import ./equilibrium
+import ./made_up
 import ./model { Model }
 import ./samples
 import ./scenario
-
-const names: List<Text> = ["A", "B", "T", "L", "K", "H", "J", "G", "S", "W"]
-
-const kinds: List<Text> = [
-  "industry", "industry", "industry", "labour", "capital", "household", "household", "government",
-  "savings", "world",
-]
-
-// Money goes round each of these circles, so the table balances. Every economy has the first few.
-const needed_circles: List<Text> = ["ALH", "BKJ", "WALH", "WBLJ", "WTALH", "WTBKJ", "SALH", "GBLJ"]
-
-const other_circles: List<Text> = [
-  "AB", "AA", "AH", "AG", "AW", "BW", "TW", "AKH", "BLH", "AKW", "BKS", "AKG", "GLH", "GH", "HJ",
-  "WH", "WS", "WG", "WLH", "GSALH",
-]
-
-// The same seed gives the same economy, in a unit of money that's `scale` times smaller.
-fn economy_of(seed: u32, scale: Int = 1) -> Economy {
-  var rng = random.new(seed), cells = List.filled(names.size, List.filled(names.size, 0))
-  for circle in needed_circles {
-    send_round(edit cells, circle, (100 + rng.below(400)) * scale)
-  }
-
-  for circle in other_circles {
-    if rng.below(2) == 0 { send_round(edit cells, circle, (1 + rng.below(200)) * scale) }
-  }
-
-  var table_text = ",{names.join(",")}\n"
-  var accounts_text = "account,kind,between_factors,between_goods,local_or_imported,export_demand\n"
-  for at, name in names {
-    table_text.add("{name},{cells[at].map(cell => "{cell}").join(",")}\n")
-    choices = [F64(1 + rng.below(6)) / 2.0, F64(rng.below(5)) / 2.0, F64(rng.below(9)) / 2.0]
-    accounts_text.add(
-      "{name},{kinds[at]},{choices.map(each => "{each}").join(",")},{2 + rng.below(8)}\n"
-    )
-  }
-
-  samples.economy_of(table_text, accounts_text)
-}
-
-// Each account in the circle pays the next.
-fn send_round(edit cells: List<List<Int>>, circle: Str, amount: Int) {
-  stops = circle.char_list().map(letter => names.find("{letter}") else panic("it's an account"))
-  for at, payer in stops { cells[stops[(at + 1) % stops.size]][payer] += amount }
-}
 
 const shock = """
   change demand(T) by -20%
@@ -81,7 +36,7 @@ fn expect_payments(found: Outcome, reference: Outcome, factor: F64) {
 }
 
 test "every account balances, and every market clears" (seed: u32) {
-  after = outcome(economy_of(seed), shock)
+  after = outcome(made_up.regular(seed).economy(), shock)
   cells = after.cells()
   for at, row in cells { expect row.sum().is_near(cells.sum(each => each[at]), 1e-8) }
   for at, name in ["A", "B", "T"] {
@@ -97,13 +52,17 @@ test "every account balances, and every market clears" (seed: u32) {
 }
 
 test "the number of steps makes no difference" (seed: u32) {
-  expect_payments(outcome(economy_of(seed), shock, 1), outcome(economy_of(seed), shock, 9), 1.0)
+  expect_payments(
+    outcome(made_up.regular(seed).economy(), shock, 1),
+    outcome(made_up.regular(seed).economy(), shock, 9),
+    1.0,
+  )
 }
 
 test "the table's unit of money makes no difference" (seed: u32) {
   expect_payments(
-    outcome(economy_of(seed, 1_000_000_000_000), shock),
-    outcome(economy_of(seed), shock),
+    outcome(made_up.regular(seed).economy(1_000_000_000_000), shock),
+    outcome(made_up.regular(seed).economy(), shock),
     1e12,
   )
 }
@@ -127,8 +86,8 @@ test "nor does the unit matter to a government that receives nothing, and borrow
 }
 
 test "a devaluation raises every price alike, and changes nothing real" (seed: u32) {
-  before = outcome(economy_of(seed), shock)
-  after = outcome(economy_of(seed), "{shock}set exchange_rate to 3")
+  before = outcome(made_up.regular(seed).economy(), shock)
+  after = outcome(made_up.regular(seed).economy(), "{shock}set exchange_rate to 3")
   expect_payments(after, before, 3.0)
   for at, quantity in after.model.quantities.all {
     factor = if quantity.key.measure.is_nominal { 3.0 } else { 1.0 }
@@ -140,13 +99,15 @@ test "with twice as much of everything, every payment doubles" (seed: u32) {
   doubled = ["jobs", "stock", "demand", "inflow", "transfers"].map(
     measure => "change {measure}(*) by 100%\n"
   )
-  after = outcome(economy_of(seed), "{doubled.join("")}change purchases(G) by 100%")
-  expect_payments(after, outcome(economy_of(seed), ""), 2.0)
+  after = outcome(made_up.regular(seed).economy(), "{doubled.join("")}change purchases(G) by 100%")
+  expect_payments(after, outcome(made_up.regular(seed).economy(), ""), 2.0)
 }
 
 test "fixing a result and freeing its cause gives the same answer" (seed: u32) {
-  first = outcome(economy_of(seed), "change demand(T) by -20%")
-  second =
-    outcome(economy_of(seed), "set exports(T) to {first.level("exports(T)")}\nfree demand(T)")
+  first = outcome(made_up.regular(seed).economy(), "change demand(T) by -20%")
+  second = outcome(
+    made_up.regular(seed).economy(),
+    "set exports(T) to {first.level("exports(T)")}\nfree demand(T)",
+  )
   expect_payments(second, first, 1.0)
 }

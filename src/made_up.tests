@@ -10,6 +10,20 @@ pub data Member { name: Text, kind: Kind, elasticities: Map<Choice, F64>, worker
 // What a user's two files say. cells[payee][payer] is a payment.
 pub data Sketch { members: List<Member>, cells: List<List<Int>> }
 
+// It has no payments yet.
+fn Sketch.new(members: [Member]) -> Sketch {
+  Sketch { members: copy members, cells: List.filled(members.size, List.filled(members.size, 0)) }
+}
+
+// A test uses one seed for several things. Each draws from a stream of its own, or a shock would
+// repeat the very choices that made its economy.
+pub type Stream = economy | shock | extra_circle | taxes | variation
+
+// A seed has 32 bits, so the stream goes in the bits above them.
+pub fn rng_for(seed: u32, stream: Stream) -> Rng {
+  random.new(u64(seed) + (u64(Int(stream)) << 32))
+}
+
 // Money goes round in circles, so the table balances. In a circle, I and J are industries, E and F
 // are labour or capital, H and K are households, and G, S and W are the government, savings and the
 // world. Each pays the next. A small letter gets its money by a negative payment the other way.
@@ -28,9 +42,9 @@ const negative_circles: List<Text> = [
 
 // The same seed gives the same economy.
 pub fn sketch(seed: u32) -> Sketch {
-  var rng = random.new(seed)
+  var rng = rng_for(seed, :economy)
   members = members_of(edit rng)
-  var made = Sketch { members, cells: List.filled(members.size, List.filled(members.size, 0)) }
+  var made = Sketch.new(members)
   for industry in made.of_kind([:industry]) {
     for factor in made.of_kind([:labour, :capital]) {
       for household in made.of_kind([:household]) {
@@ -53,7 +67,7 @@ pub fn sketch(seed: u32) -> Sketch {
 
 // The same economy, but one more circle carries up to 300 times `factor`.
 pub fn lopsided(seed: u32, factor: Int) -> Sketch {
-  var made = sketch(seed), rng = random.new(u64(seed) + (2 << 32))
+  var made = sketch(seed), rng = rng_for(seed, :extra_circle)
   made.add_circle(edit rng, pick(edit rng, other_circles), factor)
   made
 }
@@ -62,7 +76,7 @@ const passing_circles: List<Text> = ["GH", "IGH", "GSIFH", "gHS", "wHS", "wGS", 
 
 // An economy whose government and world neither buy nor sell. The world pays the government.
 pub fn passing_on(seed: u32) -> Sketch {
-  var rng = random.new(seed)
+  var rng = rng_for(seed, :economy)
   var kinds: List<Kind> = [
     :industry,
     :industry,
@@ -81,7 +95,7 @@ pub fn passing_on(seed: u32) -> Sketch {
     workers: none,
   })
 
-  var made = Sketch { members, cells: List.filled(members.size, List.filled(members.size, 0)) }
+  var made = Sketch.new(members)
   for industry in made.of_kind([:industry]) {
     for household in made.of_kind([:household]) {
       stops: List<Int> = [industry, made.of_kind([:labour])[0], household]
@@ -95,6 +109,68 @@ pub fn passing_on(seed: u32) -> Sketch {
   made
 }
 
+const regular_accounts: List<(Text, Kind)> = [
+  ("A", :industry),
+  ("B", :industry),
+  ("T", :industry),
+  ("L", :labour),
+  ("K", :capital),
+  ("H", :household),
+  ("J", :household),
+  ("G", :government),
+  ("S", :savings),
+  ("W", :world),
+]
+
+// In these circles, each letter is the name of one of those accounts.
+const needed_regular_circles: List<Text> = [
+  "ALH", "BKJ", "WALH", "WBLJ", "WTALH", "WTBKJ", "SALH", "GBLJ",
+]
+
+const optional_regular_circles: List<Text> = [
+  "AB", "AA", "AH", "AG", "AW", "BW", "TW", "AKH", "BLH", "AKW", "BKS", "AKG", "GLH", "GH", "HJ",
+  "WH", "WS", "WG", "WLH", "GSALH",
+]
+
+// A `sketch` may lack any account that a scenario names, and may have no equilibrium. This always
+// has the same accounts, no negative payment and enough substitution for a mild shock to have an
+// answer. So a test can write its scenario out, and needn't skip any seed.
+pub fn regular(seed: u32) -> Sketch {
+  var rng = rng_for(seed, :economy)
+  var made = Sketch.new(regular_accounts.map(((name, kind)) => Member {
+    name,
+    kind,
+    elasticities: Map(),
+    workers: none,
+  }))
+
+  for circle in needed_regular_circles {
+    made.send_round(circle, made.named(circle), 100 + rng.below(400))
+  }
+
+  for circle in optional_regular_circles {
+    if rng.below(2) == 0 {
+      made.send_round(circle, made.named(circle), 1 + rng.below(200))
+    }
+  }
+
+  for edit member in made.members {
+    member.elasticities[:between_factors] = F64(1 + rng.below(6)) / 2.0
+    member.elasticities[:between_goods] = F64(rng.below(5)) / 2.0
+    member.elasticities[:local_or_imported] = F64(rng.below(9)) / 2.0
+    member.elasticities[:export_demand] = F64(2 + rng.below(8))
+  }
+
+  made
+}
+
+// The positions of the accounts that have these letters for names.
+fn Sketch.named(self, letters: Str) -> List<Int> {
+  letters.char_list().map(letter => {
+    @members.find_where(member => member.name == "{letter}") else panic("it's an account")
+  })
+}
+
 // The same economy with a tax account that has no payments, at this position.
 pub fn Sketch.with_account(take self, kind: Kind, at: Int) -> Sketch {
   @members.insert(at, Member { name: kind.name, kind, elasticities: Map(), workers: none })
@@ -105,7 +181,7 @@ pub fn Sketch.with_account(take self, kind: Kind, at: Int) -> Sketch {
 
 // The same economy with duty, VAT or both, if it has a government.
 pub fn Sketch.taxed(take self, seed: u32) -> Sketch {
-  var made = self, rng = random.new(u64(seed) + (3 << 32))
+  var made = self, rng = rng_for(seed, :taxes)
   if made.of_kind([:government]).is_empty() { return made }
 
   choices: List<List<Kind>> = [[:duty], [:vat], [:duty, :vat], [:duty, :vat]]
@@ -259,7 +335,7 @@ const swaps: List<(Measure, Measure, F64)> = [
 // Changes what's fixed, and moves a few of those by one of `percents`. It names no amount of money,
 // so it means the same in any unit.
 pub fn shock(seed: u32, economy: Economy, percents: [Int]) -> Shock {
-  var rng = random.new(u64(seed) + (1 << 32)), made = Shock { text: "", targets: Map() }
+  var rng = rng_for(seed, :shock), made = Shock { text: "", targets: Map() }
   listed = Quantities.new(economy)
   for quantity in listed.all {
     if quantity.is_fixed_by_default { made.targets[quantity.name] = quantity.base }

@@ -1,5 +1,4 @@
 // A tax account with no payments, which is there so that a scenario can try a new tax.
-import random
 import ./accounts { Kind }
 import ./calibration { calibrate }
 import ./equilibrium
@@ -23,7 +22,7 @@ fn figures(made: Sketch, text: Str) -> Text {
 }
 
 test "an account with no payments changes no figure, and nor does its scale" (seed: u32) {
-  var rng = random.new(u64(seed) + (4 << 32))
+  var rng = made_up.rng_for(seed, :variation)
   for made in [made_up.sketch(seed), made_up.passing_on(seed)] {
     if made.of_kind([:government]).is_empty() { continue }
     var widened = made, scales = ""

@@ -1,5 +1,4 @@
 // Shocks that shrink or end all the payments of a government and a world that only pass money on.
-import random
 import ./calibration { Calibrated, calibrate }
 import ./equilibrium
 import ./experiment { Experiment }
@@ -24,7 +23,7 @@ type Slack = payment | jobs
 
 // Multiplies the fixed payments of the two accounts by `factor`. The world has one that's free.
 fn shrunk(seed: u32, factor: F64, slack: Slack = :payment) -> Experiment {
-  var rng = random.new(u64(seed) + (1 << 32))
+  var rng = made_up.rng_for(seed, :shock)
   fitted = calibrate(made_up.passing_on(seed).economy())
   all = fitted.model.quantities.all
   everything = List.filled_by(all.size, at => at)

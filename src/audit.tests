@@ -1,7 +1,6 @@
 // Checks the program's answers, and the figures in its report, against the plain model.
 import ./calibration { calibrate }
 import ./economy { Economy }
-import ./equilibrium
 import ./made_up { Member, Shock, Sketch }
 import ./model { Model }
 import ./no_answer { NoAnswer }
@@ -9,9 +8,9 @@ import ./plain_model { Plain }
 import ./plain_report
 import ./refusal { Refusal }
 import ./report { Figure, Section }
-import ./results
 import ./samples
 import ./scenario
+import ./solving { outcome_of }
 
 // This is README.md's "one part in a billion".
 fn expect_near(found: F64, wanted: F64, size: F64) { expect found.is_near(wanted, size * 1e-9) }
@@ -132,15 +131,14 @@ fn audit(made: Sketch, shock: Shock) -> Bool {
     return false
   }
 
-  experiment = scenario.read(shock.text, fitted)
-  solution = equilibrium.solve(experiment, 2) catch NoAnswer(_) { return false }
-  model = experiment.fitted.model
+  found = outcome_of(scenario.read(shock.text, fitted), 2) catch NoAnswer(_) { return false }
+  model = found.model()
 
   before = plain_at(made, model, model.quantities.base_levels())
   expect_payments(before, made.cells.map(row => row.map(cell => F64(cell))))
 
-  after = plain_at(made, model, solution.levels)
-  expect_payments(after, model.ledger(solution.levels).cells)
+  after = plain_at(made, model, found.levels)
+  expect_payments(after, found.cells())
   for plain in [before, after] {
     expect_balances(plain)
     expect_markets_clear(plain)
@@ -152,7 +150,7 @@ fn audit(made: Sketch, shock: Shock) -> Bool {
 
   for name, target in shock.targets { expect after.whole(name) == target }
 
-  sections = results.sections(experiment, solution.levels)
+  sections = found.sections()
   expect_figures(sections, before, after)
   expect_scenario_section(sections, shock.text, before, after)
   true

@@ -1,35 +1,22 @@
 import ./accounts { Choice }
-import ./calibration { calibrate }
 import ./economy { Economy }
 import ./samples
-import ./scenario
+import ./solving { Outcome, outcome }
 
-// The level of each quantity after the scenario, by its name.
-fn outcome(economy: Economy, text: Str, steps: Steps = 4) -> Map<Text, F64> {
-  experiment = scenario.read(text, calibrate(economy))
-  solution = solve(experiment, steps)
-  var levels = Map<Text, F64>()
-  for at, quantity in experiment.fitted.model.quantities.all {
-    levels[quantity.name] = solution.levels[at]
-  }
-
-  levels
-}
-
-fn has_level(levels: Map<Text, F64>, name: Str, expected: F64) -> Bool {
-  levels.get(name) is some(level) and level.is_near(expected, 1e-11 * max(expected.abs(), 1.0))
+fn has_level(found: Outcome, name: Str, expected: F64) -> Bool {
+  found.level(name).is_near(expected, 1e-11 * max(expected.abs(), 1.0))
 }
 
 test "with no shock, nothing moves" {
-  levels = outcome(samples.fiji(), "")
-  for quantity in calibrate(samples.fiji()).model.quantities.all {
-    expect has_level(levels, quantity.name, quantity.base)
+  found = outcome(samples.fiji(), "")
+  for quantity in found.model().quantities.all {
+    expect has_level(found, quantity.name, quantity.base)
   }
 }
 
 // With every elasticity at 1, each share of spending stays the same, so this can be done by hand.
 test "a closed economy of two industries agrees with the textbook" {
-  levels = outcome(
+  found = outcome(
     samples.economy_of(
       ",A,B,L,K,H\nA,,,,,40\nB,,,,,60\nL,30,15,,,\nK,10,45,,,\nH,,,45,55,\n",
       "account,kind,between_factors,between_goods\nA,industry,1,\nB,industry,1,\nL,labour,,\nK,capital,,\nH,household,,1\n",
@@ -37,10 +24,10 @@ test "a closed economy of two industries agrees with the textbook" {
     "change jobs(L) by 100%\nfix rent(K)\nfree consumer_prices",
   )
 
-  expect has_level(levels, "wage(L)", 0.5)
-  expect has_level(levels, "output(A)", 40.0 * (2.0).pow(0.75))
-  expect has_level(levels, "output(B)", 60.0 * (2.0).pow(0.25))
-  expect has_level(levels, "purchases(H)", 100.0 * (2.0).pow(0.45))
+  expect has_level(found, "wage(L)", 0.5)
+  expect has_level(found, "output(A)", 40.0 * (2.0).pow(0.75))
+  expect has_level(found, "output(B)", 60.0 * (2.0).pow(0.25))
+  expect has_level(found, "purchases(H)", 100.0 * (2.0).pow(0.45))
 }
 
 // The islanders only work in tourism, and spend it all on imports.
@@ -52,15 +39,15 @@ fn resort(demand_elasticity: F64) -> Economy {
 }
 
 test "when fewer want to come, wages fall until as many come as before" {
-  levels = outcome(resort(2.0), "change demand(T) by -20%")
-  expect has_level(levels, "exports(T)", 100.0)
-  expect has_level(levels, "wage(H)", (0.8).sqrt())
-  expect has_level(levels, "purchases(H)", 100.0 * (0.8).sqrt())
+  found = outcome(resort(2.0), "change demand(T) by -20%")
+  expect has_level(found, "exports(T)", 100.0)
+  expect has_level(found, "wage(H)", (0.8).sqrt())
+  expect has_level(found, "purchases(H)", 100.0 * (0.8).sqrt())
 }
 
 test "if wages can't fall, jobs do" {
-  levels = outcome(resort(2.0), "change demand(T) by -20%\nfix wage(H)\nfree jobs(H)")
-  expect has_level(levels, "jobs(H)", 80.0) and has_level(levels, "purchases(H)", 80.0)
+  found = outcome(resort(2.0), "change demand(T) by -20%\nfix wage(H)\nfree jobs(H)")
+  expect has_level(found, "jobs(H)", 80.0) and has_level(found, "purchases(H)", 80.0)
 }
 
 test "the right count of the wrong quantities is rejected, even with no shock" {
@@ -89,14 +76,14 @@ test "a shock that no prices can absorb says how far it got" {
 
 test "tourism can all but vanish, or boom" {
   percent = each(-99.99, 400.0)
-  levels = outcome(samples.fiji(), "change demand(Tourism) by {percent}%", 1)
-  expect has_level(levels, "demand(Tourism)", 3000.0 * (1.0 + percent / 100.0))
+  found = outcome(samples.fiji(), "change demand(Tourism) by {percent}%", 1)
+  expect has_level(found, "demand(Tourism)", 3000.0 * (1.0 + percent / 100.0))
 }
 
 test "with a huge elasticity of demand, an exporter takes the world's price" {
-  levels = outcome(resort(each(1e6, 1e12)), "change jobs(H) by 50%")
-  expect has_level(levels, "exports(T)", 150.0)
-  expect levels.get("price(T)") is some(price) and price.is_near(1.0, 1e-6)
+  found = outcome(resort(each(1e6, 1e12)), "change jobs(H) by 50%")
+  expect has_level(found, "exports(T)", 150.0)
+  expect found.level("price(T)").is_near(1.0, 1e-6)
 }
 
 test "a target near zero isn't mistaken for a bad choice of what to fix" {
@@ -110,9 +97,9 @@ test "a buyer with a huge elasticity gives up imports that have got dearer" {
   )
 
   // H then buys only A, and its wage is A's price. J's third of the work pays for all the imports.
-  levels = outcome(economy, "change import_price(H) by 100%")
-  expect has_level(levels, "exports(A)", 50.0) and has_level(levels, "price(A)", (2.0).sqrt())
-  expect has_level(levels, "purchases(H)", 100.0 * (0.5).pow(1.0 / 9998.0))
+  found = outcome(economy, "change import_price(H) by 100%")
+  expect has_level(found, "exports(A)", 50.0) and has_level(found, "price(A)", (2.0).sqrt())
+  expect has_level(found, "purchases(H)", 100.0 * (0.5).pow(1.0 / 9998.0))
 }
 
 test "how far it got is a share of the shock as it was written" {
@@ -142,7 +129,7 @@ test "whichever elasticities are high, an ordinary shock takes only a few more s
   choices: List<List<Choice>> = Choice.all.map(choice => [choice]) + [copy Choice.all]
   (elasticity, most_steps) = each((100.0, 50), (1000.0, 150))
   accounts_text = samples.with_elasticity(samples.fiji_accounts, each(choices), elasticity)
-  fitted = calibrate(samples.economy_of(samples.fiji_table, accounts_text))
+  economy = samples.economy_of(samples.fiji_table, accounts_text)
   for change in [
     "import_price(*) by 10%",
     "demand(*) by -20%",
@@ -151,6 +138,6 @@ test "whichever elasticities are high, an ordinary shock takes only a few more s
     "jobs(Skilled) by 10%",
     "purchases(Government) by 10%",
   ] {
-    expect solve(scenario.read("change {change}", fitted), 10).steps <= most_steps
+    expect outcome(economy, "change {change}", 10).steps <= most_steps
   }
 }

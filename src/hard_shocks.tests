@@ -1,28 +1,25 @@
 // Large shocks, and unusual choices of what's fixed. There may then be no equilibrium, or several.
 // The answer is the one that the economy reaches as the shock grows, if it reaches any.
-import ./calibration { calibrate }
 import ./economy { Economy }
-import ./equilibrium
 import ./experiment { Experiment }
 import ./made_up
 import ./no_answer { NoAnswer }
 import ./samples
-import ./scenario
+import ./solving { experiment_on, outcome_of }
 
 // An answer holds every payment, in the first unit of money.
 type Ending = answer(List<F64>) | undetermined | stuck(share: F64)
 
 fn ending(economy: Economy, text: Str, steps: Int, scale: F64 = 1.0) -> Ending {
-  ending_of(scenario.read(text, calibrate(economy)), steps, scale)
+  ending_of(experiment_on(economy, text), steps, scale)
 }
 
 fn ending_of(experiment: Experiment, steps: Int, scale: F64 = 1.0) -> Ending {
-  solution = equilibrium.solve(experiment, steps) catch NoAnswer(reason) {
+  found = outcome_of(experiment, steps) catch NoAnswer(reason) {
     return if reason is :stuck(stuck) { :stuck(stuck.applied) } else { :undetermined }
   }
 
-  cells = experiment.fitted.model.ledger(solution.levels).cells
-  :answer(cells.flat_map(row => row.map(amount => amount / scale)))
+  :answer(found.cells().flat_map(row => row.map(amount => amount / scale)))
 }
 
 fn is_same(first: Ending, second: Ending) -> Bool {
@@ -84,7 +81,7 @@ test "a shock that's a little smaller than the share it got to has an answer, an
   seed: u32,
 ) {
   economy = made_up.sketch(seed).economy()
-  whole = scenario.read(made_up.shock(seed, economy, made_up.severe).text, calibrate(economy))
+  whole = experiment_on(economy, made_up.shock(seed, economy, made_up.severe).text)
   :stuck(share) = ending_of(whole, 2) else return
   expect ending_of(part_of(whole, share * 0.99), 2) is :answer(_)
   expect ending_of(part_of(whole, min(share + 0.01, 1.0)), 2) is :stuck(_)
@@ -107,7 +104,7 @@ test "a shock is only answered if each part of it is, though its effect goes out
 ) {
   economy = made_up.sketch(seed).taxed(seed).economy()
   text = there_and_back(seed)
-  whole = scenario.read(text, calibrate(economy)) catch _ { return }  // It may lack the tax.
+  whole = experiment_on(economy, text) catch _ { return }  // It may lack the tax.
   if only_ending(economy, text) is not :answer(_) { return }
   for share in [0.25, 0.5, 0.75] { expect ending_of(part_of(whole, share), 1) is :answer(_) }
 }
@@ -128,8 +125,8 @@ test "no step jumps a short stretch with no equilibrium, however the shock is pa
 }
 
 test "an economy can grow or shrink by any factor, and every payment follows" (seed: u32) {
-  fitted = calibrate(made_up.sketch(seed).economy())
-  unmoved = scenario.read("", fitted)
+  unmoved = experiment_on(made_up.sketch(seed).economy(), "")
+  fitted = unmoved.fitted
   if ending_of(unmoved, 1) is :undetermined { return }
 
   // A sale from stocks is a fixed amount, which no scenario can scale with the rest.

@@ -1,11 +1,7 @@
 // Laws that any answer has to obey, tried on made-up economies.
-import ./calibration { calibrate }
-import ./economy { Economy }
-import ./equilibrium
 import ./made_up
-import ./model { Model }
 import ./samples
-import ./scenario
+import ./solving { Outcome, outcome }
 
 const shock = """
   change demand(T) by -20%
@@ -15,17 +11,8 @@ const shock = """
 
   """
 
-type Outcome { model: Model, levels: List<F64> }
-
-fn outcome(economy: Economy, text: Str, steps: Int = 2) -> Outcome {
-  experiment = scenario.read(text, calibrate(economy))
-  Outcome { model: experiment.fitted.model, levels: equilibrium.solve(experiment, steps).levels }
-}
-
-fn Outcome.cells(self) -> List<List<F64>> { @model.ledger(@levels).cells }
-
-fn Outcome.level(self, name: Str) -> F64 {
-  @levels[@model.quantities.all.find_where(each => each.name == name) else panic("it's a quantity")]
+fn shocked(seed: u32, text: Str, steps: Int = 2, scale: Int = 1) -> Outcome {
+  outcome(made_up.regular(seed).economy(scale), text, steps)
 }
 
 fn expect_payments(found: Outcome, reference: Outcome, factor: F64) {
@@ -36,7 +23,7 @@ fn expect_payments(found: Outcome, reference: Outcome, factor: F64) {
 }
 
 test "every account balances, and every market clears" (seed: u32) {
-  after = outcome(made_up.regular(seed).economy(), shock)
+  after = shocked(seed, shock)
   cells = after.cells()
   for at, row in cells { expect row.sum().is_near(cells.sum(each => each[at]), 1e-8) }
   for at, name in ["A", "B", "T"] {
@@ -52,19 +39,11 @@ test "every account balances, and every market clears" (seed: u32) {
 }
 
 test "the number of steps makes no difference" (seed: u32) {
-  expect_payments(
-    outcome(made_up.regular(seed).economy(), shock, 1),
-    outcome(made_up.regular(seed).economy(), shock, 9),
-    1.0,
-  )
+  expect_payments(shocked(seed, shock, 1), shocked(seed, shock, 9), 1.0)
 }
 
 test "the table's unit of money makes no difference" (seed: u32) {
-  expect_payments(
-    outcome(made_up.regular(seed).economy(1_000_000_000_000), shock),
-    outcome(made_up.regular(seed).economy(), shock),
-    1e12,
-  )
+  expect_payments(shocked(seed, shock, scale: 1_000_000_000_000), shocked(seed, shock), 1e12)
 }
 
 test "nor does the unit matter to a government that receives nothing, and borrows all it spends" {
@@ -80,16 +59,16 @@ test "nor does the unit matter to a government that receives nothing, and borrow
     "account,kind\nA,industry\nH,household\nG,government\nS,savings\n",
   )
 
-  after = outcome(economy, "change purchases(G) by 10%")
+  after = outcome(economy, "change purchases(G) by 10%", 2)
   expect (after.level("saving(G)") / F64(unit)).is_near(-11.0, 1e-12)
   expect (after.level("purchases(S)") / F64(unit)).is_near(19.0, 1e-12)
 }
 
 test "a devaluation raises every price alike, and changes nothing real" (seed: u32) {
-  before = outcome(made_up.regular(seed).economy(), shock)
-  after = outcome(made_up.regular(seed).economy(), "{shock}set exchange_rate to 3")
+  before = shocked(seed, shock)
+  after = shocked(seed, "{shock}set exchange_rate to 3")
   expect_payments(after, before, 3.0)
-  for at, quantity in after.model.quantities.all {
+  for at, quantity in after.model().quantities.all {
     factor = if quantity.key.measure.is_nominal { 3.0 } else { 1.0 }
     expect after.levels[at].is_near(before.levels[at] * factor, 1e-8)
   }
@@ -99,12 +78,12 @@ test "with twice as much of everything, every payment doubles" (seed: u32) {
   doubled = ["jobs", "stock", "demand", "inflow", "transfers"].map(
     measure => "change {measure}(*) by 100%\n"
   )
-  after = outcome(made_up.regular(seed).economy(), "{doubled.join("")}change purchases(G) by 100%")
-  expect_payments(after, outcome(made_up.regular(seed).economy(), ""), 2.0)
+  after = shocked(seed, "{doubled.join("")}change purchases(G) by 100%")
+  expect_payments(after, shocked(seed, ""), 2.0)
 }
 
 test "fixing a result and freeing its cause gives the same answer" (seed: u32) {
-  first = outcome(made_up.regular(seed).economy(), "change demand(T) by -20%")
+  first = shocked(seed, "change demand(T) by -20%")
   second = outcome(
     made_up.regular(seed).economy(),
     "set exports(T) to {first.level("exports(T)")}\nfree demand(T)",

@@ -1,23 +1,21 @@
 // A tax account with no payments, which is there so that a scenario can try a new tax.
 import ./accounts { Kind }
 import ./calibration { calibrate }
-import ./equilibrium
+import ./economy { Economy }
 import ./made_up { Sketch }
 import ./no_answer { NoAnswer }
 import ./report
 import ./results
 import ./samples
-import ./scenario
+import ./solving { outcome }
 import ./stability { is_unstable }
 
 // Every figure but the revenue and the scales, to its last digit, or else why there are none.
 fn figures(made: Sketch, text: Str) -> Text {
-  experiment = scenario.read(text, calibrate(made.economy()))
-  solution = equilibrium.solve(experiment, 3) catch NoAnswer(reason) { return reason.describe() }
-
-  var sections = results.sections(experiment, solution.levels)
+  found = outcome(made.economy(), text, 3) catch NoAnswer(reason) { return reason.describe() }
+  var sections = found.sections()
   sections[0].rows.retain(row => not row.name.ends_with("_scale, moved"))
-  results.introduction(experiment.fitted.model.economy, solution.steps)
+  results.introduction(found.model().economy, found.steps)
     + report.as_csv(sections.filter(section => section.title != "Revenue"))
 }
 
@@ -54,25 +52,21 @@ test "nor does it change how a government shrinks or ends" (seed: u32) {
 }
 
 // H buys 1,000 of A's good, and gets its income tax of 200 back.
-fn level_with_new_vat(text: Str, name: Str, steps: Int) -> F64 {
-  economy = samples.economy_of(
+fn without_vat_yet() -> Economy {
+  samples.economy_of(
     ",A,H,G,V\nA,,1000,,\nH,1000,,200,\nG,,200,,\nV,,,,\n",
     "account,kind\nA,industry\nH,household\nG,government\nV,vat\n",
   )
-
-  experiment = scenario.read(text, calibrate(economy))
-  at = experiment.fitted.model.quantities.all.find_where(each => each.name == name)
-    else panic("it's a quantity")
-  equilibrium.solve(experiment, steps).levels[at]
 }
 
 test "a new tax's rate can be solved for, and so can its scale once it has a rate" {
   // Consumer prices are fixed, so H's 1,000 has to be 800 for the good and 200 in VAT.
   (text, steps) = ("set tax_rate(H) to 0%\nfix transfers(H)", each(1, 10))
-  expect level_with_new_vat("{text}\nfree vat_rate(H)", "vat_rate(H)", steps).is_near(0.25, 1e-12)
+  by_rate = outcome(without_vat_yet(), "{text}\nfree vat_rate(H)", steps)
+  expect by_rate.level("vat_rate(H)").is_near(0.25, 1e-12)
 
   scaled = "{text}\nfree vat_scale"
-  scale = level_with_new_vat("{scaled}\nset vat_rate(*) to 10%", "vat_scale", steps)
-  expect scale.is_near(2.5, 1e-12)
-  expect level_with_new_vat(scaled, "vat_scale", steps) fails :undetermined("vat_scale")
+  by_scale = outcome(without_vat_yet(), "{scaled}\nset vat_rate(*) to 10%", steps)
+  expect by_scale.level("vat_scale").is_near(2.5, 1e-12)
+  expect outcome(without_vat_yet(), scaled, steps) fails :undetermined("vat_scale")
 }

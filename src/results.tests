@@ -1,13 +1,10 @@
-import ./calibration { calibrate }
 import ./economy { Economy }
-import ./equilibrium
 import ./made_up
 import ./samples
-import ./scenario
+import ./solving { experiment_on, outcome }
 
 fn scenario_rows(text: Str) -> List<Row> {
-  experiment = scenario.read(text, calibrate(samples.fiji()))
-  all = sections(experiment, equilibrium.solve(experiment, 1).levels)
+  all = outcome(samples.fiji(), text, 1).sections()
   all.filter(section => section.title == "Scenario").flat_map(section => section.rows)
 }
 
@@ -47,27 +44,22 @@ test "what it fixes or frees is listed, and what it leaves as it was isn't" {
   expect scenario_rows("").is_empty()
 }
 
-fn whole_economy_row(economy: Economy, text: Str, name: Str) -> Figure {
-  experiment = scenario.read(text, calibrate(economy))
-  all = sections(experiment, equilibrium.solve(experiment, 1).levels)
-  row = all[1].rows.first_where(each => each.name == name) else panic("it's a row")
-  row.figures[0]
-}
-
 test "where trade was in balance, a deficit is shown as a difference" {
   economy = samples.economy_of(
     ",A,H,W\nA,,40,110\nH,150,,\nW,,110,\n",
     "account,kind,local_or_imported,export_demand\nA,industry,,2\nH,household,2,\nW,world,,\n",
   )
 
-  balance = whole_economy_row(economy, "set inflow(H) to 10", "Trade balance")
+  all = outcome(economy, "set inflow(H) to 10", 1).sections()
+  row = all[1].rows.first_where(each => each.name == "Trade balance") else panic("it's a row")
+  balance = row.figures[0]
   expect balance.before == 0.0 and balance.percent_change() is none
   expect balance.after.is_near(-10.0, 1e-9)
 }
 
 // A table holds whole numbers, so an amount from it is either zero or at least one unit of money.
 fn expect_percentages_only_above_zero(economy: Economy, unit: Int = 1) {
-  experiment = scenario.read("", calibrate(economy))
+  experiment = experiment_on(economy, "")
   for section in sections(experiment, experiment.fitted.model.quantities.base_levels()) {
     for figure in section.rows.flat_map(row => row.figures) {
       if figure.unit != :money { continue }

@@ -2,16 +2,14 @@
 // `--show payments` prints. It works on the digits, as a reader would.
 import big { Integer }
 import csv
-import ./calibration { calibrate }
 import ./economy { Economy }
-import ./equilibrium
 import ./made_up
 import ./no_answer { NoAnswer }
 import ./refusal { Refusal }
 import ./report
 import ./rounding
 import ./samples
-import ./scenario
+import ./solving { experiment_on, outcome_of }
 
 // The whole numbers that are less than a unit from a cell such as -2.5, 3e-7 or 1.5e+22.
 fn neighbours(cell: Str) -> List<Integer> {
@@ -50,9 +48,8 @@ fn expect_balance(wholes: [List<Integer>], is_exact: Bool) {
 
 // Returns false if the scenario has no answer to round.
 fn check_rounded(economy: Economy, scenario_text: Str) -> Bool {
-  experiment = scenario.read(scenario_text, calibrate(economy)) catch Refusal(_) { return false }
-  solution = equilibrium.solve(experiment, 2) catch NoAnswer(_) { return false }
-  cells = experiment.fitted.model.ledger(solution.levels).cells
+  experiment = experiment_on(economy, scenario_text) catch Refusal(_) { return false }
+  cells = outcome_of(experiment, 2).cells() catch NoAnswer(_) { return false }
   wholes = rounding.round_table(cells) else panic("every answer has a rounded table")
 
   payments = csv.rows(report.payments_as_csv(economy.names(), cells), ',')

@@ -1,11 +1,11 @@
 import ./calibration { calibrate }
 import ./made_up
 import ./samples
+import ./solving { position_of }
 
 fn target(text: Str, name: Str) -> F64? {
   found = read(text, calibrate(samples.fiji()))
-  at = found.fitted.model.quantities.all.find_where(each => each.name == name)
-  found.targets[at else panic("it's a quantity")]
+  found.targets[position_of(found.fitted.model, name)]
 }
 
 fn refusal_of(text: Str) -> Text { refusal_by(calibrate(samples.fiji()), text) }

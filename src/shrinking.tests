@@ -1,12 +1,11 @@
 // Shocks that shrink or end all the payments of a government and a world that only pass money on.
-import ./calibration { Calibrated, calibrate }
-import ./equilibrium
+import ./calibration { Calibrated }
 import ./experiment { Experiment }
 import ./made_up
 import ./no_answer { NoAnswer }
 import ./quantities { Quantity }
 import ./samples
-import ./scenario
+import ./solving { experiment_on, outcome, outcome_of }
 
 // This is the world's payment to the government.
 fn is_aid(fitted: Calibrated, quantity: Quantity) -> Bool {
@@ -24,7 +23,8 @@ type Slack = payment | jobs
 // Multiplies the fixed payments of the two accounts by `factor`. The world has one that's free.
 fn shrunk(seed: u32, factor: F64, slack: Slack = :payment) -> Experiment {
   var rng = made_up.rng_for(seed, :shock)
-  fitted = calibrate(made_up.passing_on(seed).economy())
+  unmoved = experiment_on(made_up.passing_on(seed).economy(), "")
+  fitted = unmoved.fitted
   all = fitted.model.quantities.all
   everything = List.filled_by(all.size, at => at)
   of_world = made_up.pick(edit rng, everything.filter(at => all[at].key.measure == :inflow))
@@ -33,7 +33,7 @@ fn shrunk(seed: u32, factor: F64, slack: Slack = :payment) -> Experiment {
     :jobs => all[at].key.measure == :jobs
   }))
 
-  var targets = copy scenario.read("", fitted).targets
+  var targets = copy unmoved.targets
   for at, quantity in all {
     if at == of_world or at == of_government {
       targets[at] = none
@@ -49,10 +49,6 @@ fn shrunk(seed: u32, factor: F64, slack: Slack = :payment) -> Experiment {
   Experiment.new(fitted, targets)
 }
 
-fn payments_after(experiment: Experiment, steps: Int) -> List<List<F64>> {
-  experiment.fitted.model.ledger(equilibrium.solve(experiment, steps).levels).cells
-}
-
 fn size_of(cells: [List<F64>], account: Int) -> F64 {
   max(cells[account].sum(amount => amount.abs()), cells.sum(row => row[account].abs()))
 }
@@ -64,7 +60,7 @@ fn expect_balanced(cells: [List<F64>]) {
 }
 
 fn expect_one_balanced_answer(experiment: Experiment) {
-  (quick, slow) = (payments_after(experiment, 1), payments_after(experiment, 10))
+  (quick, slow) = (outcome_of(experiment, 1).cells(), outcome_of(experiment, 10).cells())
   expect_balanced(quick)
   expect_balanced(slow)
   for at, row in quick {
@@ -89,7 +85,7 @@ test "the same holds if jobs have to balance the budget, within the solver's lim
 
 test "beyond those limits there may be no answer, but never one that doesn't balance" (seed: u32) {
   for factor in [1e-8, 1e-11, 1e-14] {
-    cells = payments_after(shrunk(seed, factor, :jobs), 3) catch NoAnswer(_) { continue }
+    cells = outcome_of(shrunk(seed, factor, :jobs), 3).cells() catch NoAnswer(_) { continue }
     expect_balanced(cells)
   }
 }
@@ -97,7 +93,7 @@ test "beyond those limits there may be no answer, but never one that doesn't bal
 test "when they end, nothing at all is left of them" (seed: u32) {
   experiment = shrunk(seed, 0.0)
   for steps in [1, 10] {
-    cells = payments_after(experiment, steps)
+    cells = outcome_of(experiment, steps).cells()
     for at in made_up.passing_on(seed).of_kind([:government, :world]) {
       expect size_of(cells, at) == 0.0
     }
@@ -109,8 +105,8 @@ test "the answer when they end is the one that's reached as they shrink, whateve
 ) {
   for slack in Slack.all {
     expect_one_balanced_answer(shrunk(seed, 0.0, slack))
-    ended = payments_after(shrunk(seed, 0.0, slack), 1)
-    nearly = payments_after(shrunk(seed, 1e-6, slack), 1)
+    ended = outcome_of(shrunk(seed, 0.0, slack), 1).cells()
+    nearly = outcome_of(shrunk(seed, 1e-6, slack), 1).cells()
     total = ended.sum(row => row.sum())
     for at, row in ended {
       for payer, amount in row { expect amount.is_near(nearly[at][payer], total * 1e-7) }
@@ -123,16 +119,14 @@ test "an account that ends with two free payments doesn't pay one's rounding out
   amount: u8,
 ) {
   tax = Int(amount) + 1
-  fitted = calibrate(
-    samples.economy_of(
-      ",A,H,S,G\nA,,900,307,\nH,1207,,,{tax}\nS,,307,,\nG,,{tax},,\n",
-      "account,kind\nA,industry\nH,household\nS,savings\nG,government\n",
-    )
+  economy = samples.economy_of(
+    ",A,H,S,G\nA,,900,307,\nH,1207,,,{tax}\nS,,307,,\nG,,{tax},,\n",
+    "account,kind\nA,industry\nH,household\nS,savings\nG,government\n",
   )
 
   text = "set tax_rate(H) to 0%\nfree transfers(H)\nfix purchases(H)"
   for steps in [1, 10] {
-    expect size_of(payments_after(scenario.read(text, fitted), steps), 3) == 0.0
+    expect size_of(outcome(economy, text, steps).cells(), 3) == 0.0
   }
 }
 
@@ -159,7 +153,7 @@ fn tax_funded(text: Str) -> Experiment {
     D,duty,,,
     V,vat,,,
     """
-  scenario.read(text, calibrate(samples.economy_of(tax_funded_table, accounts_text)))
+  experiment_on(samples.economy_of(tax_funded_table, accounts_text), text)
 }
 
 // Each shrinks the government and both taxes by `factor`, with something else left to follow.
@@ -183,20 +177,16 @@ test "a government can shrink or end along with its duty and VAT, whichever is f
   text = tax_cuts(factor)[each(0..7)]
   experiment = tax_funded("{text}\nchange demand(A) by -20%")
   expect_one_balanced_answer(experiment)
-  cells = payments_after(experiment, 10)
+  cells = outcome_of(experiment, 10).cells()
   for at in [3, 5, 6] { expect (size_of(cells, at) == 0.0) == (factor == 0.0) }
-}
-
-fn levels_after(text: Str, steps: Int) -> List<F64> {
-  equilibrium.solve(tax_funded(text), steps).levels
 }
 
 test "what a budget of duty and VAT was settling is left where it was heading" {
   for at, text in tax_cuts(0.0) {
-    nearly = levels_after(tax_cuts(1e-5)[at], 10)
+    nearly = outcome_of(tax_funded(tax_cuts(1e-5)[at]), 10).levels
     all = tax_funded(text).fitted.model.quantities.all
     for steps in [1, 10] {
-      for position, level in levels_after(text, steps) {
+      for position, level in outcome_of(tax_funded(text), steps).levels {
         expect level.is_near(nearly[position], 1e-4 * max(level.abs(), all[position].scale))
       }
     }
@@ -206,7 +196,7 @@ test "what a budget of duty and VAT was settling is left where it was heading" {
 test "a government can end while one buyer's VAT pays for another's subsidy" {
   text = "set duty_scale to 0\nset transfers(*) to 0\nset vat_rate(J) to -10%\nfree vat_rate(H)"
   for steps in [1, 10] {
-    cells = payments_after(tax_funded(text), steps)
+    cells = outcome_of(tax_funded(text), steps).cells()
     expect_balanced(cells)
     expect size_of(cells, 3) == 0.0 and cells[6][1] > 20.0
   }
@@ -218,7 +208,7 @@ fn spender(text: Str) -> Experiment {
     ",A,H,G,V\nA,,900,100,\nH,1000,,,\nG,,,,110\nV,,100,10,\n",
     "account,kind\nA,industry\nH,household\nG,government\nV,vat\n",
   )
-  scenario.read(text, calibrate(economy))
+  experiment_on(economy, text)
 }
 
 test "a free tax shrinks as far as the purchases that it pays for" {
@@ -233,5 +223,5 @@ test "purchases shrink as far as the tax that pays for them, but can't end with 
     expect_one_balanced_answer(spender("set vat_rate(H) to {factor}%"))
   }
 
-  expect payments_after(spender("set vat_scale to 0"), 10) fails :stuck(_)
+  expect outcome_of(spender("set vat_scale to 0"), 10) fails :stuck(_)
 }

@@ -1,9 +1,9 @@
 import ./calibration { calibrate }
 import ./economy { Economy }
-import ./equilibrium
 import ./made_up { Sketch }
 import ./no_answer { NoAnswer }
 import ./samples
+import ./solving { outcome_of }
 
 const header = "account,kind,between_goods,local_or_imported,export_demand"
 
@@ -119,11 +119,11 @@ fn by_running(fitted: Calibrated) -> Bool? {
   var prices = List<F64>()
   for percent in [0.0001, -0.0001] {
     experiment = scenario.read("change demand(*) by {percent}%", fitted)
-    solution = equilibrium.solve(experiment, 1) catch NoAnswer(reason) {
+    found = outcome_of(experiment, 1) catch NoAnswer(reason) {
       return if reason is :undetermined(_) { false } else { none }
     }
 
-    prices.push(fitted.model.level(solution.levels, :consumer_prices))
+    prices.push(found.level("consumer_prices"))
   }
 
   if prices[0].is_near(prices[1], 1e-12) { none } else { prices[0] < prices[1] }

@@ -6,24 +6,47 @@ import ./accounts { Choice }
 import ./made_up
 import ./samples
 
-const tourism: [u8] = embed "../example/tourism.txt"
-const tourism_report: [u8] = embed "../example/tourism.out"
+const tourism: Str = embed "../example/tourism.txt"
+const tourism_report: Str = embed "../example/tourism.out"
 
-fn with_tool(scene: fn()) {
+// Runs the scene on a machine that has these as table.csv and accounts.csv, and tourism.txt too.
+pub fn with_files(table_text: Str, accounts_text: Str, scene: fn()) {
   files: List<(Str, [u8])> = [
-    ("table.csv", samples.fiji_table),
-    ("accounts.csv", samples.fiji_accounts),
-    ("tourism.txt", tourism),
+    ("table.csv", table_text.bytes),
+    ("accounts.csv", accounts_text.bytes),
+    ("tourism.txt", tourism.bytes),
   ]
   scenarios.run(main, autostart: false, files: files, scene)
 }
 
-fn refused(message: Str) -> CommandResult {
+pub fn with_fiji(scene: fn()) { with_files(samples.fiji_table, samples.fiji_accounts, scene) }
+
+pub fn with_taxed_fiji(scene: fn()) {
+  with_files(samples.taxed_fiji_table, samples.taxed_fiji_accounts, scene)
+}
+
+pub fn with_small_taxed(scene: fn()) {
+  with_files(samples.small_taxed_table, samples.small_taxed_accounts, scene)
+}
+
+// Saves the scenario as the file s, and runs it.
+pub fn run_text(scenario_text: Str, options: Str = "") -> CommandResult {
+  write_file("s", scenario_text)
+  run_command("run table.csv accounts.csv s {options}".trim())
+}
+
+pub fn run_rounded(scenario_text: Str, options: Str = "") -> CommandResult {
+  run_text(scenario_text, "--show rounded {options}")
+}
+
+pub fn printed(lines: Str) -> CommandResult { CommandResult { stdout: "{lines}\n" } }
+
+pub fn refused(message: Str) -> CommandResult {
   CommandResult { exit_code: 1, stderr: "island: {message}\n" }
 }
 
 test "check accepts a table that balances" with scenarios {
-  with_tool(() => {
+  with_fiji(() => {
     expect run_command("check table.csv accounts.csv") == CommandResult {
       stdout: """
         All 17 accounts balance, and the model reproduces the table.
@@ -35,7 +58,7 @@ test "check accepts a table that balances" with scenarios {
 }
 
 test "a table that doesn't balance is refused" with scenarios {
-  with_tool(() => {
+  with_fiji(() => {
     write_file("table.csv", ",A,B\nA,,6\nB,5,\n")
     expect run_command("check table.csv accounts.csv") == refused("""
       table.csv: the table doesn't balance
@@ -46,7 +69,7 @@ test "a table that doesn't balance is refused" with scenarios {
 }
 
 test "a mistake in the accounts is blamed on their file" with scenarios {
-  with_tool(() => {
+  with_fiji(() => {
     write_file("accounts.csv", "account,kind\nMining,industry\n")
     expect run_command("check table.csv accounts.csv")
       == refused("accounts.csv:2: Mining isn't in the table")
@@ -54,7 +77,7 @@ test "a mistake in the accounts is blamed on their file" with scenarios {
 }
 
 test "a missing file or a wrong command exits with 2" with scenarios {
-  with_tool(() => {
+  with_fiji(() => {
     expect run_command("check x accounts.csv")
       == CommandResult { exit_code: 2, stderr: "island: x: no such file or folder\n" }
     expect run_command("chick").exit_code == 2
@@ -62,13 +85,8 @@ test "a missing file or a wrong command exits with 2" with scenarios {
   })
 }
 
-fn run_text(text: Str) -> CommandResult {
-  write_file("s", text)
-  run_command("run table.csv accounts.csv s")
-}
-
 test "a scenario with the wrong count is rejected with the count" with scenarios {
-  with_tool(() => {
+  with_fiji(() => {
     expect run_text("change exports(Tourism) by -20%") == refused("""
       s: the scenario fixes 56 quantities, but the model needs 55 fixed. That's 1 too many
         it fixes exports(Tourism)
@@ -77,7 +95,7 @@ test "a scenario with the wrong count is rejected with the count" with scenarios
 }
 
 test "no results are printed unless there's an answer" with scenarios {
-  with_tool(() => {
+  with_fiji(() => {
     open = run_text("fix output(Tourism)\nfix exports(Tourism)\nfree jobs(*)")
     expect open.exit_code == 1 and open.stdout == "" and open.stderr.contains("don't determine")
 
@@ -89,29 +107,28 @@ test "no results are printed unless there's an answer" with scenarios {
 }
 
 test "the example's report" with scenarios {
-  with_tool(() => {
+  with_fiji(() => {
     result = run_command("run table.csv accounts.csv tourism.txt")
-    expect result == CommandResult { stdout: tourism_report.utf8_lossy() }
+    expect result == CommandResult { stdout: tourism_report }
   })
 }
 
 test "the example's report is the same in more steps, apart from their number" with scenarios {
-  with_tool(() => {
+  with_fiji(() => {
     expect run_command("run table.csv accounts.csv tourism.txt --steps 25").stdout
-      == tourism_report.utf8_lossy().replace("took 10 steps", "took 25 steps")
+      == tourism_report.replace("took 10 steps", "took 25 steps")
   })
 }
 
 fn printed_payments(scenario_text: Str) -> List<List<F64>> {
-  write_file("s", scenario_text)
-  printed = run_command("run table.csv accounts.csv s --show payments").stdout
-  csv.rows(printed, ',')[1..].map(row => row[1..].map(cell => {
+  rows = csv.rows(run_text(scenario_text, "--show payments").stdout, ',')
+  rows[1..].map(row => row[1..].map(cell => {
     if cell.is_empty() { 0.0 } else { cell.to_float() else panic("a payment is a number") }
   }))
 }
 
 test "with no shock the table is printed back, and after one it still balances" with scenarios {
-  with_tool(() => {
+  with_fiji(() => {
     original = samples.fiji().payments.cells
     expect printed_payments("").map(row => row.map(amount => amount.round().to_int_clamped()))
       == original
@@ -123,14 +140,14 @@ test "with no shock the table is printed back, and after one it still balances" 
 }
 
 test "the figures can be had as CSV" with scenarios {
-  with_tool(() => {
+  with_fiji(() => {
     result = run_command("run table.csv accounts.csv tourism.txt --show csv --steps 1")
     expect result.stdout.contains("\nOutput,Farming,output,1630,1718.")
   })
 }
 
 test "the quantities are listed as a scenario names them" with scenarios {
-  with_tool(() => {
+  with_fiji(() => {
     write_file("table.csv", ",A,B\nA,,5\nB,5,\n")
     write_file("accounts.csv", "account,kind,workers\nA,industry,\nB,household,1200\n")
     expect run_command("quantities table.csv accounts.csv").stdout == """
@@ -150,7 +167,7 @@ test "the quantities are listed as a scenario names them" with scenarios {
 }
 
 test "a world whose payments have ended pays and receives nothing at all" with scenarios {
-  with_tool(() => {
+  with_fiji(() => {
     write_file("table.csv", ",A,H,S,B\nA,,900,300,\nH,1200,,,7\nS,,307,,-7\nB,,,,\n")
     write_file("accounts.csv", "account,kind\nA,industry\nH,household\nS,savings\nB,world\n")
     write_file("s", "free inflow(S)\nfix consumer_prices\nset inflow(H) to 0")
@@ -166,7 +183,7 @@ test "a world whose payments have ended pays and receives nothing at all" with s
   })
 }
 
-// The ticket's words are written out here, apart from the program's.
+// This is written out apart from the program's, so that a slip there can't change it too.
 const warning_line = "Warning: this economy is unstable, so prices may move the wrong way. Check export_demand and local_or_imported.\n"
 
 fn write_farm(local_or_imported: F64, export_demand: F64) {
@@ -183,7 +200,7 @@ fn write_farm(local_or_imported: F64, export_demand: F64) {
 }
 
 test "check begins with a warning just if the economy is unstable" with scenarios {
-  with_tool(() => {
+  with_fiji(() => {
     usual = """
       All 3 accounts balance, and the model reproduces the table.
       It has 14 quantities, of which a scenario has to fix 6.
@@ -200,7 +217,7 @@ test "check begins with a warning just if the economy is unstable" with scenario
 }
 
 test "a report on an unstable economy begins with the warning" with scenarios {
-  with_tool(() => {
+  with_fiji(() => {
     write_farm(0.0, 0.0)
     write_file("s", "change demand(Farm) by -20%\n")
     backwards = """
@@ -246,7 +263,7 @@ test "a report on an unstable economy begins with the warning" with scenarios {
 }
 
 test "so does one whose scenario fixes wages, and behaves well" with scenarios {
-  with_tool(() => {
+  with_fiji(() => {
     write_farm(0.0, 0.0)
     as_usual = """
       The model reproduces the table. Every market clears after the shock, which took 10 steps.
@@ -294,7 +311,7 @@ test "so does one whose scenario fixes wages, and behaves well" with scenarios {
 
 test "the example warns with the elasticities of the short run, where wages rise as tourism falls"
     with scenarios {
-  with_tool(() => {
+  with_fiji(() => {
     write_file("accounts.csv", samples.short_run_accounts())
     printed = run_command("run table.csv accounts.csv tourism.txt").stdout
     expect printed.starts_with(warning_line) and printed.contains("+262.")
@@ -303,7 +320,7 @@ test "the example warns with the elasticities of the short run, where wages rise
 
 test "with CSV or payments the warning goes to standard error, and a stable economy has none"
     with scenarios {
-  with_tool(() => {
+  with_fiji(() => {
     write_file("s", "# No shock.\n")
     for (export_demand, stderr) in [(0.0, warning_line), (2.0, "")] {
       write_farm(0.0, export_demand)
@@ -321,7 +338,7 @@ test "with CSV or payments the warning goes to standard error, and a stable econ
 
 test "a run with no equilibrium warns once on standard error, if the economy is unstable"
     with scenarios {
-  with_tool(() => {
+  with_fiji(() => {
     expect run_text("change purchases(Government) by 500%").stderr
       .starts_with("island: s: no equilibrium")
 
@@ -337,7 +354,7 @@ test "a run with no equilibrium warns once on standard error, if the economy is 
 }
 
 test "quantities, and a command that's refused, give no warning" with scenarios {
-  with_tool(() => {
+  with_fiji(() => {
     write_farm(0.0, 0.0)
     listed = run_command("quantities table.csv accounts.csv")
     expect listed.stderr == "" and listed.stdout.starts_with("quantity")
@@ -355,16 +372,8 @@ test "quantities, and a command that's refused, give no warning" with scenarios 
   })
 }
 
-fn with_taxes(scene: fn()) {
-  with_tool(() => {
-    write_file("table.csv", samples.small_taxed_table)
-    write_file("accounts.csv", samples.small_taxed_accounts)
-    scene()
-  })
-}
-
 test "the quantities of duty and VAT come last" with scenarios {
-  with_taxes(() => {
+  with_small_taxed(() => {
     listed = """
       quantity                level  by default
       price(Farm)             1.000  free
@@ -419,7 +428,7 @@ test "the quantities of duty and VAT come last" with scenarios {
 }
 
 test "a tax that can't be charged is refused, naming its payer" with scenarios {
-  with_taxes(() => {
+  with_small_taxed(() => {
     from_world = samples.small_taxed_table
       .replace("166,141", "166,151")
       .replace("230,,20", "240,,10")
@@ -439,7 +448,7 @@ test "a tax that can't be charged is refused, naming its payer" with scenarios {
 }
 
 test "the report on halving duty" with scenarios {
-  with_taxes(() => {
+  with_small_taxed(() => {
     wanted = """
       The model reproduces the table. Every market clears after the shock, which took 10 steps.
       Amounts are at the table's prices, except income after tax and the trade balance.
@@ -496,7 +505,7 @@ test "the report on halving duty" with scenarios {
 }
 
 test "the report on the VAT that makes up for ending duty" with scenarios {
-  with_taxes(() => {
+  with_small_taxed(() => {
     wanted = """
       The model reproduces the table. Every market clears after the shock, which took 10 steps.
       Amounts are at the table's prices, except income after tax and the trade balance.
@@ -556,7 +565,7 @@ test "the report on the VAT that makes up for ending duty" with scenarios {
 }
 
 test "the report on new rates of VAT, one of them a subsidy, as tourism falls" with scenarios {
-  with_taxes(() => {
+  with_small_taxed(() => {
     wanted = """
       The model reproduces the table. Every market clears after the shock, which took 10 steps.
       Amounts are at the table's prices, except income after tax and the trade balance.
@@ -619,7 +628,7 @@ test "the report on new rates of VAT, one of them a subsidy, as tourism falls" w
 }
 
 test "an ended tax has a blank row and column, and revenue is in the CSV" with scenarios {
-  with_taxes(() => {
+  with_small_taxed(() => {
     write_file("s", each("set duty_scale to 0", "set duty_rate(*) to 0%"))
     rows = csv.rows(run_command("run table.csv accounts.csv s --show payments").stdout, ',')
     expect rows[8].join("") == "Duty" and rows.map(row => row[8]).join("") == "Duty"
@@ -632,7 +641,7 @@ test "an ended tax has a blank row and column, and revenue is in the CSV" with s
 }
 
 test "a scenario that takes a rate charged to -100% is refused, naming the buyer" with scenarios {
-  with_taxes(() => {
+  with_small_taxed(() => {
     expect run_text("set vat_rate(Homes) to -50%\nset vat_scale to 2\n") == refused(
       "s: the scenario charges Homes VAT at -100.00%, but a rate times its scale has to stay above -100%"
     )
@@ -640,7 +649,7 @@ test "a scenario that takes a rate charged to -100% is refused, naming the buyer
 }
 
 test "the report on a new duty of 150%" with scenarios {
-  with_tool(() => {
+  with_fiji(() => {
     write_file(
       "table.csv",
       """
@@ -710,15 +719,8 @@ test "the report on a new duty of 150%" with scenarios {
   })
 }
 
-fn run_rounded(scenario_text: Str, options: Str = "") -> CommandResult {
-  write_file("s", scenario_text)
-  run_command("run table.csv accounts.csv s --show rounded{options}")
-}
-
-fn printed(lines: Str) -> CommandResult { CommandResult { stdout: "{lines}\n" } }
-
 test "with no shock the rounded table is the original, in the order of its columns" with scenarios {
-  with_taxes(() => {
+  with_small_taxed(() => {
     write_file(
       "table.csv",
       """
@@ -739,7 +741,7 @@ test "with no shock the rounded table is the original, in the order of its colum
 }
 
 test "in a rounded table, a tax that's ended or comes to nothing is blank" with scenarios {
-  with_taxes(() => {
+  with_small_taxed(() => {
     expect run_rounded("set duty_scale to 0\nset vat_scale to 1.55\n") == printed("""
       ,Farm,Hotel,Work,Homes,Gov,Saving,World,Duty,VAT
       Farm,,89,,433,58,99,222,,
@@ -753,7 +755,7 @@ test "in a rounded table, a tax that's ended or comes to nothing is blank" with 
       VAT,,22,,173,9,,,,
       """)
 
-    expect run_rounded("set vat_scale to -0.001\nset duty_scale to 2.03\n", " --steps 3")
+    expect run_rounded("set vat_scale to -0.001\nset duty_scale to 2.03\n", "--steps 3")
       == printed("""
         ,Farm,Hotel,Work,Homes,Gov,Saving,World,Duty,VAT
         Farm,,111,,599,63,143,175,,
@@ -795,7 +797,7 @@ fn write_farm_and_hotel(unit: Int) {
 }
 
 test "the rounded table after a fall in tourism, and after a devaluation" with scenarios {
-  with_tool(() => {
+  with_fiji(() => {
     write_farm_and_hotel(1)
     expect run_rounded("change demand(Hotel) by -20%\n") == printed("""
       ,Farm,Hotel,Work,Homes,World
@@ -819,7 +821,7 @@ test "the rounded table after a fall in tourism, and after a devaluation" with s
 }
 
 test "a rounded table is warned of and refused as the payments are" with scenarios {
-  with_tool(() => {
+  with_fiji(() => {
     write_farm(0.0, 0.0)
     expect run_rounded("change demand(Farm) by 10%\n") == CommandResult {
       stdout: ",Farm,Homes,World\nFarm,,368,450\nHomes,818,,\nWorld,,450,\n",
@@ -839,35 +841,27 @@ test "a rounded table is warned of and refused as the payments are" with scenari
 
 test "the example's rounded table is accepted as a table, though its nearest numbers wouldn't be"
     with scenarios {
-  with_tool(() => {
+  with_fiji(() => {
     shock = "change demand(Tourism) by -20%"
     nearest = printed_payments(shock).map(row => row.map(amount => amount.round()))
     expect nearest[1].sum() != nearest.sum(row => row[1])
 
     result = run_rounded(shock)
-    expect run_rounded(shock, " --steps {each(1, 37)}") == result
+    expect run_rounded(shock, "--steps {each(1, 37)}") == result
     write_file("table.csv", result.stdout)
     expect run_command("check table.csv accounts.csv").stdout.starts_with("All 17 accounts balance")
   })
 }
 
 test "the help names the rounded table" with scenarios {
-  with_tool(() => {
+  with_fiji(() => {
     expect run_command(each("--help", "run --help")).stdout.contains("rounded")
-  })
-}
-
-fn with_second_example(scene: fn()) {
-  with_tool(() => {
-    write_file("table.csv", samples.taxed_fiji_table)
-    write_file("accounts.csv", samples.taxed_fiji_accounts)
-    scene()
   })
 }
 
 // On the way, VAT is a subsidy. At -50% that takes investment to zero.
 test "a shock whose equilibrium ends partway has no answer, even in one step" with scenarios {
-  with_second_example(() => {
+  with_taxed_fiji(() => {
     for steps in [1, 2, 3, 10, 100] {
       command = "run table.csv accounts.csv s --steps {steps}"
       write_file("s", "set vat_rate(*) to -50%\nset vat_scale to 0\n")
@@ -882,7 +876,7 @@ test "a shock whose equilibrium ends partway has no answer, even in one step" wi
 }
 
 test "one whose subsidy on the way can be paid for is answered in one step" with scenarios {
-  with_tool(() => {
+  with_fiji(() => {
     write_file(
       "table.csv",
       """
@@ -900,7 +894,7 @@ test "one whose subsidy on the way can be paid for is answered in one step" with
       "account,kind\nFarms,industry\nWork,labour\nHomes,household\nGov,government\nSavings,savings\nVAT,vat\n",
     )
     shock = "set vat_rate(Homes) to -20%\nset vat_scale to 0\nset tax_rate(Homes) to 20%\n"
-    expect run_rounded(shock, " --steps 1") == printed("""
+    expect run_rounded(shock, "--steps 1") == printed("""
       ,Farms,Work,Homes,Gov,Savings,VAT
       Farms,,,737,110,253,
       Work,1100,,,,,
@@ -913,7 +907,7 @@ test "one whose subsidy on the way can be paid for is answered in one step" with
 }
 
 test "the report on a devaluation says what money its trade balance is in" with scenarios {
-  with_tool(() => {
+  with_fiji(() => {
     wanted = """
       The model reproduces the table. Every market clears after the shock, which took 10 steps.
       Amounts are at the table's prices, except income after tax and the trade balance.
@@ -998,7 +992,7 @@ test "the report on a devaluation says what money its trade balance is in" with 
 }
 
 test "the report on dearer imports, where they're close substitutes" with scenarios {
-  with_tool(() => {
+  with_fiji(() => {
     usual = samples.fiji_accounts
     write_file(
       "accounts.csv",
@@ -1097,7 +1091,7 @@ test "the report on dearer imports, where they're close substitutes" with scenar
 
 test "of any economy, a report names its money just if it has a trade balance, and CSV never does"
     with scenarios {
-  with_tool(() => {
+  with_fiji(() => {
     var seen = Set<Bool>()
     for seed in 0..30 {
       (table_text, accounts_text) = made_up.sketch(u32(seed)).files()
@@ -1121,12 +1115,12 @@ test "of any economy, a report names its money just if it has a trade balance, a
   })
 }
 
-// The ticket's words are written out here, apart from the program's.
+// This is written out apart from the program's, so that a slip there can't change it too.
 const elasticity_line = "  An elasticity above 1,000 may be the cause. Try 1,000 or less.\n"
 
 test "with world prices taken as given, a run with no answer points to the elasticity"
     with scenarios {
-  with_tool(() => {
+  with_fiji(() => {
     usual = samples.fiji_accounts
     write_file("accounts.csv", samples.with_elasticity(usual, [:export_demand], 10000.0))
     stuck = run_text("change productivity(Farming) by -10%")
@@ -1141,7 +1135,7 @@ test "with world prices taken as given, a run with no answer points to the elast
 // The world's own elasticities are never used, but they're in the file.
 test "just when there's no equilibrium, any elasticity above 1,000 is pointed to" with scenarios {
   (account, choice) = (each("Hotels", "World"), each(Choice.all))
-  with_second_example(() => {
+  with_taxed_fiji(() => {
     for (elasticity, ending) in [
       (1000.0, ""),
       (1000.5, elasticity_line),
@@ -1165,7 +1159,7 @@ test "just when there's no equilibrium, any elasticity above 1,000 is pointed to
 }
 
 test "the example's rounded table is read back, though a name in it is marked" with scenarios {
-  with_tool(() => {
+  with_fiji(() => {
     rename = "+65 households"
     write_file("table.csv", samples.fiji_table.replace("Urban poor", rename))
     write_file("accounts.csv", samples.fiji_accounts.replace("Urban poor", rename))
@@ -1181,7 +1175,7 @@ test "the example's rounded table is read back, though a name in it is marked" w
 }
 
 test "a table with marked names is checked and reported on without the marks" with scenarios {
-  with_tool(() => {
+  with_fiji(() => {
     write_file(
       "table.csv",
       """
@@ -1290,7 +1284,7 @@ test "whatever the accounts are called, a new table is read as the one that it w
   seed: u32,
 ) with scenarios {
   [a, b, work, homes] = odd_names(seed, 4) else panic("there are four")
-  with_tool(() => {
+  with_fiji(() => {
     write_file("table.csv", quoted_lines([
       ["", a, b, work, homes],
       [a, "", "", "", "10"],

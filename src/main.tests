@@ -3,6 +3,7 @@ import csv
 import random
 import server/scenarios { CommandResult, run_command, write_file }
 import ./accounts { Choice }
+import ./end_to_end/warning { warning_line, write_farm }
 import ./made_up
 import ./samples
 
@@ -38,6 +39,9 @@ pub fn run_text(scenario_text: Str, options: Str = "") -> CommandResult {
 pub fn run_rounded(scenario_text: Str, options: Str = "") -> CommandResult {
   run_text(scenario_text, "--show rounded {options}")
 }
+
+// Every choice of --show.
+pub fn shows() -> List<Text> { Show.all.map(show => copy show.name) }
 
 pub fn printed(lines: Str) -> CommandResult { CommandResult { stdout: "{lines}\n" } }
 
@@ -179,195 +183,6 @@ test "a world whose payments have ended pays and receives nothing at all" with s
 
       figures = csv.rows(run_command("{command} --show csv").stdout, ',')
       expect figures.any(row => row == ["Scenario", "inflow(S), freed", "level", "-7", "0", ""])
-    }
-  })
-}
-
-// This is written out apart from the program's, so that a slip there can't change it too.
-const warning_line = "Warning: this economy is unstable, so prices may move the wrong way. Check export_demand and local_or_imported.\n"
-
-fn write_farm(local_or_imported: F64, export_demand: F64) {
-  write_file("table.csv", ",Farm,Homes,World\nFarm,,500,500\nHomes,1000,,\nWorld,,500,\n")
-  write_file(
-    "accounts.csv",
-    """
-      account,kind,local_or_imported,export_demand
-      Farm,industry,,{export_demand}
-      Homes,household,{local_or_imported},
-      World,world,,
-      """,
-  )
-}
-
-test "check begins with a warning just if the economy is unstable" with scenarios {
-  with_fiji(() => {
-    usual = """
-      All 3 accounts balance, and the model reproduces the table.
-      It has 14 quantities, of which a scenario has to fix 6.
-
-      """
-    write_farm(0.2, 0.39)
-    expect run_command("check table.csv accounts.csv")
-      == CommandResult { stdout: warning_line + usual }
-    write_farm(0.2, 0.41)
-    expect run_command("check table.csv accounts.csv") == CommandResult { stdout: usual }
-    write_farm(0.0, 0.5)
-    expect run_command("check table.csv accounts.csv") == CommandResult { stdout: usual }
-  })
-}
-
-test "a report on an unstable economy begins with the warning" with scenarios {
-  with_fiji(() => {
-    write_farm(0.0, 0.0)
-    write_file("s", "change demand(Farm) by -20%\n")
-    backwards = """
-      The model reproduces the table. Every market clears after the shock, which took 100 steps.
-      Amounts are at the table's prices, except income after tax and the trade balance.
-      Income after tax is in local money, and the trade balance is in foreign money.
-
-      Scenario               before  after   change
-        demand(Farm), moved   500.0  400.0  -20.00%
-
-      Whole economy             before    after   change
-        Real GDP               1,000.0  1,000.0    0.00%
-        Household consumption  1,000.0  1,200.0  +20.00%
-        Exports                  500.0    400.0  -20.00%
-        Imports                  500.0    600.0  +20.00%
-        Trade balance              0.0      0.0      0.0
-        Exchange rate            1.000    1.000    0.00%
-        Consumer prices          1.000    1.250  +25.00%
-        Jobs                   1,000.0  1,000.0    0.00%
-
-      Output   before    after  change    price
-        Farm  1,000.0  1,000.0   0.00%  +50.00%
-
-      Jobs      before    after  change     wage  real wage
-        Homes  1,000.0  1,000.0   0.00%  +50.00%    +20.00%
-
-      Jobs by employer   before    after  change
-        Farm            1,000.0  1,000.0   0.00%
-
-      Exports  before  after   change
-        Farm    500.0  400.0  -20.00%
-
-      Imports by buyer  before  after   change
-        Homes            500.0  600.0  +20.00%
-
-      Purchasing power   before    after   change  income after tax  cost of living
-        Homes           1,000.0  1,200.0  +20.00%           +50.00%         +25.00%
-
-      """
-    expect run_command("run table.csv accounts.csv s --steps 100")
-      == CommandResult { stdout: warning_line + backwards }
-  })
-}
-
-test "so does one whose scenario fixes wages, and behaves well" with scenarios {
-  with_fiji(() => {
-    write_farm(0.0, 0.0)
-    as_usual = """
-      The model reproduces the table. Every market clears after the shock, which took 10 steps.
-      Amounts are at the table's prices, except income after tax and the trade balance.
-      Income after tax is in local money, and the trade balance is in foreign money.
-
-      Scenario                before  after   change
-        wage(Homes), fixed     1.000  1.000    0.00%
-        jobs(Homes), freed   1,000.0  800.0  -20.00%
-        demand(Farm), moved    500.0  400.0  -20.00%
-
-      Whole economy             before  after   change
-        Real GDP               1,000.0  800.0  -20.00%
-        Household consumption  1,000.0  800.0  -20.00%
-        Exports                  500.0  400.0  -20.00%
-        Imports                  500.0  400.0  -20.00%
-        Trade balance              0.0    0.0      0.0
-        Exchange rate            1.000  1.000    0.00%
-        Consumer prices          1.000  1.000    0.00%
-        Jobs                   1,000.0  800.0  -20.00%
-
-      Output   before  after   change  price
-        Farm  1,000.0  800.0  -20.00%  0.00%
-
-      Jobs      before  after   change   wage  real wage
-        Homes  1,000.0  800.0  -20.00%  0.00%      0.00%
-
-      Jobs by employer   before  after   change
-        Farm            1,000.0  800.0  -20.00%
-
-      Exports  before  after   change
-        Farm    500.0  400.0  -20.00%
-
-      Imports by buyer  before  after   change
-        Homes            500.0  400.0  -20.00%
-
-      Purchasing power   before  after   change  income after tax  cost of living
-        Homes           1,000.0  800.0  -20.00%           -20.00%           0.00%
-
-      """
-    expect run_text("change demand(Farm) by -20%\nfix wage(Homes)\nfree jobs(Homes)\n")
-      == CommandResult { stdout: warning_line + as_usual }
-  })
-}
-
-test "the example warns with the elasticities of the short run, where wages rise as tourism falls"
-    with scenarios {
-  with_fiji(() => {
-    write_file("accounts.csv", samples.short_run_accounts())
-    printed = run_command("run table.csv accounts.csv tourism.txt").stdout
-    expect printed.starts_with(warning_line) and printed.contains("+262.")
-  })
-}
-
-test "with CSV or payments the warning goes to standard error, and a stable economy has none"
-    with scenarios {
-  with_fiji(() => {
-    write_file("s", "# No shock.\n")
-    for (export_demand, stderr) in [(0.0, warning_line), (2.0, "")] {
-      write_farm(0.0, export_demand)
-      expect run_command("run table.csv accounts.csv s --show payments") == CommandResult {
-        stdout: ",Farm,Homes,World\nFarm,,500,500\nHomes,1000,,\nWorld,,500,\n",
-        stderr,
-      }
-
-      figures = run_command("run table.csv accounts.csv s --show csv")
-      expect figures.exit_code == 0 and figures.stderr == stderr
-      expect figures.stdout.starts_with("section,") and not figures.stdout.contains("Warning")
-    }
-  })
-}
-
-test "a run with no equilibrium warns once on standard error, if the economy is unstable"
-    with scenarios {
-  with_fiji(() => {
-    expect run_text("change purchases(Government) by 500%").stderr
-      .starts_with("island: s: no equilibrium")
-
-    write_farm(0.0, 0.0)
-    write_file("s", "change demand(Farm) by 150%\n")
-    for show in Show.all {
-      stuck = run_command("run table.csv accounts.csv s --show {show.name}")
-      expect stuck.exit_code == 4 and stuck.stdout == ""
-      expect stuck.stderr.starts_with("{warning_line}island: s: no equilibrium")
-      expect stuck.stderr.count("Warning") == 1
-    }
-  })
-}
-
-test "quantities, and a command that's refused, give no warning" with scenarios {
-  with_fiji(() => {
-    write_farm(0.0, 0.0)
-    listed = run_command("quantities table.csv accounts.csv")
-    expect listed.stderr == "" and listed.stdout.starts_with("quantity")
-    expect not run_command("run table.csv accounts.csv missing").stderr.contains("Warning")
-
-    for text in ["nonsense", "free jobs(Homes)", "free jobs(Homes)\nfix exports(Farm)"] {
-      write_file("s", text)
-      for show in Show.all {
-        result = run_command("run table.csv accounts.csv s --show {show.name}")
-        expect result.exit_code == 1
-          and result.stdout == ""
-          and not result.stderr.contains("Warning")
-      }
     }
   })
 }
@@ -1303,7 +1118,7 @@ test "whatever the accounts are called, a new table is read as the one that it w
 
     commands = ["check table.csv accounts.csv", "quantities table.csv accounts.csv"].map(
       each => copy each
-    ) + Show.all.map(show => "run table.csv accounts.csv s --show {show.name}")
+    ) + shows().map(show => "run table.csv accounts.csv s --show {show}")
     original = commands.map(command => run_command(command))
     expect original.all(result => result.exit_code == 0)
     expect original[1].stdout.contains("price({a})") and original[1].stdout.contains("wage({work})")

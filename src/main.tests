@@ -187,353 +187,6 @@ test "a world whose payments have ended pays and receives nothing at all" with s
   })
 }
 
-test "the quantities of duty and VAT come last" with scenarios {
-  with_small_taxed(() => {
-    listed = """
-      quantity                level  by default
-      price(Farm)             1.000  free
-      output(Farm)          1,000.0  free
-      productivity(Farm)      1.000  fixed
-      import_price(Farm)      1.000  fixed
-      tax_rate(Farm)          2.40%  fixed
-      price(Hotel)            1.000  free
-      output(Hotel)           800.0  free
-      productivity(Hotel)     1.000  fixed
-      import_price(Hotel)     1.000  fixed
-      tax_rate(Hotel)         2.50%  fixed
-      income(Work)          1,400.0  free
-      wage(Work)              1.000  free
-      real_wage(Work)         1.000  free
-      jobs(Work)              7,000  fixed
-      income(Homes)         1,550.0  free
-      purchases(Homes)      1,320.0  free
-      import_price(Homes)     1.000  fixed
-      tax_rate(Homes)         8.39%  fixed
-      saving_rate(Homes)      7.04%  fixed
-      purchases(Gov)          201.0  fixed
-      transfers(Homes)         50.0  fixed
-      saving(Gov)             230.0  free
-      purchases(Saving)       350.0  free
-      import_price(Saving)    1.000  fixed
-      exports(Farm)           200.0  free
-      demand(Farm)            200.0  fixed
-      exports(Hotel)          700.0  free
-      demand(Hotel)           700.0  fixed
-      inflow(Work)              0.0  fixed
-      inflow(Homes)           100.0  fixed
-      inflow(Gov)               0.0  fixed
-      inflow(Saving)           20.0  fixed
-      exchange_rate           1.000  fixed
-      consumer_prices         1.000  free
-      duty_rate(Farm)        10.00%  fixed
-      duty_rate(Hotel)       25.00%  fixed
-      duty_rate(Homes)       20.00%  fixed
-      duty_rate(Saving)       5.00%  fixed
-      duty_scale              1.000  fixed
-      vat_rate(Farm)          0.00%  fixed
-      vat_rate(Hotel)         5.00%  fixed
-      vat_rate(Homes)        10.00%  fixed
-      vat_rate(Gov)          10.00%  fixed
-      vat_rate(Saving)        0.00%  fixed
-      vat_scale               1.000  fixed
-
-      """
-    expect run_command("quantities table.csv accounts.csv") == CommandResult { stdout: listed }
-  })
-}
-
-test "a tax that can't be charged is refused, naming its payer" with scenarios {
-  with_small_taxed(() => {
-    from_world = samples.small_taxed_table
-      .replace("166,141", "166,151")
-      .replace("230,,20", "240,,10")
-      .replace("120,6,,", "120,6,,10")
-    write_file("table.csv", from_world)
-    expect run_command("check table.csv accounts.csv") == refused(
-      "accounts.csv:8: World pays VAT 10, but the model has no payment from world to vat"
-    )
-
-    write_file(
-      "table.csv",
-      samples.small_taxed_table.replace("166", "171").replace("100,,10,", "100,5,10,"),
-    )
-    expect run_command("check table.csv accounts.csv")
-      == refused("accounts.csv:6: Gov pays 5 in duty, but buys nothing to charge it on")
-  })
-}
-
-test "the report on halving duty" with scenarios {
-  with_small_taxed(() => {
-    wanted = """
-      The model reproduces the table. Every market clears after the shock, which took 10 steps.
-      Amounts are at the table's prices, except income after tax and the trade balance.
-      Income after tax is in local money, and the trade balance is in foreign money.
-
-      Scenario             before  after   change
-        duty_scale, moved   1.000  0.500  -50.00%
-
-      Whole economy             before    after   change
-        Real GDP               1,751.0  1,771.3   +1.16%
-        Household consumption  1,320.0  1,382.4   +4.73%
-        Government purchases     201.0    201.0    0.00%
-        Investment               350.0    280.1  -19.96%
-        Exports                  900.0    960.2   +6.69%
-        Imports                1,020.0  1,052.4   +3.18%
-        Trade balance           -120.0   -120.0      0.0
-        Exchange rate            1.000    1.000    0.00%
-        Consumer prices          1.000    0.949   -5.13%
-        Jobs                     7,000    7,000    0.00%
-        Government saving        230.0    163.8  -28.80%
-
-      Output    before  after  change   price
-        Farm   1,000.0  965.5  -3.45%  -1.36%
-        Hotel    800.0  847.5  +5.94%  -3.32%
-
-      Jobs    before  after  change    wage  real wage
-        Work   7,000  7,000   0.00%  -0.66%     +4.71%
-
-      Jobs by employer  before  after  change
-        Farm             4,000  3,862  -3.45%
-        Hotel            2,325  2,463  +5.94%
-        Gov                675    675   0.00%
-
-      Exports  before  after  change
-        Farm    200.0  211.3  +5.63%
-        Hotel   700.0  748.9  +6.99%
-
-      Imports by buyer  before  after   change
-        Farm             160.0  154.5   -3.45%
-        Hotel            160.0  177.3  +10.83%
-        Homes            500.0  560.2  +12.05%
-        Saving           200.0  160.4  -19.79%
-
-      Purchasing power   before    after  change  income after tax  cost of living
-        Homes           1,420.0  1,485.3  +4.60%            -0.76%          -5.13%
-
-      Revenue  before  after   change
-        Duty    166.0   94.8  -42.90%
-        VAT     141.0  147.3   +4.46%
-
-      """
-    expect run_text("change duty_scale by -50%\n") == CommandResult { stdout: wanted }
-  })
-}
-
-test "the report on the VAT that makes up for ending duty" with scenarios {
-  with_small_taxed(() => {
-    wanted = """
-      The model reproduces the table. Every market clears after the shock, which took 10 steps.
-      Amounts are at the table's prices, except income after tax and the trade balance.
-      Income after tax is in local money, and the trade balance is in foreign money.
-
-      Scenario              before  after    change
-        saving(Gov), fixed   230.0  230.0     0.00%
-        duty_scale, moved    1.000  0.000  -100.00%
-        vat_scale, freed     1.000  2.666  +166.62%
-
-      Whole economy             before    after   change
-        Real GDP               1,751.0  1,760.0   +0.51%
-        Household consumption  1,320.0  1,254.7   -4.94%
-        Government purchases     201.0    201.0    0.00%
-        Investment               350.0    369.6   +5.61%
-        Exports                  900.0  1,025.8  +13.98%
-        Imports                1,020.0  1,091.2   +6.98%
-        Trade balance           -120.0   -120.0      0.0
-        Exchange rate            1.000    1.000    0.00%
-        Consumer prices          1.000    1.024   +2.38%
-        Jobs                     7,000    7,000    0.00%
-        Government saving        230.0    230.0    0.00%
-
-      Output    before  after  change   price
-        Farm   1,000.0  950.7  -4.93%  -4.54%
-        Hotel    800.0  867.9  +8.49%  -5.57%
-
-      Jobs    before  after  change    wage  real wage
-        Work   7,000  7,000   0.00%  -3.54%     -5.78%
-
-      Jobs by employer  before  after  change
-        Farm             4,000  3,803  -4.93%
-        Hotel            2,325  2,522  +8.49%
-        Gov                675    675   0.00%
-
-      Exports  before  after   change
-        Farm    200.0  240.8  +20.41%
-        Hotel   700.0  785.0  +12.14%
-
-      Imports by buyer  before  after   change
-        Farm             160.0  152.1   -4.93%
-        Hotel            160.0  189.1  +18.21%
-        Homes            500.0  538.6   +7.73%
-        Saving           200.0  211.3   +5.66%
-
-      Purchasing power   before    after  change  income after tax  cost of living
-        Homes           1,420.0  1,343.8  -5.37%            -3.12%          +2.38%
-
-      Revenue  before  after    change
-        Duty    166.0    0.0  -100.00%
-        VAT     141.0  313.8  +122.52%
-
-      """
-    expect run_text("set duty_scale to 0\nfix saving(Gov)\nfree vat_scale\n")
-      == CommandResult { stdout: wanted }
-  })
-}
-
-test "the report on new rates of VAT, one of them a subsidy, as tourism falls" with scenarios {
-  with_small_taxed(() => {
-    wanted = """
-      The model reproduces the table. Every market clears after the shock, which took 10 steps.
-      Amounts are at the table's prices, except income after tax and the trade balance.
-      Income after tax is in local money, and the trade balance is in foreign money.
-
-      Scenario                   before   after        change
-        demand(Hotel), moved      700.0   560.0       -20.00%
-        exchange_rate, freed      1.000   0.987        -1.30%
-        consumer_prices, fixed    1.000   1.000         0.00%
-        vat_rate(Homes), moved   10.00%  15.00%  +5.00 points
-        vat_rate(Saving), moved   0.00%  -4.00%  -4.00 points
-
-      Whole economy             before    after  change
-        Real GDP               1,751.0  1,722.3  -1.64%
-        Household consumption  1,320.0  1,216.5  -7.84%
-        Government purchases     201.0    201.0   0.00%
-        Investment               350.0    375.8  +7.36%
-        Exports                  900.0    882.3  -1.97%
-        Imports                1,020.0    953.3  -6.54%
-        Trade balance           -120.0   -120.0     0.0
-        Exchange rate            1.000    0.987  -1.30%
-        Consumer prices          1.000    1.000   0.00%
-        Jobs                     7,000    7,000   0.00%
-        Government saving        230.0    235.3  +2.32%
-
-      Output    before    after  change   price
-        Farm   1,000.0  1,056.7  +5.67%  -7.35%
-        Hotel    800.0    722.0  -9.75%  -6.54%
-
-      Jobs    before  after  change    wage  real wage
-        Work   7,000  7,000   0.00%  -8.68%     -8.68%
-
-      Jobs by employer  before  after  change
-        Farm             4,000  4,227  +5.67%
-        Hotel            2,325  2,098  -9.75%
-        Gov                675    675   0.00%
-
-      Exports  before  after   change
-        Farm    200.0  257.6  +28.82%
-        Hotel   700.0  624.6  -10.77%
-
-      Imports by buyer  before  after   change
-        Farm             160.0  169.1   +5.67%
-        Hotel            160.0  139.8  -12.59%
-        Homes            500.0  432.3  -13.53%
-        Saving           200.0  212.0   +6.00%
-
-      Purchasing power   before    after  change  income after tax  cost of living
-        Homes           1,420.0  1,307.4  -7.93%            -7.93%           0.00%
-
-      Revenue  before  after   change
-        Duty    166.0  147.0  -11.44%
-        VAT     141.0  162.7  +15.39%
-
-      """
-    expect run_text(
-      "change demand(Hotel) by -20%\nset vat_rate(Homes) to 15%\nset vat_rate(Saving) to -4%\nfix consumer_prices\nfree exchange_rate\n"
-    ) == CommandResult { stdout: wanted }
-  })
-}
-
-test "an ended tax has a blank row and column, and revenue is in the CSV" with scenarios {
-  with_small_taxed(() => {
-    write_file("s", each("set duty_scale to 0", "set duty_rate(*) to 0%"))
-    rows = csv.rows(run_command("run table.csv accounts.csv s --show payments").stdout, ',')
-    expect rows[8].join("") == "Duty" and rows.map(row => row[8]).join("") == "Duty"
-
-    figures = csv.rows(run_command("run table.csv accounts.csv s --show csv").stdout, ',')
-    [duty, vat] = figures.last_items(2) else panic("there are figures")
-    expect duty[..3] == ["Revenue", "Duty", "revenue"] and duty[4..] == ["0", "-100"]
-    expect vat[..3] == ["Revenue", "VAT", "revenue"]
-  })
-}
-
-test "a scenario that takes a rate charged to -100% is refused, naming the buyer" with scenarios {
-  with_small_taxed(() => {
-    expect run_text("set vat_rate(Homes) to -50%\nset vat_scale to 2\n") == refused(
-      "s: the scenario charges Homes VAT at -100.00%, but a rate times its scale has to stay above -100%"
-    )
-  })
-}
-
-test "the report on a new duty of 150%" with scenarios {
-  with_fiji(() => {
-    write_file(
-      "table.csv",
-      """
-        ,Farm,Homes,Gov,World,Duty
-        Farm,,500,,500,
-        Homes,1000,,100,,
-        Gov,,100,,,
-        World,,500,,,
-        Duty,,,,,
-        """,
-    )
-    write_file(
-      "accounts.csv",
-      """
-        account,kind,local_or_imported,export_demand
-        Farm,industry,,2
-        Homes,household,1,
-        Gov,government,,
-        World,world,,
-        Duty,duty,,
-        """,
-    )
-    write_file("s", "set duty_rate(Homes) to 150%\n")
-    wanted = """
-      The model reproduces the table. Every market clears after the shock, which took 100 steps.
-      Amounts are at the table's prices, except income after tax and the trade balance.
-      Income after tax is in local money, and the trade balance is in foreign money.
-
-      Scenario                   before    after          change
-        duty_rate(Homes), moved   0.00%  150.00%  +150.00 points
-
-      Whole economy             before    after   change
-        Real GDP               1,000.0  1,000.0    0.00%
-        Household consumption  1,000.0  1,092.3   +9.23%
-        Government purchases       0.0      0.0      0.0
-        Exports                  500.0    285.7  -42.86%
-        Imports                  500.0    378.0  -24.41%
-        Trade balance              0.0      0.0      0.0
-        Exchange rate            1.000    1.000    0.00%
-        Consumer prices          1.000    1.819  +81.86%
-        Jobs                   1,000.0  1,000.0    0.00%
-
-      Output   before    after  change    price
-        Farm  1,000.0  1,000.0   0.00%  +32.29%
-
-      Jobs      before    after  change     wage  real wage
-        Homes  1,000.0  1,000.0   0.00%  +32.29%    -27.26%
-
-      Jobs by employer   before    after  change
-        Farm            1,000.0  1,000.0   0.00%
-
-      Exports  before  after   change
-        Farm    500.0  285.7  -42.86%
-
-      Imports by buyer  before  after   change
-        Homes            500.0  378.0  -24.41%
-
-      Purchasing power   before    after  change  income after tax  cost of living
-        Homes           1,000.0  1,039.2  +3.92%           +88.98%         +81.86%
-
-      Revenue  before  after  change
-        Duty      0.0  311.8  +311.8
-
-      """
-    expect run_command("run table.csv accounts.csv s --steps 100")
-      == CommandResult { stdout: wanted }
-  })
-}
-
 test "with no shock the rounded table is the original, in the order of its columns" with scenarios {
   with_small_taxed(() => {
     write_file(

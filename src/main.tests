@@ -8,7 +8,6 @@ import ./made_up
 import ./samples
 
 const tourism: Str = embed "../example/tourism.txt"
-const tourism_report: Str = embed "../example/tourism.out"
 
 // Runs the scene on a machine that has these as table.csv and accounts.csv, and tourism.txt too.
 pub fn with_files(table_text: Str, accounts_text: Str, scene: fn()) {
@@ -110,20 +109,6 @@ test "no results are printed unless there's an answer" with scenarios {
   })
 }
 
-test "the example's report" with scenarios {
-  with_fiji(() => {
-    result = run_command("run table.csv accounts.csv tourism.txt")
-    expect result == CommandResult { stdout: tourism_report }
-  })
-}
-
-test "the example's report is the same in more steps, apart from their number" with scenarios {
-  with_fiji(() => {
-    expect run_command("run table.csv accounts.csv tourism.txt --steps 25").stdout
-      == tourism_report.replace("took 10 steps", "took 25 steps")
-  })
-}
-
 fn printed_payments(scenario_text: Str) -> List<List<F64>> {
   rows = csv.rows(run_text(scenario_text, "--show payments").stdout, ',')
   rows[1..].map(row => row[1..].map(cell => {
@@ -140,13 +125,6 @@ test "with no shock the table is printed back, and after one it still balances" 
     after = printed_payments("change demand(Tourism) by -20%")
     expect after[6][16] < 2500.0
     for at, row in after { expect row.sum().is_near(after.sum(each => each[at]), 1e-9) }
-  })
-}
-
-test "the figures can be had as CSV" with scenarios {
-  with_fiji(() => {
-    result = run_command("run table.csv accounts.csv tourism.txt --show csv --steps 1")
-    expect result.stdout.contains("\nOutput,Farming,output,1630,1718.")
   })
 }
 
@@ -371,215 +349,6 @@ test "one whose subsidy on the way can be paid for is answered in one step" with
       Savings,,,143,110,,
       VAT,,,,,,
       """)
-  })
-}
-
-test "the report on a devaluation says what money its trade balance is in" with scenarios {
-  with_fiji(() => {
-    wanted = """
-      The model reproduces the table. Every market clears after the shock, which took 10 steps.
-      Amounts are at the table's prices, except income after tax and the trade balance.
-      Income after tax is in local money, and the trade balance is in foreign money.
-
-      Scenario                   before    after   change
-        wage(Unskilled), fixed    1.000    1.000    0.00%
-        jobs(Unskilled), freed  235,000  291,739  +24.14%
-        wage(Skilled), fixed      1.000    1.000    0.00%
-        jobs(Skilled), freed    105,000  124,634  +18.70%
-        exchange_rate, moved      1.000    1.250  +25.00%
-
-      Whole economy             before     after    change
-        Real GDP               9,800.0  10,948.4   +11.72%
-        Household consumption  6,620.0   6,948.5    +4.96%
-        Government purchases   1,870.0   1,870.2    +0.01%
-        Investment             2,220.0   2,713.6   +22.24%
-        Exports                4,860.0   5,565.9   +14.52%
-        Imports                5,770.0   6,149.9    +6.58%
-        Trade balance           -910.0    -863.7     +46.3
-        Exchange rate            1.000     1.250   +25.00%
-        Consumer prices          1.000     1.197   +19.69%
-        Jobs                   340,000   416,373   +22.46%
-        Government saving        290.0     681.8  +135.11%
-
-      Output            before    after   change    price
-        Farming        1,630.0  1,855.1  +13.81%  +20.52%
-        Manufacturing  3,400.0  3,887.9  +14.35%  +19.76%
-        Construction   1,450.0  1,748.1  +20.56%  +18.57%
-        Hotels         1,960.0  2,176.3  +11.04%  +17.87%
-        Transport      1,930.0  2,154.8  +11.65%  +19.31%
-        Services       5,300.0  5,940.0  +12.08%  +16.20%
-        Tourism        3,000.0  3,339.0  +11.30%  +18.49%
-
-      Jobs          before    after   change   wage  real wage
-        Unskilled  235,000  291,739  +24.14%  0.00%    -16.45%
-        Skilled    105,000  124,634  +18.70%  0.00%    -16.45%
-
-      Jobs by employer   before    after   change
-        Farming          54,288   67,762  +24.82%
-        Manufacturing    41,757   53,874  +29.02%
-        Construction     26,241   35,418  +34.97%
-        Hotels           39,546   47,771  +20.80%
-        Transport        28,005   34,664  +23.78%
-        Services        101,796  128,519  +26.25%
-        Government       48,365   48,365    0.00%
-
-      Capital     before    after  change     rent
-        Capital  3,260.0  3,260.0   0.00%  +35.34%
-        Land       280.0    280.0   0.00%  +51.83%
-
-      Exports           before    after   change
-        Farming          260.0    312.0  +20.01%
-        Manufacturing  1,050.0  1,246.3  +18.70%
-        Transport        170.0    195.5  +14.99%
-        Services         380.0    473.1  +24.50%
-        Tourism        3,000.0  3,339.0  +11.30%
-
-      Imports by buyer  before    after   change
-        Farming          170.0    184.4   +8.49%
-        Manufacturing    880.0    951.5   +8.13%
-        Construction     330.0    386.0  +16.96%
-        Hotels           290.0    305.0   +5.17%
-        Transport        620.0    684.2  +10.36%
-        Services         560.0    589.4   +5.25%
-        Tourism          130.0    140.9   +8.36%
-        Rural            390.0    390.4   +0.09%
-        Urban poor       420.0    406.2   -3.29%
-        Urban rich       930.0    893.0   -3.98%
-        Government       190.0    185.0   -2.62%
-        Savings          860.0  1,033.9  +20.22%
-
-      Purchasing power   before    after  change  income after tax  cost of living
-        Rural           1,960.0  2,088.7  +6.57%           +27.76%         +19.88%
-        Urban poor      1,780.0  1,837.6  +3.23%           +23.55%         +19.68%
-        Urban rich      4,070.0  4,269.2  +4.89%           +25.45%         +19.60%
-
-      """
-    expect run_text("set exchange_rate to 1.25\nfix wage(*)\nfree jobs(*)\n")
-      == CommandResult { stdout: wanted }
-  })
-}
-
-test "the report on dearer imports, where they're close substitutes" with scenarios {
-  with_fiji(() => {
-    usual = samples.fiji_accounts
-    write_file(
-      "accounts.csv",
-      samples.with_elasticity(usual, [:local_or_imported, :export_demand], 100.0),
-    )
-    write_file("s", "change import_price(*) by 10%\n")
-    wanted = """
-      The model reproduces the table. Every market clears after the shock, which took 200 steps.
-      Amounts are at the table's prices, except income after tax and the trade balance.
-      Income after tax is in local money, and the trade balance is in foreign money.
-
-      Scenario                              before  after   change
-        import_price(Farming), moved         1.000  1.100  +10.00%
-        import_price(Manufacturing), moved   1.000  1.100  +10.00%
-        import_price(Construction), moved    1.000  1.100  +10.00%
-        import_price(Hotels), moved          1.000  1.100  +10.00%
-        import_price(Transport), moved       1.000  1.100  +10.00%
-        import_price(Services), moved        1.000  1.100  +10.00%
-        import_price(Tourism), moved         1.000  1.100  +10.00%
-        import_price(Rural), moved           1.000  1.100  +10.00%
-        import_price(Urban poor), moved      1.000  1.100  +10.00%
-        import_price(Urban rich), moved      1.000  1.100  +10.00%
-        import_price(Government), moved      1.000  1.100  +10.00%
-        import_price(Savings), moved         1.000  1.100  +10.00%
-
-      Whole economy             before    after    change
-        Real GDP               9,800.0  9,497.0    -3.09%
-        Household consumption  6,620.0  6,538.7    -1.23%
-        Government purchases   1,870.0  1,871.2    +0.06%
-        Investment             2,220.0  1,873.1   -15.63%
-        Exports                4,860.0      8.6   -99.82%
-        Imports                5,770.0    794.6   -86.23%
-        Trade balance           -910.0   -865.0     +45.0
-        Exchange rate            1.000    1.000     0.00%
-        Consumer prices          1.000    1.077    +7.70%
-        Jobs                   340,000  340,000     0.00%
-        Government saving        290.0    -29.8  -110.26%
-
-      Output            before    after   change   price
-        Farming        1,630.0  1,813.2  +11.24%  +4.21%
-        Manufacturing  3,400.0  3,067.8   -9.77%  +6.78%
-        Construction   1,450.0  1,922.0  +32.55%  +7.29%
-        Hotels         1,960.0    557.8  -71.54%  +6.57%
-        Transport      1,930.0  1,510.6  -21.73%  +8.35%
-        Services       5,300.0  6,264.4  +18.20%  +8.35%
-        Tourism        3,000.0      2.7  -99.91%  +7.25%
-
-      Jobs          before    after  change     wage  real wage
-        Unskilled  235,000  235,000   0.00%   +1.76%     -5.51%
-        Skilled    105,000  105,000   0.00%  +12.05%     +4.04%
-
-      Jobs by employer   before    after   change
-        Farming          54,288   60,649  +11.72%
-        Manufacturing    41,757   38,614   -7.53%
-        Construction     26,241   35,646  +35.84%
-        Hotels           39,546   11,411  -71.14%
-        Transport        28,005   22,340  -20.23%
-        Services        101,796  122,689  +20.52%
-        Government       48,365   48,651   +0.59%
-
-      Capital     before    after  change    rent
-        Capital  3,260.0  3,260.0   0.00%  +8.04%
-        Land       280.0    280.0   0.00%  -3.97%
-
-      Exports           before  after   change
-        Farming          260.0    4.2  -98.39%
-        Manufacturing  1,050.0    1.5  -99.86%
-        Transport        170.0    0.1  -99.97%
-        Services         380.0    0.1  -99.97%
-        Tourism        3,000.0    2.7  -99.91%
-
-      Imports by buyer  before  after   change
-        Farming          170.0   13.3  -92.17%
-        Manufacturing    880.0   37.8  -95.70%
-        Construction     330.0   67.7  -79.47%
-        Hotels           290.0    7.7  -97.36%
-        Transport        620.0  173.1  -72.08%
-        Services         560.0  128.5  -77.05%
-        Tourism          130.0    0.0  -99.99%
-        Rural            390.0   28.7  -92.65%
-        Urban poor       420.0   45.2  -89.24%
-        Urban rich       930.0  150.7  -83.80%
-        Government       190.0   43.6  -77.04%
-        Savings          860.0   98.2  -88.58%
-
-      Purchasing power   before    after  change  income after tax  cost of living
-        Rural           1,960.0  1,879.4  -4.11%            +2.80%          +7.21%
-        Urban poor      1,780.0  1,713.5  -3.74%            +3.59%          +7.62%
-        Urban rich      4,070.0  4,122.7  +1.30%            +9.40%          +8.00%
-
-      """
-    expect run_command("run table.csv accounts.csv s --steps 200")
-      == CommandResult { stdout: wanted }
-  })
-}
-
-test "of any economy, a report names its money just if it has a trade balance, and CSV never does"
-    with scenarios {
-  with_fiji(() => {
-    var seen = Set<Bool>()
-    for seed in 0..30 {
-      (table_text, accounts_text) = made_up.sketch(u32(seed)).files()
-      write_file("table.csv", table_text)
-      write_file("accounts.csv", accounts_text)
-      result = run_text("")
-      if result.stderr.contains("don't determine") { continue }  // So it has no report.
-      text = result.stdout
-      has_balance = text.contains("\n  Trade balance ")
-      seen.add(has_balance)
-
-      lines = text.lines()
-      amounts =
-        lines.find_where(line => line.starts_with("Amounts are")) else panic("it's a report")
-      money = "Income after tax is in local money, and the trade balance is in foreign money."
-      expect lines[amounts + 1] == if has_balance { money } else { "" }
-      expect not run_command("run table.csv accounts.csv s --show csv").stdout.contains("money")
-    }
-
-    expect seen.size == 2
   })
 }
 

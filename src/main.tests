@@ -1,4 +1,5 @@
-// These tests run the real main on a simulated machine.
+// Runs the real main on a simulated machine. The helpers are here, with the tests of the command
+// line and of refusals. end_to_end/ has a file of tests for each other subject.
 import server/scenarios { CommandResult, run_command, write_file }
 import ./samples
 
@@ -93,9 +94,10 @@ test "a scenario with the wrong count is rejected with the count" with scenarios
 }
 
 test "the quantities are listed as a scenario names them" with scenarios {
-  with_fiji(() => {
-    write_file("table.csv", ",A,B\nA,,5\nB,5,\n")
-    write_file("accounts.csv", "account,kind,workers\nA,industry,\nB,household,1200\n")
+  table_text = ",A,B\nA,,5\nB,5,\n"
+  accounts_text = "account,kind,workers\nA,industry,\nB,household,1200\n"
+
+  with_files(table_text, accounts_text, () => {
     expect run_command("quantities table.csv accounts.csv").stdout == """
       quantity         level  by default
       price(A)         1.000  free

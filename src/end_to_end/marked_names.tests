@@ -2,7 +2,7 @@
 import random
 import server/scenarios { CommandResult, run_command, write_file }
 import ../made_up
-import ../main { printed, run_rounded, run_text, shows, with_fiji }
+import ../main { printed, run_rounded, run_text, shows, with_fiji, with_files }
 import ../samples
 
 const marked_names_report: Str = embed "expected/marked-names-report.txt"
@@ -68,29 +68,24 @@ test "the example's rounded table is read back, though a name in it is marked" w
 }
 
 test "a table with marked names is checked and reported on without the marks" with scenarios {
-  with_fiji(() => {
-    write_file(
-      "table.csv",
-      """
-        ,Farms,Shops,Work,"'+65 households","'-65 households"
-        Farms,,100,,130,270
-        Shops,,,,170,430
-        Work,500,500,,,
-        "'+65 households",,,200,,100
-        "'-65 households",,,800,,
-        """,
-    )
-    write_file(
-      "accounts.csv",
-      """
-        account,kind,between_goods
-        Farms,industry,
-        Shops,industry,
-        Work,labour,
-        +65 households,household,0.5
-        -65 households,household,0.8
-        """,
-    )
+  table_text = """
+    ,Farms,Shops,Work,"'+65 households","'-65 households"
+    Farms,,100,,130,270
+    Shops,,,,170,430
+    Work,500,500,,,
+    "'+65 households",,,200,,100
+    "'-65 households",,,800,,
+    """
+  accounts_text = """
+    account,kind,between_goods
+    Farms,industry,
+    Shops,industry,
+    Work,labour,
+    +65 households,household,0.5
+    -65 households,household,0.8
+    """
+
+  with_files(table_text, accounts_text, () => {
     expect run_command("check table.csv accounts.csv") == printed("""
       All 5 accounts balance, and the model reproduces the table.
       It has 15 quantities, of which a scenario has to fix 4.

@@ -1,7 +1,7 @@
 // The table after a shock, as --show payments and --show rounded print it.
 import csv
 import server/scenarios { CommandResult, run_command, write_file }
-import ../main { printed, run_rounded, run_text, with_fiji, with_small_taxed }
+import ../main { printed, run_rounded, run_text, with_fiji, with_files, with_small_taxed }
 import ../samples
 import ./warning { warning_line, write_farm }
 
@@ -50,9 +50,10 @@ test "with no shock the table is printed back, and after one it still balances" 
 }
 
 test "a world whose payments have ended pays and receives nothing at all" with scenarios {
-  with_fiji(() => {
-    write_file("table.csv", ",A,H,S,B\nA,,900,300,\nH,1200,,,7\nS,,307,,-7\nB,,,,\n")
-    write_file("accounts.csv", "account,kind\nA,industry\nH,household\nS,savings\nB,world\n")
+  table_text = ",A,H,S,B\nA,,900,300,\nH,1200,,,7\nS,,307,,-7\nB,,,,\n"
+  accounts_text = "account,kind\nA,industry\nH,household\nS,savings\nB,world\n"
+
+  with_files(table_text, accounts_text, () => {
     write_file("s", "free inflow(S)\nfix consumer_prices\nset inflow(H) to 0")
     for steps in [1, 10, 100] {
       command = "run table.csv accounts.csv s --steps {steps}"

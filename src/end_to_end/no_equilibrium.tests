@@ -1,7 +1,7 @@
 // Shocks that have no answer, and what's said of them.
 import server/scenarios { run_command, write_file }
 import ../accounts { Choice }
-import ../main { printed, run_rounded, run_text, with_fiji, with_taxed_fiji }
+import ../main { printed, run_rounded, run_text, with_fiji, with_files, with_taxed_fiji }
 import ../samples
 
 // This is written out apart from the program's, so that a slip there can't change it too.
@@ -36,23 +36,18 @@ test "a shock whose equilibrium ends partway has no answer, even in one step" wi
 }
 
 test "one whose subsidy on the way can be paid for is answered in one step" with scenarios {
-  with_fiji(() => {
-    write_file(
-      "table.csv",
-      """
-        ,Farms,Work,Homes,Gov,Savings,VAT
-        Farms,,,700,100,200,
-        Work,1000,,,,,
-        Homes,,1000,,,,
-        Gov,,,80,,,70
-        Savings,,,150,50,,
-        VAT,,,70,,,
-        """,
-    )
-    write_file(
-      "accounts.csv",
-      "account,kind\nFarms,industry\nWork,labour\nHomes,household\nGov,government\nSavings,savings\nVAT,vat\n",
-    )
+  table_text = """
+    ,Farms,Work,Homes,Gov,Savings,VAT
+    Farms,,,700,100,200,
+    Work,1000,,,,,
+    Homes,,1000,,,,
+    Gov,,,80,,,70
+    Savings,,,150,50,,
+    VAT,,,70,,,
+    """
+  accounts_text = "account,kind\nFarms,industry\nWork,labour\nHomes,household\nGov,government\nSavings,savings\nVAT,vat\n"
+
+  with_files(table_text, accounts_text, () => {
     shock = "set vat_rate(Homes) to -20%\nset vat_scale to 0\nset tax_rate(Homes) to 20%\n"
     expect run_rounded(shock, "--steps 1") == printed("""
       ,Farms,Work,Homes,Gov,Savings,VAT

@@ -1,7 +1,7 @@
 // Duty and VAT, from the command line.
 import csv
 import server/scenarios { CommandResult, run_command, write_file }
-import ../main { refused, run_text, with_fiji, with_small_taxed }
+import ../main { refused, run_text, with_fiji, with_files, with_small_taxed }
 import ../samples
 
 const tax_quantities: Str = embed "expected/tax-quantities.txt"
@@ -67,29 +67,24 @@ test "the report on new rates of VAT, one of them a subsidy, as tourism falls" w
 }
 
 test "the report on a new duty of 150%" with scenarios {
-  with_fiji(() => {
-    write_file(
-      "table.csv",
-      """
-        ,Farm,Homes,Gov,World,Duty
-        Farm,,500,,500,
-        Homes,1000,,100,,
-        Gov,,100,,,
-        World,,500,,,
-        Duty,,,,,
-        """,
-    )
-    write_file(
-      "accounts.csv",
-      """
-        account,kind,local_or_imported,export_demand
-        Farm,industry,,2
-        Homes,household,1,
-        Gov,government,,
-        World,world,,
-        Duty,duty,,
-        """,
-    )
+  table_text = """
+    ,Farm,Homes,Gov,World,Duty
+    Farm,,500,,500,
+    Homes,1000,,100,,
+    Gov,,100,,,
+    World,,500,,,
+    Duty,,,,,
+    """
+  accounts_text = """
+    account,kind,local_or_imported,export_demand
+    Farm,industry,,2
+    Homes,household,1,
+    Gov,government,,
+    World,world,,
+    Duty,duty,,
+    """
+
+  with_files(table_text, accounts_text, () => {
     write_file("s", "set duty_rate(Homes) to 150%\n")
     expect run_command("run table.csv accounts.csv s --steps 100")
       == CommandResult { stdout: new_duty_report }

@@ -67,6 +67,16 @@ test "a table that doesn't balance is refused" with scenarios {
   })
 }
 
+test "so is one that's out by less than a float could tell" with scenarios {
+  table_text = ",Farms,Homes\nFarms,,9007199254740993\nHomes,9007199254740992,\n"
+  accounts_text = "account,kind\nFarms,industry\nHomes,household\n"
+
+  with_files(table_text, accounts_text, () => {
+    result = run_command("check table.csv accounts.csv")
+    expect result.exit_code == 1 and result.stdout == "" and result.stderr.contains("balance")
+  })
+}
+
 test "a mistake in the accounts is blamed on their file" with scenarios {
   with_fiji(() => {
     write_file("accounts.csv", "account,kind\nMining,industry\n")
@@ -84,12 +94,50 @@ test "a missing file or a wrong command exits with 2" with scenarios {
   })
 }
 
+test "so does a missing scenario" with scenarios {
+  table_text = ",Farms,Homes\nFarms,,512\nHomes,512,\n"
+  accounts_text = "account,kind,workers\nFarms,industry,\nHomes,household,2048\n"
+
+  with_files(table_text, accounts_text, () => {
+    expect run_command("run table.csv accounts.csv scenario.txt")
+      == CommandResult { exit_code: 2, stderr: "island: scenario.txt: no such file or folder\n" }
+  })
+}
+
 test "a scenario with the wrong count is rejected with the count" with scenarios {
   with_fiji(() => {
     expect run_text("change exports(Tourism) by -20%") == refused("""
       s: the scenario fixes 56 quantities, but the model needs 55 fixed. That's 1 too many
         it fixes exports(Tourism)
       """)
+  })
+}
+
+test "one that fixes a wage, its real wage and consumer prices is rejected too" with scenarios {
+  table_text = """
+    ,Farms,Hotels,Work,Homes,Gov,World
+    Farms,,100,,400,100,200
+    Hotels,,,,100,,700
+    Work,760,480,,,150,
+    Homes,,,1390,,,60
+    Gov,40,60,,150,,
+    World,,160,,800,,
+    """
+  accounts_text = """
+    account,kind,between_goods,local_or_imported,export_demand,workers
+    Farms,industry,,,4,
+    Hotels,industry,,1.5,2,
+    Work,labour,,,,9000
+    Homes,household,0.7,2,,
+    Gov,government,,,,
+    World,world,,,,
+    """
+
+  with_files(table_text, accounts_text, () => {
+    result = run_text(
+      "fix wage(Work)\nfix real_wage(Work)\nfix consumer_prices\nfree jobs(Work)\nfree demand(*)\n"
+    )
+    expect result.exit_code == 1 and result.stdout == "" and result.stderr.contains("determine")
   })
 }
 

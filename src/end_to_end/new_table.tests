@@ -119,6 +119,64 @@ test "in a rounded table, a tax that's ended or comes to nothing is blank" with 
   })
 }
 
+test "so is a government that ends along with its free VAT" with scenarios {
+  table_text = """
+    ,Farms,Rural,Urban,Gov,VAT
+    Farms,,600,400,,
+    Rural,500,,,160,
+    Urban,500,,,,
+    Gov,,,,,160
+    VAT,,60,100,,
+    """
+  accounts_text = """
+    account,kind,between_factors
+    Farms,industry,1
+    Rural,household,
+    Urban,household,
+    Gov,government,
+    VAT,vat,
+    """
+
+  with_files(table_text, accounts_text, () => {
+    expect run_rounded("set transfers(Rural) to 0\nfree vat_scale\n") == printed("""
+      ,Farms,Rural,Urban,Gov,VAT
+      Farms,,580,580,,
+      Rural,580,,,,
+      Urban,580,,,,
+      Gov,,,,,
+      VAT,,,,,
+      """)
+  })
+}
+
+test "so is a world whose remittances stop" with scenarios {
+  table_text = """
+    ,Farms,Homes,Savings,World
+    Farms,,900,300,
+    Homes,1200,,,50
+    Savings,,350,,-50
+    World,,,,
+    """
+  accounts_text = """
+    account,kind
+    Farms,industry
+    Homes,household
+    Savings,savings
+    World,world
+    """
+
+  with_files(table_text, accounts_text, () => {
+    expect run_rounded("set inflow(Homes) to 0\nfree inflow(Savings)\nfix consumer_prices\n")
+      == printed("""
+        ,Farms,Homes,Savings,World
+        Farms,,864,336,
+        Homes,1200,,,
+        Savings,,336,,
+        World,,,,
+        """)
+  })
+}
+
 test "the rounded table after a fall in tourism, and after a devaluation" with scenarios {
   with_fiji(() => {
     write_farm_and_hotel(1)

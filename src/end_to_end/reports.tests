@@ -1,12 +1,16 @@
 // The report, as text and as CSV.
 import server/scenarios { CommandResult, run_command, write_file }
 import ../made_up
-import ../main { run_text, with_fiji }
+import ../main { run_text, with_fiji, with_files }
 import ../samples
 
 const tourism_report: Str = embed "../../example/tourism.out"
 const devaluation_report: Str = embed "expected/devaluation-report.txt"
 const dearer_imports_report: Str = embed "expected/dearer-imports-report.txt"
+const fixed_exports_report: Str = embed "expected/fixed-exports-report.txt"
+const no_shock_figures: Str = embed "expected/no-shock-figures.txt"
+
+fn with_crlf(lines: [Str]) -> Text { lines.map(line => "{line}\r\n").join("") }
 
 test "the example's report" with scenarios {
   with_fiji(() => {
@@ -29,6 +33,15 @@ test "the figures can be had as CSV" with scenarios {
   })
 }
 
+test "with no shock, the CSV has every figure as it was" with scenarios {
+  table_text = ",Farms,Homes\nFarms,,512\nHomes,512,\n"
+  accounts_text = "account,kind,workers\nFarms,industry,\nHomes,household,2048\n"
+
+  with_files(table_text, accounts_text, () => {
+    expect run_text("# No shock.\n", "--show csv") == CommandResult { stdout: no_shock_figures }
+  })
+}
+
 test "the report on a devaluation says what money its trade balance is in" with scenarios {
   with_fiji(() => {
     expect run_text("set exchange_rate to 1.25\nfix wage(*)\nfree jobs(*)\n")
@@ -46,6 +59,39 @@ test "the report on dearer imports, where they're close substitutes" with scenar
     write_file("s", "change import_price(*) by 10%\n")
     expect run_command("run table.csv accounts.csv s --steps 200")
       == CommandResult { stdout: dearer_imports_report }
+  })
+}
+
+test "the report on fewer exports, from files with semicolons, CR LF and rows in reverse"
+    with scenarios {
+  table_text = with_crlf([
+    ";Farms;Hotels;Work;Homes;Gov;World",
+    "World;;160;;800;;",
+    "Gov;40;60;;150;;",
+    "Homes;;;1390;;;60",
+    "Work;760;480;;;150;",
+    "Hotels;;;;100;;700",
+    "Farms;;100;;400;100;200",
+  ])
+  accounts_text = with_crlf([
+    "account;kind;between_goods;local_or_imported;export_demand;workers",
+    "Farms;industry;;;4;",
+    "Hotels;industry;;1.5;2;",
+    "Work;labour;;;;9000",
+    "Homes;household;0.7;2;;",
+    "Gov;government;;;;",
+    "World;world;;;;",
+  ])
+
+  with_files(table_text, accounts_text, () => {
+    scenario_text = with_crlf([
+      "# Fewer visitors, whatever the price.",
+      "change exports(Hotels) by -20%",
+      "free demand(Hotels)",
+      "change import_price(*) by 5%",
+      "fix import_price(Hotels)",
+    ])
+    expect run_text(scenario_text) == CommandResult { stdout: fixed_exports_report }
   })
 }
 

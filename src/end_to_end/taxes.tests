@@ -8,6 +8,7 @@ const tax_quantities: Str = embed "expected/tax-quantities.txt"
 const halved_duty_report: Str = embed "expected/halved-duty-report.txt"
 const vat_for_duty_report: Str = embed "expected/vat-for-duty-report.txt"
 const new_vat_rates_report: Str = embed "expected/new-vat-rates-report.txt"
+const stocks_report: Str = embed "expected/stocks-report.txt"
 const new_duty_report: Str = embed "expected/new-duty-report.txt"
 
 test "the quantities of duty and VAT come last" with scenarios {
@@ -63,6 +64,37 @@ test "the report on new rates of VAT, one of them a subsidy, as tourism falls" w
     expect run_text(
       "change demand(Hotel) by -20%\nset vat_rate(Homes) to 15%\nset vat_rate(Saving) to -4%\nfix consumer_prices\nfree exchange_rate\n"
     ) == CommandResult { stdout: new_vat_rates_report }
+  })
+}
+
+test "the report on more VAT and less land, on a closed island that sells from stocks"
+    with scenarios {
+  table_text = """
+    ,Farms,Builders,Work,Land,Homes,Gov,Savings,VAT
+    Farms,,60,,,540,40,-40,
+    Builders,,,,,160,100,260,
+    Work,400,454,,,,60,,
+    Land,200,,,,,,,
+    Homes,,,914,200,,30,,
+    Gov,,,,,144,,,102
+    Savings,,,,,230,16,,
+    VAT,,6,,,70,,26,
+    """
+  accounts_text = """
+    account,kind,between_factors,between_goods
+    Farms,industry,0.6,
+    Builders,industry,,
+    Work,labour,,
+    Land,capital,,
+    Homes,household,,0.8
+    Gov,government,,0
+    Savings,savings,,
+    VAT,vat,,
+    """
+
+  with_files(table_text, accounts_text, () => {
+    expect run_text("change stock(Land) by -10%\nset vat_scale to 1.5\n")
+      == CommandResult { stdout: stocks_report }
   })
 }
 

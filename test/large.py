@@ -4,6 +4,9 @@
 Every industry buys from every other. It's run without duty and VAT, and then with them, and each
 new table is rounded too. Last, it's timed with high elasticities. To try another number of
 industries, pass it.
+
+It leaves its files in the working folder, for the times in README.md. accounts.csv has the
+elasticities that were drawn, and accounts-30.csv and accounts-100.csv have the high ones.
 """
 import csv, math, os, pathlib, random, resource, subprocess, sys
 
@@ -34,8 +37,8 @@ for at, name in enumerate(industries):
     send_round(size[name], name, "Government")
 
 
-def shown(choice):
-    command = [os.environ["PROGRAM"], "run", "table.csv", "accounts.csv", "scenario.txt", "--show", choice]
+def shown(choice, accounts="accounts.csv"):
+    command = [os.environ["PROGRAM"], "run", "table.csv", accounts, "scenario.txt", "--show", choice]
     _, *rows = csv.reader(subprocess.check_output(command, text=True).splitlines())
     return rows
 
@@ -85,12 +88,13 @@ def figures_with(elasticity):
     """Returns the whole economy's changes as imports get dearer, and the processor time they took."""
     with open("accounts.csv") as file:
         header, *rows = csv.reader(file)
-    with open("accounts.csv", "w") as file:
+    accounts = f"accounts-{elasticity}.csv"
+    with open(accounts, "w") as file:
         csv.writer(file).writerows([header] + [row[:4] + [elasticity, elasticity] for row in rows])
     pathlib.Path("scenario.txt").write_text("change import_price(*) by 10%\n")
 
     start = resource.getrusage(resource.RUSAGE_CHILDREN).ru_utime
-    changes = {row[1]: float(row[5] or 0) for row in shown("csv") if row[0] == "Whole economy"}
+    changes = {row[1]: float(row[5] or 0) for row in shown("csv", accounts) if row[0] == "Whole economy"}
     return changes, resource.getrusage(resource.RUSAGE_CHILDREN).ru_utime - start
 
 

@@ -39,9 +39,6 @@
   is taken to earn the same.
 
 ### The scenario
-- By default wages move and total jobs don't. A scenario can fix a wage and free the jobs instead.
-- "Tourism falls by a fifth" can be a fall in `demand`, so that cheaper holidays win some visitors
-  back, or in `exports`, whatever the price. A scenario can say either.
 - Lines end with LF or CR LF. A scenario with another kind of line break is refused.
 - Two lines about one quantity are refused, unless the second is an exception to a `*`, or moves what
   the first fixed. Every change is from the table's level.
@@ -74,5 +71,3 @@
 - A change from a level of zero or less is shown as a difference, and not as a percentage.
 - The trade balance, investment and GDP are each a difference of two totals. One that is under a
   trillionth of those totals is shown as zero.
-- In a rounded table, a payment within half a millionth of a whole number always goes to that number.
-  So a fixed 100 that's computed as 99.9999999 is never shown as 99.

@@ -1,50 +1,122 @@
 # An island economy in balance
 
-What happens to wages and farm output if tourism falls by a fifth? `island` fits a general
-equilibrium model to a table of who pays whom, applies a shock in steps, and solves for the prices
-and wages that clear every market. It reports the changes in output, jobs, trade and each household
-group's purchasing power.
+What happens to wages and farm output if tourism falls by a fifth? `island` is a command that answers
+such questions about a small economy. You give it a table of who pays whom, say what each account in
+the table is, and describe a shock. It fits a general equilibrium model to the table, and solves for the
+prices and wages that clear every market after the shock. It then reports the changes in output, jobs,
+trade and each household group's purchasing power.
+
+Every answer is checked before it's shown. [How far to trust it](#how-far-to-trust-it) says what is
+proved and what is only tested.
+
+## A first example
+A run needs three files. These ones are in example/.
+
+**The table,** small-table.csv, says who pays whom. Each column pays each row, so Homes pays Farms 500
+and buys 800 of imports from the World. Every account has to receive just as much as it pays.
+
+    ,Farms,Hotels,Work,Homes,World
+    Farms,,100,,500,200
+    Hotels,,,,,700
+    Work,800,500,,,
+    Homes,,,1300,,
+    World,,100,,800,
+
+**The accounts,** small-accounts.csv, say what each account is, and how readily buyers turn elsewhere
+when a price rises. Here, a 1% rise in the price of hotels loses them 2% of their visitors.
+
+    account,kind,local_or_imported,export_demand,workers
+    Farms,industry,,4,
+    Hotels,industry,1.5,2,
+    Work,labour,,,6500
+    Homes,household,2,,
+    World,world,,,
+
+**The scenario,** small-tourism.txt, is the shock. At any given price, a fifth fewer visitors want to
+come.
+
+    change demand(Hotels) by -20%
+
+From the top of the project, build the program and run it:
 
     stet build -o tmp/island
     cd example
-    ../tmp/island check table.csv accounts.csv
-    ../tmp/island quantities table.csv accounts.csv
+    ../tmp/island run small-table.csv small-accounts.csv small-tourism.txt
+
+It prints this report:
+
+    The model reproduces the table. Every market clears after the shock, which took 10 steps.
+    Amounts are at the table's prices, except income after tax and the trade balance.
+    Income after tax is in local money, and the trade balance is in foreign money.
+
+    Scenario                 before  after   change
+      demand(Hotels), moved   700.0  560.0  -20.00%
+
+    Whole economy             before    after  change
+      Real GDP               1,300.0  1,299.9  -0.01%
+      Household consumption  1,300.0  1,257.3  -3.29%
+      Exports                  900.0    866.9  -3.67%
+      Imports                  900.0    824.3  -8.41%
+      Trade balance              0.0      0.0     0.0
+      Exchange rate            1.000    1.000   0.00%
+      Consumer prices          1.000    0.978  -2.17%
+      Jobs                     6,500    6,500   0.00%
+
+    Output    before  after   change   price
+      Farms    800.0  859.6   +7.45%  -5.46%
+      Hotels   700.0  616.6  -11.92%  -4.70%
+
+    Jobs    before  after  change    wage  real wage
+      Work   6,500  6,500   0.00%  -5.46%     -3.36%
+
+    Jobs by employer  before  after   change
+      Farms            4,000  4,298   +7.45%
+      Hotels           2,500  2,202  -11.92%
+
+    Exports   before  after   change
+      Farms    200.0  250.4  +25.19%
+      Hotels   700.0  616.6  -11.92%
+
+    Imports by buyer  before  after   change
+      Hotels           100.0   84.4  -15.58%
+      Homes            800.0  739.9   -7.52%
+
+    Purchasing power   before    after  change  income after tax  cost of living
+      Homes           1,300.0  1,256.3  -3.36%            -5.46%          -2.17%
+
+Wages fall by 5.46%, which makes the island's goods cheaper and wins some visitors back. About 300
+workers move from hotels to farms, whose output rises by 7.45%. The households' purchasing power falls
+by 3.36%.
+
+A larger example has 17 accounts and three household groups. It's shaped like Fiji, but its numbers are
+made up. The first of these runs prints [tourism.out](example/tourism.out). In the second, unskilled
+wages can't fall, so jobs are lost.
+
     ../tmp/island run table.csv accounts.csv tourism.txt
-    ../tmp/island run table.csv accounts.csv tourism-sticky-wages.txt --show csv
+    ../tmp/island run table.csv accounts.csv tourism-sticky-wages.txt
 
-The example is shaped like Fiji, but its numbers are made up. This is part of its
-[report](example/tourism.out):
+## The commands
+| Command | What it does |
+|-|-|
+| `island check TABLE ACCOUNTS` | Checks that the table balances, and that the model reproduces it |
+| `island quantities TABLE ACCOUNTS` | Lists the quantities that a scenario can name, and which are fixed by default |
+| `island run TABLE ACCOUNTS SCENARIO` | Applies the shock, and prints the report |
 
-    Output            before    after   change   price
-      Farming        1,630.0  1,718.8   +5.45%  -3.64%
-      Hotels         1,960.0  1,743.6  -11.04%  -3.79%
+To get something else from `run`, add `--show csv` for the report's figures unrounded, or
+`--show payments` for the table as it is after the shock. `--show rounded` prints that table
+[in whole numbers](#the-new-table-in-whole-numbers). You'll rarely need `--steps`, which sets
+[how gradually](#steps-and-shocks-with-no-equilibrium) the shock is applied.
 
-    Jobs          before    after  change    wage  real wage
-      Unskilled  235,000  235,000   0.00%  -5.20%     -2.33%
-
-Amounts are at the table's prices, with two exceptions. Income after tax is in local money, and the
-trade balance is in foreign money, as any report that has a trade balance says. The new table is all in
-local money. So after a devaluation, the report's deficit can shrink while the new table's grows.
-
-`--show csv` prints the report's figures unrounded, and `--show payments` the table after the shock.
-`--show rounded` prints that table [in whole numbers](#the-new-table-in-whole-numbers).
-`--steps N` applies the shock in at least N steps and not 10. A step that fails is halved, and a change
-by a large factor takes more. After each step, the same share of every change in the scenario has been
-applied.
+A report's amounts are at the table's prices, with two exceptions. Income after tax is in local money,
+and the trade balance is in foreign money, as any report that has a trade balance says. The new table is
+all in local money. So after a devaluation, the report's deficit can shrink while the new table's grows.
 
 The exit code is 1 if a file is refused, 2 for a wrong command or a file that can't be read, 3 if
-output was lost, and 4 if no equilibrium was found. In that case it says how far it got: "beyond
-16% of the shock", for a rise of 500%, means that it found one up to a rise of 80%. If any
-elasticity in the accounts is above 1,000, it adds that this may be the cause.
+output was lost, and 4 if [no equilibrium was found](#steps-and-shocks-with-no-equilibrium).
 
 ## The table
 This is a CSV file whose first row and first column name the same accounts. Each cell is a whole
 number that its column pays to its row, and a blank is zero. Leave out totals.
-
-In a table that the program prints, a name that a spreadsheet could take for a formula is marked with
-an apostrophe, so `+65 households` becomes `'+65 households`. That can happen to a name that starts with
-`+`, `-`, `=`, `@` or an apostrophe of its own. Every command reads such a table as having the accounts
-that it was printed from. The accounts file, the scenario and the report use the name without the mark.
 
 ## The accounts
 This is a CSV file with a row for each account, whose `kind` is one of these.
@@ -74,6 +146,46 @@ account has that choice. Factors and goods are used in fixed proportion to each 
 | `export_demand` | The percentage by which its exports fall when its price abroad rises by 1% |
 | `workers` | Optional: the people in a labour account who work for local employers. Without it, jobs are measured by the wages paid for them in the table |
 
+## The scenario
+Each quantity, such as a price or an industry's output, is either fixed or solved for. The model needs
+an exact number fixed. The `quantities` command lists them with the default choice, in which wages move
+and total jobs don't. A scenario has a line for each thing that differs from that list.
+
+    # A line that starts with # is a comment.
+    change demand(Tourism) by -20%
+    change tax_rate(Hotels) by 2 points
+    set inflow(Government) to 400
+    set saving_rate(Rural) to 10%
+
+    # Hold every real wage, and let jobs move instead.
+    fix real_wage(*)
+    free jobs(*)
+
+A `*` stands for every account that has the quantity. `change` and `set` also fix a quantity, so to move
+one that's free, free another.
+
+"Tourism falls by a fifth" can mean two things. If `demand` falls, cheaper holidays win some visitors
+back. To lose a fifth of them whatever the price, change `exports` and free `demand`.
+
+| Quantity | Meaning |
+|-|-|
+| `price`, `output`, `exports` | An industry's price, and how much it makes and sells abroad |
+| `demand` | What the world would buy from an industry at the table's price |
+| `productivity` | What an industry makes from the same inputs |
+| `import_price` | The foreign price of a buyer's imports |
+| `wage`, `real_wage`, `jobs` | For labour. The real wage is the wage over consumer prices |
+| `rent`, `stock` | The price and amount of capital |
+| `income` | All that a household, labour or capital receives |
+| `purchases` | How much a household, the government or savings buys |
+| `tax_rate`, `saving_rate` | Tax as a share of sales or income, and saving as a share of income after tax |
+| `saving`, `transfers` | What the government saves, and pays a household, at the table's prices |
+| `inflow` | What the world pays an account that isn't an industry, in foreign money |
+| `exchange_rate`, `consumer_prices` | Local money for one unit of foreign, and the households' average cost of living |
+| `duty_rate`, `vat_rate` | A buyer's duty or VAT, as a share of what it's charged on, at a scale of 1 |
+| `duty_scale`, `vat_scale` | What every buyer's rate is multiplied by. It may be any number, and 0 ends the tax |
+
+A household's purchasing power is its income after tax, divided by its own cost of living.
+
 ## Import duty and VAT
 Industries, households, the government and savings may pay a `duty` account and a `vat` account.
 Either needs a government, and pays only that. To try a new tax, add its account with no payments.
@@ -95,7 +207,8 @@ In the report, household consumption, government purchases, investment and real 
 taxes at the table's rates. Imports and the trade balance leave them out. The last section, `Revenue`,
 shows each tax account's receipts divided by consumer prices.
 
-What VAT would make up for ending duty, and who'd lose? The second example has both taxes, and asks:
+What VAT would make up for ending duty, and who'd lose? In example/, taxed-table.csv is an economy like
+the Fijian one that has both taxes, and end-duty.txt asks that question:
 
     set duty_scale to 0
     fix saving(Government)
@@ -138,40 +251,14 @@ That's judged at the table, so it's the same for every scenario, and says nothin
 shock ends up. It may warn where a scenario that fixes wages behaves well. It doesn't look for other
 equilibria.
 
-## The scenario
-Each quantity is either fixed or solved for, and the model needs an exact number fixed. The
-`quantities` command lists them, and a scenario says what differs from that list.
+## Steps, and shocks with no equilibrium
+The shock is applied in 10 steps, unless you choose another number with `--steps`. The solver may take
+more than that, since it halves a step that fails, and uses more for a change by a large factor. After
+each step, the same share of every change in the scenario has been applied.
 
-    # A line that starts with # is a comment.
-    change demand(Tourism) by -20%
-    change tax_rate(Hotels) by 2 points
-    set inflow(Government) to 400
-    set saving_rate(Rural) to 10%
-
-    # Hold every real wage, and let jobs move instead.
-    fix real_wage(*)
-    free jobs(*)
-
-`change` and `set` also fix a quantity, so to move one that's free, free another.
-
-| Quantity | Meaning |
-|-|-|
-| `price`, `output`, `exports` | An industry's price, and how much it makes and sells abroad |
-| `demand` | What the world would buy from an industry at the table's price |
-| `productivity` | What an industry makes from the same inputs |
-| `import_price` | The foreign price of a buyer's imports |
-| `wage`, `real_wage`, `jobs` | For labour. The real wage is the wage over consumer prices |
-| `rent`, `stock` | The price and amount of capital |
-| `income` | All that a household, labour or capital receives |
-| `purchases` | How much a household, the government or savings buys |
-| `tax_rate`, `saving_rate` | Tax as a share of sales or income, and saving as a share of income after tax |
-| `saving`, `transfers` | What the government saves, and pays a household, at the table's prices |
-| `inflow` | What the world pays an account that isn't an industry, in foreign money |
-| `exchange_rate`, `consumer_prices` | Local money for one unit of foreign, and the households' average cost of living |
-| `duty_rate`, `vat_rate` | A buyer's duty or VAT, as a share of what it's charged on, at a scale of 1 |
-| `duty_scale`, `vat_scale` | What every buyer's rate is multiplied by. It may be any number, and 0 ends the tax |
-
-A household's purchasing power is its income after tax, divided by its own cost of living.
+If no equilibrium is found, the run says how far it got. For a rise of 500%, "beyond 16% of the shock"
+means that it found one up to a rise of 80%. If any elasticity in the accounts is above 1,000, even one
+that's never used, it adds that this may be the cause.
 
 ## The new table in whole numbers
 `--show rounded` prints the same table as `--show payments`, with each payment rounded up or down to a
@@ -180,12 +267,23 @@ whole number. Numbers are in plain digits, and one that comes to zero is blank.
 The rounded table still balances. Each payment goes to its nearest whole number if every account then
 receives just what it pays. Usually some don't, so a few payments go the other way, as 10.45 might to
 11. They're chosen to keep the table as near as it can be to the unrounded one. If two choices are all
-but equally near, `--steps` can tip which is made.
+but equally near, `--steps` can tip which is made. A payment within half a millionth of a whole number
+always goes to that number, so a fixed 100 that's computed as 99.9999999 is never shown as 99.
 
-Payments are only worked out to about 15 digits. With longer ones, the unrounded table may be out by
-more than rounding can mend. Each account then balances to one part in a billion, as in any answer, so
-one whose payments come to less than a billion is still exact. If even that couldn't be done, the run
-would print no table and exit with 4. No run is known to.
+**A rounded table whose payments have 14 digits or more may not balance exactly.** The unrounded table
+can then be out by more than rounding can mend. One whose largest payment was 60 trillion had two
+accounts out by 3. The run gives no warning when this happens, and `check` refuses such a table. A
+larger unit of money avoids it.
+
+Each account still balances to one part in a billion, as in any answer, so one whose payments come to
+less than a billion is exact. If even that couldn't be done, the run would print no table and exit
+with 4. No run is known to.
+
+## Marked names
+In a table that the program prints, a name that a spreadsheet could take for a formula is marked with
+an apostrophe, so `+65 households` becomes `'+65 households`. That can happen to a name that starts with
+`+`, `-`, `=`, `@` or an apostrophe of its own. Every command reads such a table as having the accounts
+that it was printed from. The accounts file, the scenario and the report use the name without the mark.
 
 ## How far to trust it
 **Proved:**
@@ -221,7 +319,7 @@ show that a payment follows the rules in this guide. Nothing proves that an answ
 **Only tested:**
 - The payments' rules, the equations for exports, incomes and consumer prices, and the report's
   figures. They're compared with economies solved by hand, and with a separately solved model of the
-  first example. A plain model checks every payment, market and figure on generated economies and
+  Fijian example. A plain model checks every payment, market and figure on generated economies and
   scenarios. Those economies have up to 13 accounts, may lack a government, savings, the world, duty
   or VAT, and may have negative payments.
 - That the rate charged is the buyer's rate times the scale, and stays above -100%.
@@ -243,10 +341,12 @@ show that a payment follows the rules in this guide. Nothing proves that an answ
   several equilibria. The solver is built to stay on the one that it starts from, but it doesn't look
   for others or warn of them.
 
-**Limits.** The solver may find no answer though there is one, or call a quantity undetermined, if:
+## Limits
+The solver may find no answer though there is one, or call a quantity undetermined, if:
 - an elasticity is above 1,000
 - the shock leaves an amount ten million times larger or smaller than the payments around it
 - the main parts of the economy are linked only by payments a million times smaller than they are
+- a freed rate of tax has to reach billions of percent, to make up for a tiny scale
 - a rate charged is within a ten-millionth of -100%
 - the shock passes very close to a point where the equilibrium ends
 
@@ -254,23 +354,26 @@ In those cases, whether it finds one can depend on `--steps`. An answer that's s
 checked. Two that are shown agree, apart from the rounding of the larger payments around an amount.
 If the solver calls a quantity undetermined under the default choice, there's no warning.
 
+## Speed
 On four cores, 120 industries that all trade with each other take under a second, and 700 take
 about 45 seconds. Half of that goes on judging stability, which `check` does too. Finding that there's
 no equilibrium can take some 15 times as long. Rounding the larger table adds about a second.
 
-High elasticities take longer, and nothing is printed meanwhile. These times are for test/large.py's 120
-industries, with duty and VAT. The hardest shocks tried include a devaluation with fixed wages, and a
-rise in one industry's productivity.
+High elasticities take longer, and nothing is printed meanwhile. These times are for test/large.py's
+120 industries, with duty and VAT. Run in an empty folder, with the program's path in `PROGRAM`, that
+script leaves table.csv and the accounts for the first three rows. The hardest shocks tried include a
+devaluation with fixed wages, and a rise in one industry's productivity.
 
 | Elasticities, for every account | Shock | Seconds |
 |-|-|-|
-| as they are, up to 8 | `change import_price(*) by 10%` | 0.2 |
-| `local_or_imported` and `export_demand` 30 | the same | 0.4 |
-| those two 100 | the same | 0.7 |
+| as in the script's accounts.csv, from 0 to 8 | `change import_price(*) by 10%` | 0.2 |
+| `local_or_imported` and `export_demand` 30, as in accounts-30.csv | the same | 0.4 |
+| those two 100, as in accounts-100.csv | the same | 0.7 |
 | those two 1,000 | the same | 1 |
 | all four 100 | the hardest tried | 3 |
 | `between_goods` 1,000 | `change demand(*) by -20%` | 0.6 |
 | `between_goods` 10,000 | the same | 17 |
 | all four 1,000 | the hardest tried | 13 |
 
-With 700 industries, the third of those takes over four minutes.
+With 700 industries, and `local_or_imported` and `export_demand` at 100, the rise in import prices takes
+over four minutes.

@@ -10,8 +10,8 @@ import graph { Network }
 // Distances are counted in millionths of a unit, so that the solver's noise doesn't settle a tie.
 const millionths = 1e6
 
-// cells[payee][payer] is a payment. Every account balances exactly if it can. But from about 15
-// digits on, the payments themselves are out by whole units, and an account is then allowed the one
+// cells[payee][payer] is a payment. Every account balances exactly if it can. But from 14 digits
+// on, the payments themselves may be out by whole units, and an account is then allowed the one
 // part in a billion that it has in any answer. Returns none if even that can't be done.
 pub fn round_table(cells: [List<F64>]) -> List<List<F64>>? {
   claim if result is some(found) {

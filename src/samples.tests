@@ -4,7 +4,7 @@ import ./accounts { Choice }
 import ./economy { Economy }
 import ./table_file
 
-// These are the two examples in example/. The second is the first with duty and VAT.
+// The Fijian example in example/, without duty and VAT and then with them.
 pub const fiji_table: Str = embed "../example/table.csv"
 pub const fiji_accounts: Str = embed "../example/accounts.csv"
 pub const taxed_fiji_table: Str = embed "../example/taxed-table.csv"
@@ -18,7 +18,7 @@ pub fn economy_of(table_text: Str, accounts_text: Str) -> Economy {
 pub fn fiji() -> Economy { economy_of(fiji_table, fiji_accounts) }
 pub fn taxed_fiji() -> Economy { economy_of(taxed_fiji_table, taxed_fiji_accounts) }
 
-// With these elasticities, the first example is unstable.
+// With these elasticities, the Fijian example is unstable.
 pub fn short_run_accounts() -> Text {
   with_elasticity(with_elasticity(fiji_accounts, [:local_or_imported], 0.0), [:export_demand], 0.5)
 }

@@ -1,0 +1,1 @@
+change demand(Hotels) by -20%

@@ -316,9 +316,13 @@ test "an island that invests next to nothing can start to save a tenth of its in
   expect is_same(found, :answer([0.0, 9e7, 1e7, 1e8, 0.0, 0.0, 0.0, 1e7, 0.0]))
 }
 
-test "the smallest account can take any share of the economy, however large that is" (percent: u8) {
+type Percent = u8 where 1 <= it <= 99
+
+test "the smallest account can take any share of the economy, however large that is" (
+  percent: Percent,
+) {
   (kind, rate) = each(("savings", "saving_rate"), ("government", "tax_rate"))
-  share = F64(Int(percent) % 99 + 1) / 100.0
+  share = F64(percent) / 100.0
   for digits in 1..=14 {
     all = (10).pow(digits)
     economy = samples.economy_of(
